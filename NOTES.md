@@ -1,0 +1,16 @@
+# Notes
+
+## Open questions
+SPEC.md is a short brief. Each of these was decided here, and the owner may want it otherwise.
+- **What does a tap read from before the first push?** The line's `silence`, which its user chooses. That's not counted as a discarded sample, so a long echo can be declared on a new line.
+- **If the package works out the history, when is a sample discarded?** The history grows to fit each tap and glide that's accepted, and shrinks only on request. Growing can't bring a sample back, so a tap that's added or lengthened late may be refused.
+- **May a tap with a blend sit at a whole delay where its blend wouldn't fit,** such as a cubic tap at 0? No. That keeps the allowed delays one unbroken range, across which the tap can glide. A tap with no blend can read there.
+
+## Rules that must always hold
+1. A whole-number delay gives me exactly the sample that I pushed that many steps ago.
+2. I get the same results however I divide my input into blocks.
+3. No tap ever reads a future or a discarded sample. One that would is refused, and I'm told the range of delays that would be accepted.
+4. The block that I'm told is safe with feedback is safe, and no larger one is.
+5. A glide never overshoots, and arrives exactly and on time.
+6. Resizing never changes what my taps read, and a call that's refused changes nothing.
+7. However long the line runs, it holds no more than about twice its history.
