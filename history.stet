@@ -1,0 +1,61 @@
+// The samples that a delay line remembers. Each has an index, which counts from 0 for the first one
+// that was ever pushed. A negative index is from before the line started.
+
+// The buffer is a list that slides, and not a ring, so that a blend's neighbors and a block's
+// samples are always one slice. It may begin with samples that count as discarded. How many depends
+// on how the input was divided into blocks, so nothing may read them.
+pub type History<T: Copy + Owned> {
+  pub readonly silence: T,
+  pub readonly capacity: Int,
+  pub readonly pushed: Int,
+  pub readonly discarded: Int,
+  pub readonly buffer: List<T>,
+  pub readonly stream: ProofOnly<List<T>>,
+}
+  claim @capacity >= 0 and 0 <= @discarded <= @pushed and @pushed == @stream.size
+  claim @pushed - @discarded <= @buffer.size <= @pushed
+  claim every i in 0..@buffer.size { identical(@buffer[i], @stream[@pushed - @buffer.size + i]) }
+
+pub fn History.new(take silence: T, capacity: Size) -> History<T> {
+  History { silence, capacity, pushed: 0, discarded: 0, buffer: [], stream: proof_only([]) }
+}
+
+// Adds a sample, and discards nothing until `trim` is called.
+pub fn History.push(edit self, take sample: T) {
+  @stream = proof_only(@stream + [sample])
+  @pushed += 1
+  @buffer.push(sample)
+}
+
+// Discards all but the newest `capacity` samples.
+pub fn History.trim(edit self) {
+  claim @discarded == max(old @discarded, @pushed - @capacity)
+  claim @buffer.size <= 2 * @capacity
+
+  @discarded = max(@discarded, @pushed - @capacity)
+
+  // Waiting for this many means that each push pays for moving at most one sample.
+  stale = @buffer.size - @kept()
+  if stale > @capacity { @buffer.remove_range(0, stale) }
+}
+
+// Keeps at least this many samples from now on.
+pub fn History.grow_to(edit self, capacity: Int) { @capacity = max(@capacity, capacity) }
+
+// The number of pushed samples that can still be read.
+pub fn History.kept(self) -> Int { @pushed - @discarded }
+
+pub fn History.sample(self, index: Int) -> T {
+  proved require index < @pushed and @reaches(index)
+  claim identical(result, sample_of(@stream, @silence, index))
+
+  if index < 0 { @silence } else { @buffer[index - (@pushed - @buffer.size)] }
+}
+
+// Whether nothing has been discarded from this index on.
+pub spec fn History.reaches(self, index: Int) -> Bool { @discarded == 0 or index >= @discarded }
+
+// What a history that never discarded anything would have at an index.
+pub spec fn sample_of<T: Exact>(stream: [T], silence: T, index: Int) -> T {
+  if 0 <= index < stream.size { stream[index] } else { silence }
+}
