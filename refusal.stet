@@ -1,0 +1,25 @@
+// Why a call was refused. A call that's refused changes nothing.
+import ./delay { DelayRange }
+
+pub data Refusal { tap: Text, reason: Reason }
+
+pub type Reason =
+  | unknown_tap
+  | name_in_use
+  | needs_blend
+  | needs_future(DelayRange)
+  | needs_discarded(DelayRange)
+
+Refusal is Shown {
+  fn text(self) -> Text {
+    problem = match @reason {
+      :unknown_tap => "doesn't exist"
+      :name_in_use => "already exists"
+      :needs_blend => "needs a blend to read between samples"
+      :needs_future(range) => "would need a future sample: {range}"
+      :needs_discarded(range) => "would need a discarded sample: {range}"
+    }
+
+    "tap \"{@tap}\" {problem}"
+  }
+}

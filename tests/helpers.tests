@@ -1,0 +1,8 @@
+import delayline { DelayLine }
+
+// A line that has been given 1, 2, 3 and so on, up to `last`.
+pub fn ramp_line(last: Size, history: Size) -> DelayLine<F64> {
+  var line = DelayLine.new(0.0, history)
+  for n in 1..=last { line.push(F64(n)) }
+  line
+}
