@@ -32,4 +32,9 @@ pub fn rounded_down(delay: Delay) -> Int { delay.units.floor_div(units_per_step)
 
 pub fn rounded_up(delay: Delay) -> Int { delay.units.ceil_div(units_per_step) }
 
+// How far a delay is short of the next whole one, as a fraction of a step.
+pub fn gap_to_whole(delay: Delay) -> F64 {
+  F64(units_per_step - delay.units.floor_mod(units_per_step)) / F64(units_per_step)
+}
+
 pub fn is_whole(delay: Delay) -> Bool { delay.units % units_per_step == 0 }

@@ -4,17 +4,20 @@
 
 pub module
 
+import ./blend
 import ./delay
 import ./history { History }
 import ./refusal
 import ./tap { Tap }
 
+pub type Blend<T> = blend.Blend<T>
+pub type Reach = blend.Reach
 pub type Delay = delay.Delay
 pub type DelayRange = delay.DelayRange
 pub type Refusal = refusal.Refusal
 pub type Reason = refusal.Reason
 
-pub type DelayLine<T: Copy + Owned> { history: History<T>, taps: Map<Text, Tap> }
+pub type DelayLine<T: Copy + Owned> { history: History<T>, taps: Map<Text, Tap<T>> }
 
 // Makes a line with no taps. A tap reads `silence` where it reaches back past the first push.
 // The history grows to fit the taps, so `history` only matters for those that will be added or
@@ -23,10 +26,11 @@ pub fn DelayLine.new(take silence: T, history: Size = 0) -> DelayLine<T> {
   DelayLine { history: History.new(silence, history), taps: Map() }
 }
 
-// Declares a tap, and grows the history to fit it.
-pub fn DelayLine.add_tap(edit self, name: Str, delay: Delay) fails Refusal {
+// Declares a tap, and grows the history to fit it. Without a blend, it can only have whole delays.
+pub fn DelayLine.add_tap(edit self, name: Str, delay: Delay, take blend: Blend<T>? = none)
+    fails Refusal {
   if @taps.has(name) { fail Refusal { tap: name, reason: :name_in_use } }
-  tap = Tap { delay }
+  tap = Tap { delay, blend }
   if tap.objection(@history, delay) is some(reason) { fail Refusal { tap: name, reason } }
   @history.grow_to(tap.history_needed())
   @taps[name] = tap
@@ -50,7 +54,7 @@ pub fn DelayLine.read(self, name: Str) -> T fails Refusal {
 // How many samples the line keeps.
 pub fn DelayLine.history_size(self) -> Int { @history.capacity }
 
-fn DelayLine.tap(self, name: Str) -> read Tap fails Refusal {
+fn DelayLine.tap(self, name: Str) -> read Tap<T> fails Refusal {
   @taps.get(name) else fail unknown_tap(name)
 }
 

@@ -52,6 +52,23 @@ pub fn History.sample(self, index: Int) -> T {
   if index < 0 { @silence } else { @buffer[index - (@pushed - @buffer.size)] }
 }
 
+// Calls `use` with the samples from `start` up to `end`, oldest first.
+pub fn History.with_samples<T: Copy + Owned, R: Owned>(
+  self,
+  start: Int,
+  end: Int,
+  use: fn([T]) -> R,
+) -> R {
+  proved require start <= end <= @pushed and @reaches(start)
+
+  if start < 0 {
+    return use(List.filled_by(end - start, i => @sample(start + i)))
+  }
+
+  offset = @pushed - @buffer.size
+  use(@buffer[start - offset..end - offset])
+}
+
 // Whether nothing has been discarded from this index on.
 pub spec fn History.reaches(self, index: Int) -> Bool { @discarded == 0 or index >= @discarded }
 

@@ -1,30 +1,42 @@
 // One reading point on a line: which delays it may have, and what it reads.
 //
 // A `step` here is a time, given as the number of samples that have been pushed by then.
-import ./delay { Delay, DelayRange, is_whole, rounded_down, rounded_up }
+import ./blend { Blend }
+import ./delay { Delay, DelayRange, gap_to_whole, is_whole, rounded_down, rounded_up }
 import ./history { History }
 import ./refusal { Reason }
 
-pub data Tap { delay: Delay }
+pub data Tap<T: Copy + Owned> { delay: Delay, blend: Blend<T>? }
 
-pub fn Tap.allowed<T: Copy + Owned>(self, history: History<T>) -> DelayRange {
+// How many samples past the nearest one the blend needs, on each side of the reading point.
+fn Tap.extra_older(self) -> Int { (@blend?.older else 1) - 1 }
+fn Tap.extra_newer(self) -> Int { (@blend?.newer else 1) - 1 }
+
+pub fn Tap.allowed(self, history: History<T>) -> DelayRange {
   DelayRange {
-    shortest: 0,
-    longest: if history.discarded == 0 { none } else { history.kept() - 1 },
+    shortest: @extra_newer(),
+    longest: if history.discarded == 0 { none } else { history.kept() - 1 - @extra_older() },
   }
 }
 
 // Returns why the tap can't have a delay, if it can't.
-pub fn Tap.objection<T: Copy + Owned>(self, history: History<T>, delay: Delay) -> Reason? {
+pub fn Tap.objection(self, history: History<T>, delay: Delay) -> Reason? {
   range = @allowed(history)
   if rounded_down(delay) < range.shortest { return :needs_future(range) }
   if not range.has(delay) { return :needs_discarded(range) }
-  if not is_whole(delay) { return :needs_blend }
+  if @blend is none and not is_whole(delay) { return :needs_blend }
   none
 }
 
-pub fn Tap.history_needed(self) -> Int { rounded_up(@delay) + 1 }
+pub fn Tap.history_needed(self) -> Int { rounded_up(@delay) + @extra_older() + 1 }
 
-pub fn Tap.reading<T: Copy + Owned>(self, history: History<T>, step: Int) -> T {
-  history.sample(step - 1 - rounded_down(@delay))
+pub fn Tap.reading(self, history: History<T>, step: Int) -> T {
+  // The sample at the reading point, or else the first one after it.
+  index = step - 1 - rounded_down(@delay)
+
+  // A whole delay skips the blend, which might round it or let a neighbor's NaN in.
+  if is_whole(@delay) { return history.sample(index) }
+  blend = @blend else panic("only a tap with a blend has a fractional delay")
+  position = gap_to_whole(@delay)
+  history.with_samples(index - blend.older, index + blend.newer, near => blend.mix(near, position))
 }

@@ -1,0 +1,40 @@
+// Ways to make up a value between two samples.
+
+pub type Reach = Size where it >= 1
+
+// `mix` is given `older` samples from before the reading point and then `newer` from after it,
+// oldest first. Its second argument says where the point lies between the two samples beside it:
+// near 0 it's close to the older one, and near 1 to the newer. It's never called for a whole delay.
+pub data Blend<T> { older: Reach, newer: Reach, mix: fn([T], F64) -> T }
+
+// Takes the closer sample, or the older one at a tie. It suits samples that can't be mixed.
+pub fn Blend.nearest<T: Copy + Owned>() -> Blend<T> {
+  Blend { older: 1, newer: 1, mix: mix_nearest }
+}
+
+// Follows the straight line through the two samples beside the point.
+pub fn Blend.linear<T: Float>() -> Blend<T> { Blend { older: 1, newer: 1, mix: mix_linear } }
+
+// Follows the cubic through two samples on each side (Lagrange interpolation). It dulls high
+// frequencies less than `linear` does, but can overshoot the samples.
+pub fn Blend.cubic<T: Float>() -> Blend<T> { Blend { older: 2, newer: 2, mix: mix_cubic } }
+
+fn mix_nearest<T: Copy + Owned>(samples: [T], position: F64) -> T {
+  [older, newer] = samples else panic("a nearest blend takes two samples")
+  if position > 0.5 { newer } else { older }
+}
+
+fn mix_linear<T: Float>(samples: [T], position: F64) -> T {
+  [older, newer] = samples else panic("a linear blend takes two samples")
+  older + (newer - older) * T(position)
+}
+
+// This works on differences from b, so that a constant input comes out exactly.
+fn mix_cubic<T: Float>(samples: [T], position: F64) -> T {
+  [a, b, c, d] = samples else panic("a cubic blend takes four samples")
+  t = T(position)
+  weight_a = t * (1.0 - t) * (t - 2.0) / 6.0
+  weight_c = (t + 1.0) * t * (2.0 - t) / 2.0
+  weight_d = (t + 1.0) * t * (t - 1.0) / 6.0
+  b + (weight_a * (a - b) + weight_c * (c - b) + weight_d * (d - b))
+}
