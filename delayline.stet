@@ -46,6 +46,24 @@ pub fn DelayLine.push(edit self, take sample: T) {
   @history.trim()
 }
 
+pub fn DelayLine.push_block(edit self, samples: [T]) {
+  @history.extend(samples)
+  @history.trim()
+}
+
+// Pushes a block of any size. Returns, by each tap's name, what it read after each of the samples.
+pub fn DelayLine.process(edit self, samples: [T]) -> Map<Text, List<T>> {
+  first_step = @history.pushed + 1
+  @history.extend(samples)
+  var readings = Map<Text, List<T>>()
+  for name, tap in @taps {
+    readings[name] = tap.readings(@history, first_step, samples.size)
+  }
+
+  @history.trim()
+  readings
+}
+
 // Returns what a tap reads now.
 pub fn DelayLine.read(self, name: Str) -> T fails Refusal {
   @tap(name).reading(@history, @history.pushed)

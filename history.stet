@@ -27,6 +27,13 @@ pub fn History.push(edit self, take sample: T) {
   @buffer.push(sample)
 }
 
+// Adds samples, and discards nothing until `trim` is called.
+pub fn History.extend(edit self, samples: [T]) {
+  @stream = proof_only(@stream + samples)
+  @pushed += samples.size
+  @buffer.extend(samples)
+}
+
 // Discards all but the newest `capacity` samples.
 pub fn History.trim(edit self) {
   claim @discarded == max(old @discarded, @pushed - @capacity)

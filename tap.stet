@@ -40,3 +40,8 @@ pub fn Tap.reading(self, history: History<T>, step: Int) -> T {
   position = gap_to_whole(@delay)
   history.with_samples(index - blend.older, index + blend.newer, near => blend.mix(near, position))
 }
+
+// Returns the readings at `count` steps in a row.
+pub fn Tap.readings(self, history: History<T>, first_step: Int, count: Size) -> List<T> {
+  List.filled_by(count, i => @reading(history, first_step + i))
+}
