@@ -6,6 +6,7 @@ pub module
 
 import ./blend
 import ./delay
+import ./glide { Glide }
 import ./history { History }
 import ./refusal
 import ./tap { Tap }
@@ -30,9 +31,9 @@ pub fn DelayLine.new(take silence: T, history: Size = 0) -> DelayLine<T> {
 pub fn DelayLine.add_tap(edit self, name: Str, delay: Delay, take blend: Blend<T>? = none)
     fails Refusal {
   if @taps.has(name) { fail Refusal { tap: name, reason: :name_in_use } }
-  tap = Tap { delay, blend }
-  if tap.objection(@history, delay) is some(reason) { fail Refusal { tap: name, reason } }
-  @history.grow_to(tap.history_needed())
+  tap = Tap { glide: Glide.resting(delay), blend }
+  if tap.objection(@history, delay, 0) is some(reason) { fail Refusal { tap: name, reason } }
+  @history.grow_to(tap.history_needed(@history.pushed))
   @taps[name] = tap
 }
 
@@ -40,6 +41,19 @@ pub fn DelayLine.add_tap(edit self, name: Str, delay: Delay, take blend: Blend<T
 pub fn DelayLine.remove_tap(edit self, name: Str) fails Refusal {
   if @taps.swap_remove(name) is none { fail unknown_tap(name) }
 }
+
+// Moves a tap to a new delay in equal parts, one at each of the next `steps` pushes, and grows the
+// history to fit. It starts from where the tap is now, in place of any glide that's under way.
+pub fn DelayLine.glide(edit self, name: Str, to: Delay, steps: Size) fails Refusal {
+  edit tap = @taps.get(name) else fail unknown_tap(name)
+  if tap.objection(@history, to, steps) is some(reason) { fail Refusal { tap: name, reason } }
+  now = @history.pushed
+  tap.glide = Glide { from: tap.glide.delay_at(now), to, start: now, length: steps }
+  @history.grow_to(tap.history_needed(now))
+}
+
+// Moves a tap to a new delay at once. Unlike a glide, this needs no blend.
+pub fn DelayLine.jump(edit self, name: Str, to: Delay) fails Refusal { @glide(name, to, 0) }
 
 pub fn DelayLine.push(edit self, take sample: T) {
   @history.push(sample)
@@ -67,6 +81,16 @@ pub fn DelayLine.process(edit self, samples: [T]) -> Map<Text, List<T>> {
 // Returns what a tap reads now.
 pub fn DelayLine.read(self, name: Str) -> T fails Refusal {
   @tap(name).reading(@history, @history.pushed)
+}
+
+// Returns the delay that a tap has now.
+pub fn DelayLine.delay(self, name: Str) -> Delay fails Refusal {
+  @tap(name).glide.delay_at(@history.pushed)
+}
+
+// Returns the delays that a tap could jump to, or could reach by a glide of this many steps.
+pub fn DelayLine.allowed(self, name: Str, steps: Size = 0) -> DelayRange fails Refusal {
+  @tap(name).allowed(@history, steps)
 }
 
 // How many samples the line keeps.

@@ -3,41 +3,53 @@
 // A `step` here is a time, given as the number of samples that have been pushed by then.
 import ./blend { Blend }
 import ./delay { Delay, DelayRange, gap_to_whole, is_whole, rounded_down, rounded_up }
+import ./glide { Glide }
 import ./history { History }
 import ./refusal { Reason }
 
-pub data Tap<T: Copy + Owned> { delay: Delay, blend: Blend<T>? }
+pub data Tap<T: Copy + Owned> { glide: Glide, blend: Blend<T>? }
 
 // How many samples past the nearest one the blend needs, on each side of the reading point.
 fn Tap.extra_older(self) -> Int { (@blend?.older else 1) - 1 }
 fn Tap.extra_newer(self) -> Int { (@blend?.newer else 1) - 1 }
 
-pub fn Tap.allowed(self, history: History<T>) -> DelayRange {
+// The delays that the tap could glide to in this many steps. A slower glide can go further back,
+// since the history gains a sample at each step.
+pub fn Tap.allowed(self, history: History<T>, steps: Size) -> DelayRange {
   DelayRange {
     shortest: @extra_newer(),
-    longest: if history.discarded == 0 { none } else { history.kept() - 1 - @extra_older() },
+    longest: if history.discarded == 0 {
+      none
+    } else {
+      history.kept() + steps - 1 - @extra_older()
+    },
   }
 }
 
-// Returns why the tap can't have a delay, if it can't.
-pub fn Tap.objection(self, history: History<T>, delay: Delay) -> Reason? {
-  range = @allowed(history)
+// Returns why the tap can't glide to a delay in this many steps, if it can't.
+pub fn Tap.objection(self, history: History<T>, delay: Delay, steps: Size) -> Reason? {
+  range = @allowed(history, steps)
   if rounded_down(delay) < range.shortest { return :needs_future(range) }
   if not range.has(delay) { return :needs_discarded(range) }
-  if @blend is none and not is_whole(delay) { return :needs_blend }
+  if @blend is none and (steps > 0 or not is_whole(delay)) { return :needs_blend }
   none
 }
 
-pub fn Tap.history_needed(self) -> Int { rounded_up(@delay) + @extra_older() + 1 }
+// The history that the tap needs from this step on.
+pub fn Tap.history_needed(self, step: Int) -> Int {
+  rounded_up(max(@glide.delay_at(step), @glide.to)) + @extra_older() + 1
+}
 
 pub fn Tap.reading(self, history: History<T>, step: Int) -> T {
+  delay = @glide.delay_at(step)
+
   // The sample at the reading point, or else the first one after it.
-  index = step - 1 - rounded_down(@delay)
+  index = step - 1 - rounded_down(delay)
 
   // A whole delay skips the blend, which might round it or let a neighbor's NaN in.
-  if is_whole(@delay) { return history.sample(index) }
+  if is_whole(delay) { return history.sample(index) }
   blend = @blend else panic("only a tap with a blend has a fractional delay")
-  position = gap_to_whole(@delay)
+  position = gap_to_whole(delay)
   history.with_samples(index - blend.older, index + blend.newer, near => blend.mix(near, position))
 }
 
