@@ -30,9 +30,19 @@ pub fn DelayLine.new(take silence: T, history: Size = 0) -> DelayLine<T> {
 // Declares a tap, and grows the history to fit it. Without a blend, it can only have whole delays.
 pub fn DelayLine.add_tap(edit self, name: Str, delay: Delay, take blend: Blend<T>? = none)
     fails Refusal {
+  @add(name, Tap { glide: Glide.resting(delay), blend, feeds_back: false })
+}
+
+// Declares a tap whose readings go into the samples that are pushed. It counts toward `safe_block`,
+// and is refused any delay that's too short to be read a step ahead.
+pub fn DelayLine.add_feedback_tap(edit self, name: Str, delay: Delay, take blend: Blend<T>? = none)
+    fails Refusal {
+  @add(name, Tap { glide: Glide.resting(delay), blend, feeds_back: true })
+}
+
+fn DelayLine.add(edit self, name: Str, take tap: Tap<T>) fails Refusal {
   if @taps.has(name) { fail Refusal { tap: name, reason: :name_in_use } }
-  tap = Tap { glide: Glide.resting(delay), blend }
-  if tap.objection(@history, delay, 0) is some(reason) { fail Refusal { tap: name, reason } }
+  if tap.objection(@history, tap.glide.to, 0) is some(reason) { fail Refusal { tap: name, reason } }
   @history.grow_to(tap.history_needed(@history.pushed))
   @taps[name] = tap
 }
@@ -83,6 +93,28 @@ pub fn DelayLine.read(self, name: Str) -> T fails Refusal {
   @tap(name).reading(@history, @history.pushed)
 }
 
+// Returns what a tap will read after the next push. This is never refused for a feedback tap.
+pub fn DelayLine.read_next(self, name: Str) -> T fails Refusal {
+  @tap_ready_for(name, 1).reading(@history, @history.pushed + 1)
+}
+
+// Returns what a tap will read after each of the next `steps` pushes.
+pub fn DelayLine.read_ahead(self, name: Str, steps: Size) -> List<T> fails Refusal {
+  @tap_ready_for(name, steps).readings(@history, @history.pushed + 1, steps)
+}
+
+// Returns the largest block, up to `at_most`, for which every feedback tap can be read ahead. It's
+// 0 only if `at_most` is. A glide changes it, so ask again for each block. During a glide, this
+// can take as long as reading the block that it returns.
+pub fn DelayLine.safe_block(self, at_most: Size = 1 << 56) -> Size {
+  var largest = at_most
+  for _, tap in @taps {
+    if tap.feeds_back { largest = tap.steps_ahead(@history.pushed, largest) }
+  }
+
+  largest
+}
+
 // Returns the delay that a tap has now.
 pub fn DelayLine.delay(self, name: Str) -> Delay fails Refusal {
   @tap(name).glide.delay_at(@history.pushed)
@@ -98,6 +130,17 @@ pub fn DelayLine.history_size(self) -> Int { @history.capacity }
 
 fn DelayLine.tap(self, name: Str) -> read Tap<T> fails Refusal {
   @taps.get(name) else fail unknown_tap(name)
+}
+
+// Finds a tap, and refuses it unless it can be read this many steps ahead.
+fn DelayLine.tap_ready_for(self, name: Str, steps: Size) -> read Tap<T> fails Refusal {
+  tap = @tap(name)
+  largest = tap.steps_ahead(@history.pushed, steps)
+  if largest < steps {
+    fail Refusal { tap: name, reason: :block_too_large(largest) }
+  }
+
+  tap
 }
 
 fn unknown_tap(name: Str) -> Refusal { Refusal { tap: name, reason: :unknown_tap } }

@@ -9,6 +9,7 @@ pub type Reason =
   | needs_blend
   | needs_future(DelayRange)
   | needs_discarded(DelayRange)
+  | block_too_large(Size)  // This holds the largest block that could be read.
 
 Refusal is Shown {
   fn text(self) -> Text {
@@ -18,6 +19,7 @@ Refusal is Shown {
       :needs_blend => "needs a blend to read between samples"
       :needs_future(range) => "would need a future sample: {range}"
       :needs_discarded(range) => "would need a discarded sample: {range}"
+      :block_too_large(largest) => "can be read at most {largest.with_noun("step", "steps")} ahead"
     }
 
     "tap \"{@tap}\" {problem}"

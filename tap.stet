@@ -7,17 +7,20 @@ import ./glide { Glide }
 import ./history { History }
 import ./refusal { Reason }
 
-pub data Tap<T: Copy + Owned> { glide: Glide, blend: Blend<T>? }
+pub data Tap<T: Copy + Owned> { glide: Glide, blend: Blend<T>?, feeds_back: Bool }
 
 // How many samples past the nearest one the blend needs, on each side of the reading point.
 fn Tap.extra_older(self) -> Int { (@blend?.older else 1) - 1 }
 fn Tap.extra_newer(self) -> Int { (@blend?.newer else 1) - 1 }
 
+// A feedback tap is read before its step's sample is pushed, so it has to stay a step further back.
+fn Tap.shortest(self) -> Int { @extra_newer() + Int(@feeds_back) }
+
 // The delays that the tap could glide to in this many steps. A slower glide can go further back,
 // since the history gains a sample at each step.
 pub fn Tap.allowed(self, history: History<T>, steps: Size) -> DelayRange {
   DelayRange {
-    shortest: @extra_newer(),
+    shortest: @shortest(),
     longest: if history.discarded == 0 {
       none
     } else {
@@ -38,6 +41,21 @@ pub fn Tap.objection(self, history: History<T>, delay: Delay, steps: Size) -> Re
 // The history that the tap needs from this step on.
 pub fn Tap.history_needed(self, step: Int) -> Int {
   rounded_up(max(@glide.delay_at(step), @glide.to)) + @extra_older() + 1
+}
+
+// The index of the newest sample that the reading at a step is made from.
+fn Tap.newest_index(self, step: Int) -> Int {
+  delay = @glide.delay_at(step)
+  step - 1 - rounded_down(delay) + if is_whole(delay) { 0 } else { @extra_newer() }
+}
+
+// How many of the steps after `now` can be read from the samples that were pushed by then.
+pub fn Tap.steps_ahead(self, now: Int, at_most: Size) -> Size {
+  // The tap comes no closer than this, so only the steps beyond it have to be tried.
+  closest = rounded_down(min(@glide.delay_at(now), @glide.to)) - @extra_newer()
+  var steps = min(closest, at_most)
+  while steps < at_most and @newest_index(now + steps + 1) < now { steps += 1 }
+  steps
 }
 
 pub fn Tap.reading(self, history: History<T>, step: Int) -> T {
