@@ -128,6 +128,26 @@ pub fn DelayLine.allowed(self, name: Str, steps: Size = 0) -> DelayRange fails R
 // How many samples the line keeps.
 pub fn DelayLine.history_size(self) -> Int { @history.capacity }
 
+// The smallest history that fits every tap, for the rest of its glide and after.
+pub fn DelayLine.history_needed(self) -> Int {
+  var needed = 0
+  for _, tap in @taps { needed = max(needed, tap.history_needed(@history.pushed)) }
+  needed
+}
+
+// Sets how many samples the line keeps. No tap's readings change. A longer history fills up as
+// samples are pushed, and one that's too short is refused in the name of the tap that needs most.
+pub fn DelayLine.resize(edit self, history: Size) fails Refusal {
+  needed = @history_needed()
+  for name, tap in @taps {
+    if history < needed and tap.history_needed(@history.pushed) == needed {
+      fail Refusal { tap: name, reason: :needs_history(needed) }
+    }
+  }
+
+  @history.resize(history)
+}
+
 fn DelayLine.tap(self, name: Str) -> read Tap<T> fails Refusal {
   @taps.get(name) else fail unknown_tap(name)
 }

@@ -49,6 +49,13 @@ pub fn History.trim(edit self) {
 // Keeps at least this many samples from now on.
 pub fn History.grow_to(edit self, capacity: Int) { @capacity = max(@capacity, capacity) }
 
+// Sets how many samples to keep, and gives back any spare memory.
+pub fn History.resize(edit self, capacity: Size) {
+  @capacity = capacity
+  @trim()
+  @buffer.shrink_to_fit()
+}
+
 // The number of pushed samples that can still be read.
 pub fn History.kept(self) -> Int { @pushed - @discarded }
 

@@ -10,6 +10,7 @@ pub type Reason =
   | needs_future(DelayRange)
   | needs_discarded(DelayRange)
   | block_too_large(Size)  // This holds the largest block that could be read.
+  | needs_history(Int)     // This holds the smallest history that all the taps would fit in.
 
 Refusal is Shown {
   fn text(self) -> Text {
@@ -20,6 +21,7 @@ Refusal is Shown {
       :needs_future(range) => "would need a future sample: {range}"
       :needs_discarded(range) => "would need a discarded sample: {range}"
       :block_too_large(largest) => "can be read at most {largest.with_noun("step", "steps")} ahead"
+      :needs_history(size) => "needs a history of at least {size.with_noun("sample", "samples")}"
     }
 
     "tap \"{@tap}\" {problem}"
