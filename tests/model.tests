@@ -1,0 +1,198 @@
+// Compares the package with a slow model, which keeps every sample, lists each delay that a glide
+// will pass through, and finds what's allowed by trying it. It shares no code with the package.
+import delayline { Blend, Delay, DelayLine, DelayRange, Reason, Refusal }
+import random
+
+const one = 1_000_000_000
+
+// `delays` has the delay now, and after each later push until it rests, in billionths of a step.
+data ModelTap { delays: List<Int>, reach: (Int, Int)?, feeds_back: Bool }
+
+// The first `lost` samples have been discarded.
+data Model {
+  samples: List<Text> = [],
+  lost: Int = 0,
+  history: Int = 0,
+  taps: Map<Text, ModelTap> = Map(),
+}
+
+// This blend hides nothing, so a wrong neighbor or position always shows.
+fn describe(samples: [Text], position: F64) -> Text { "{samples.join(",")}@{position}" }
+
+// How many steps ago the oldest and the newest of a blend's samples may have been pushed.
+fn ModelTap.ages(self, delay: Int) -> (Int, Int) {
+  (older, newer) = @reach else (1, 1)
+  (delay.ceil_div(one) + older - 1, delay.floor_div(one) - newer + 1)
+}
+
+fn ModelTap.history_needed(self) -> Int { @delays.map(delay => @ages(delay).0 + 1).max() else 0 }
+
+fn ModelTap.steps_ahead(self, at_most: Int) -> Int {
+  for step in 1..=at_most {
+    delay = @delays[min(step, @delays.size - 1)]
+    newest = if delay % one == 0 { delay / one } else { @ages(delay).1 }
+    if newest < step { return step - 1 }
+  }
+
+  at_most
+}
+
+fn Model.ago(self, age: Int) -> Text {
+  index = @samples.size - 1 - age
+  expect age >= 0 and (@lost == 0 or index >= @lost)
+  @samples.get(index) else "-"
+}
+
+fn Model.read(self, name: Str) -> Text {
+  delay = @taps[name].delays[0]
+  if delay % one == 0 { return @ago(delay / one) }
+  (oldest, newest) = @taps[name].ages(delay)
+  near = List.filled_by(oldest - newest + 1, i => @ago(oldest - i))
+  describe(near, F64(one - delay % one) / 1e9)
+}
+
+fn Model.push(edit self) -> Text {
+  sample = "{@samples.size}"
+  @samples.push(sample)
+  if @samples.size - @lost > @history { @lost += 1 }
+  for name in @taps.keys() {
+    if @taps[name].delays.size > 1 { @taps[name].delays.remove(0) }
+  }
+
+  sample
+}
+
+fn Model.needs_future(self, tap: ModelTap) -> Bool {
+  tap.delays.any(delay => tap.ages(delay).1 < Int(tap.feeds_back))
+}
+
+fn Model.needs_discarded(self, tap: ModelTap) -> Bool {
+  for step, delay in tap.delays {
+    if @lost > 0 and @samples.size + step - 1 - tap.ages(delay).0 < @lost { return true }
+  }
+
+  false
+}
+
+// Returns the tap as it would be on its way to a delay.
+fn ModelTap.gliding(self, to: Int, steps: Int) -> ModelTap {
+  delays = List.filled_by(steps, step => @delays[0] + (to - @delays[0]) * step / steps) + [to]
+  ModelTap { ..self, delays }
+}
+
+fn Model.allowed(self, tap: ModelTap, steps: Int) -> DelayRange {
+  var shortest = -1, longest = @samples.size + steps
+  while @needs_future(tap.gliding(shortest * one, steps)) { shortest += 1 }
+  while @needs_discarded(tap.gliding(longest * one, steps)) { longest -= 1 }
+  DelayRange { shortest, longest: if @lost == 0 { none } else { longest } }
+}
+
+fn Model.place(edit self, name: Str, tap: ModelTap, to: Int, steps: Int) -> Reason? {
+  moved = tap.gliding(to, steps)
+  if @needs_future(moved) { return :needs_future(@allowed(tap, steps)) }
+  if @needs_discarded(moved) { return :needs_discarded(@allowed(tap, steps)) }
+  if tap.reach is none and (steps > 0 or to % one != 0) { return :needs_blend }
+  @history = max(@history, moved.history_needed())
+  @taps[name] = moved
+  none
+}
+
+fn reason_refused(call: fn() fails Refusal) -> Reason? {
+  call() catch refusal { return refusal.reason }
+  none
+}
+
+// Most delays are whole or very nearly so, since that's where the rules change.
+fn any_delay(edit rng: random.Rng) -> Int {
+  fractions = [0, 0, 0, 1, one - 1, one / 2, rng.below(one)]
+  (rng.below(16) - 1) * one + fractions[rng.below(fractions.size)]
+}
+
+fn add_tap(edit line: DelayLine<Text>, edit model: Model, name: Str, edit rng: random.Rng) {
+  reach = if rng.below(4) == 0 { none } else { some((1 + rng.below(3), 1 + rng.below(3))) }
+  blend = reach.map(((older, newer)) => Blend<Text> { older, newer, mix: describe })
+  tap = ModelTap { delays: [], reach, feeds_back: rng.below(2) == 0 }
+  to = any_delay(edit rng)
+  reason = reason_refused(() => if tap.feeds_back {
+    line.add_feedback_tap(name, Delay.units(to), blend)
+  } else {
+    line.add_tap(name, Delay.units(to), blend)
+  })
+
+  expect reason == if model.taps.has(name) { :name_in_use } else { model.place(name, tap, to, 0) }
+}
+
+fn glide(edit line: DelayLine<Text>, edit model: Model, name: Str, edit rng: random.Rng) {
+  to = any_delay(edit rng)
+  steps = rng.below(12)
+  reason = reason_refused(() => line.glide(name, Delay.units(to), steps))
+  tap = copy model.taps.get(name)
+  expect reason
+    == if tap is some(found) { model.place(name, found, to, steps) } else { :unknown_tap }
+}
+
+fn resize(edit line: DelayLine<Text>, edit model: Model, history: Size) {
+  needed = model.taps.map((_, tap) => tap.history_needed()).max() else 0
+  expect line.history_needed() == needed
+  reason = reason_refused(() => line.resize(history))
+  expect reason == if history < needed { :needs_history(needed) } else { none }
+  if history < needed { return }
+  model.history = history
+  model.lost = max(model.lost, model.samples.size - history)
+}
+
+// Takes some steps in the model, and the same ones in the line by any of its three ways.
+fn advance(edit line: DelayLine<Text>, edit model: Model, size: Size, edit rng: random.Rng) {
+  limits = Map.of(model.taps.keys(), name => (name, model.taps[name].steps_ahead(size)))
+  var expected = Map.of(model.taps.keys(), name => (name, List<Text>())), block = List<Text>()
+  for _ in 0..size {
+    block.push(model.push())
+    for name, _ in model.taps { expected[name].push(model.read(name)) }
+  }
+
+  for name, limit in limits {
+    expect line.read_ahead(name, limit) == expected[name][..limit]
+    if limit > 0 { expect line.read_next(name) == expected[name][0] }
+    if limit < size {
+      expect line.read_ahead(name, size) fails Refusal {
+        tap: name,
+        reason: :block_too_large(limit),
+      }
+    }
+  }
+
+  match rng.below(3) {
+    0 => expect line.process(block) == expected
+    1 => line.push_block(block)
+    else => for sample in block { line.push(sample) }
+  }
+}
+
+test "any run of calls agrees with the model" (seed: u64) {
+  var rng = random.new(seed), line = DelayLine<Text>.new("-"), model = Model {}
+  for _ in 0..80 {
+    name = ["a", "b", "c"][rng.below(3)]
+    match rng.below(12) {
+      0..=2 => add_tap(edit line, edit model, name, edit rng)
+      3..=5 => glide(edit line, edit model, name, edit rng)
+      6 => {
+        is_removed = reason_refused(() => line.remove_tap(name)) is none
+        expect is_removed == (model.taps.swap_remove(name) is not none)
+      }
+      7 => resize(edit line, edit model, rng.below(20))
+      8 => advance(edit line, edit model, rng.below(30), edit rng)
+      else => advance(edit line, edit model, rng.below(4), edit rng)
+    }
+
+    var safe_block = 99
+    for tap_name, tap in model.taps {
+      expect line.read(tap_name) == model.read(tap_name)
+      expect line.delay(tap_name).units == tap.delays[0]
+      expect line.allowed(tap_name, 3) == model.allowed(tap, 3)
+      if tap.feeds_back { safe_block = tap.steps_ahead(safe_block) }
+    }
+
+    expect line.safe_block(at_most: 99) == safe_block and safe_block > 0
+    expect line.history_size() == model.history
+  }
+}
