@@ -9,12 +9,14 @@ pub fn Glide.resting(delay: Delay) -> Glide {
   Glide { from: delay, to: delay, start: 0, length: 0 }
 }
 
+pub fn Glide.has_arrived(self, step: Int) -> Bool { step - @start >= @length }
+
 // A delay along the way is rounded toward `from`.
 pub fn Glide.delay_at(self, step: Int) -> Delay {
   proved require step >= @start
 
+  if @has_arrived(step) { return @to }
   done = step - @start
-  if done >= @length { return @to }
   distance = i128(@to.units) - i128(@from.units)
   Delay.units(Int(i128(@from.units) + distance * i128(done) / i128(@length)))
 }

@@ -73,5 +73,25 @@ pub fn Tap.reading(self, history: History<T>, step: Int) -> T {
 
 // Returns the readings at `count` steps in a row.
 pub fn Tap.readings(self, history: History<T>, first_step: Int, count: Size) -> List<T> {
-  List.filled_by(count, i => @reading(history, first_step + i))
+  if count > 0 and @glide.has_arrived(first_step) {
+    @resting_readings(history, first_step, count)
+  } else {
+    List.filled_by(count, i => @reading(history, first_step + i))
+  }
+}
+
+// This is faster than one `reading` for each step, since it only looks at the delay once.
+fn Tap.resting_readings(self, history: History<T>, first_step: Int, count: Size) -> List<T> {
+  delay = @glide.to
+  index = first_step - 1 - rounded_down(delay)
+  if is_whole(delay) {
+    return history.with_samples(index, index + count, samples => samples.list())
+  }
+
+  blend = @blend else panic("only a tap with a blend has a fractional delay")
+  position = gap_to_whole(delay)
+  width = blend.older + blend.newer
+  history.with_samples(index - blend.older, index + blend.newer + count - 1, samples => {
+    List.filled_by(count, i => blend.mix(samples[i..i + width], position))
+  })
 }
