@@ -6,7 +6,7 @@ pub module
 
 import ./blend
 import ./delay
-import ./glide { Glide }
+import ./glide { Glide, keeps_pace }
 import ./history { History }
 import ./refusal
 import ./tap { Tap }
@@ -19,6 +19,9 @@ pub type Refusal = refusal.Refusal
 pub type Reason = refusal.Reason
 
 pub type DelayLine<T: Copy + Owned> { history: History<T>, taps: Map<Text, Tap<T>> }
+  // No tap will ever need a future or a discarded sample.
+  claim every _, tap in @taps { tap.fits(@history) }
+  claim @history.kept() <= @history.capacity and @history.buffer.size <= 2 * @history.capacity
 
 // Makes a line with no taps. A tap reads `silence` where it reaches back past the first push.
 // The history grows to fit the taps, so `history` only matters for those that will be added or
@@ -41,6 +44,8 @@ pub fn DelayLine.add_feedback_tap(edit self, name: Str, delay: Delay, take blend
 }
 
 fn DelayLine.add(edit self, name: Str, take tap: Tap<T>) fails Refusal {
+  proved require tap.glide == Glide.resting(tap.glide.to)
+
   if @taps.has(name) { fail Refusal { tap: name, reason: :name_in_use } }
   if tap.objection(@history, tap.glide.to, 0) is some(reason) { fail Refusal { tap: name, reason } }
   @history.grow_to(tap.history_needed(@history.pushed))
@@ -59,6 +64,14 @@ pub fn DelayLine.glide(edit self, name: Str, to: Delay, steps: Size) fails Refus
   if tap.objection(@history, to, steps) is some(reason) { fail Refusal { tap: name, reason } }
   now = @history.pushed
   tap.glide = Glide { from: tap.glide.delay_at(now), to, start: now, length: steps }
+  prove every step: Int {
+    if step >= now { @history.reaches(step - tap.depth(step)) }
+  } by {
+    if @history.discarded > 0 {
+      keeps_pace(tap.glide, @history.kept() - (tap.blend?.older else 1), step)
+    }
+  }
+
   @history.grow_to(tap.history_needed(now))
 }
 
@@ -130,6 +143,9 @@ pub fn DelayLine.history_size(self) -> Int { @history.capacity }
 
 // The smallest history that fits every tap, for the rest of its glide and after.
 pub fn DelayLine.history_needed(self) -> Int {
+  claim every _, tap in @taps { tap.history_needed(@history.pushed) <= result }
+  claim result == 0 or any _, tap in @taps { tap.history_needed(@history.pushed) == result }
+
   var needed = 0
   for _, tap in @taps { needed = max(needed, tap.history_needed(@history.pushed)) }
   needed
@@ -154,6 +170,14 @@ fn DelayLine.tap(self, name: Str) -> read Tap<T> fails Refusal {
 
 // Finds a tap, and refuses it unless it can be read this many steps ahead.
 fn DelayLine.tap_ready_for(self, name: Str, steps: Size) -> read Tap<T> fails Refusal {
+  claim succeeds == @can_read_ahead(name, steps)
+  claim if succeeds {
+    identical(result, @taps[name])
+      and every step in @history.pushed + 1..@history.pushed + 1 + steps {
+        result.can_read(@history, step)
+      }
+  }
+
   tap = @tap(name)
   largest = tap.steps_ahead(@history.pushed, steps)
   if largest < steps {
@@ -164,3 +188,10 @@ fn DelayLine.tap_ready_for(self, name: Str, steps: Size) -> read Tap<T> fails Re
 }
 
 fn unknown_tap(name: Str) -> Refusal { Refusal { tap: name, reason: :unknown_tap } }
+
+// Whether a tap's next readings are made only from samples that have already been pushed.
+spec fn DelayLine.can_read_ahead(self, name: Str, steps: Int) -> Bool {
+  now = @history.pushed
+  @taps.get(name) is some(tap)
+    and every step in now + 1..=now + steps { tap.newest_read(step) < now }
+}

@@ -1,5 +1,5 @@
 // A delay that moves in a straight line, and then rests.
-import ./delay { Delay }
+import ./delay { Delay, units_per_step }
 
 // The delay is `from` at the step `start`, and `to` from `length` steps later. It's worked out from
 // the step, and not added up, so it can't drift or depend on how the steps were grouped.
@@ -14,9 +14,39 @@ pub fn Glide.has_arrived(self, step: Int) -> Bool { step - @start >= @length }
 // A delay along the way is rounded toward `from`.
 pub fn Glide.delay_at(self, step: Int) -> Delay {
   proved require step >= @start
+  claim result.units == @units_at(step)
+
+  // It never overshoots, and it starts and arrives on time.
+  claim min(@from, @to) <= result <= max(@from, @to)
+  claim if step >= @start + @length { result == @to } else if step == @start { result == @from }
 
   if @has_arrived(step) { return @to }
   done = step - @start
   distance = i128(@to.units) - i128(@from.units)
   Delay.units(Int(i128(@from.units) + distance * i128(done) / i128(@length)))
+}
+
+// The delay at a step, in billionths.
+pub spec fn Glide.units_at(self, step: Int) -> Int {
+  claim min(@from.units, @to.units) <= result <= max(@from.units, @to.units)
+
+  if step >= @start + @length { return @to.units }
+  if step <= @start { return @from.units }
+  @from.units + (@to.units - @from.units) * (step - @start) / @length
+}
+
+pub proof fn never_turns_back(glide: Glide, now: Int, later: Int) {
+  require now <= later
+
+  claim min(glide.units_at(now), glide.to.units) <= glide.units_at(later)
+  claim glide.units_at(later) <= max(glide.units_at(now), glide.to.units)
+}
+
+// Take a limit that grows by one at each step. A glide that's within it at both ends always is.
+pub proof fn keeps_pace(glide: Glide, limit: Int, step: Int) {
+  require step >= glide.start
+  require glide.length == 0 or glide.from.units <= limit * units_per_step
+  require glide.to.units <= (limit + glide.length) * units_per_step
+
+  claim glide.units_at(step) <= (limit + step - glide.start) * units_per_step
 }

@@ -1,13 +1,17 @@
 // The samples that a delay line remembers. Each has an index, which counts from 0 for the first one
 // that was ever pushed. A negative index is from before the line started.
 
+// This leaves room to count steps ahead without overflow. A billion pushes a second would take over
+// a century to reach it.
+type Count = Int where 0 <= it <= 1 << 62
+
 // The buffer is a list that slides, and not a ring, so that a blend's neighbors and a block's
 // samples are always one slice. It may begin with samples that count as discarded. How many depends
 // on how the input was divided into blocks, so nothing may read them.
 pub type History<T: Copy + Owned> {
   pub readonly silence: T,
   pub readonly capacity: Int,
-  pub readonly pushed: Int,
+  pub readonly pushed: Count,
   pub readonly discarded: Int,
   pub readonly buffer: List<T>,
   pub readonly stream: ProofOnly<List<T>>,

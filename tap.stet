@@ -2,8 +2,10 @@
 //
 // A `step` here is a time, given as the number of samples that have been pushed by then.
 import ./blend { Blend }
-import ./delay { Delay, DelayRange, gap_to_whole, is_whole, rounded_down, rounded_up }
-import ./glide { Glide }
+import ./delay {
+  Delay, DelayRange, gap_to_whole, is_whole, rounded_down, rounded_up, units_per_step,
+}
+import ./glide { Glide, never_turns_back }
 import ./history { History }
 import ./refusal { Reason }
 
@@ -40,25 +42,65 @@ pub fn Tap.objection(self, history: History<T>, delay: Delay, steps: Size) -> Re
 
 // The history that the tap needs from this step on.
 pub fn Tap.history_needed(self, step: Int) -> Int {
+  proved require step >= @glide.start
+  claim every later: Int {
+    if later >= step { @depth(later) <= result }
+  }
+
+  claim result == @depth(step) or result == @depth(max(step, @glide.start + @glide.length))
+
+  prove every later: Int {
+    if later >= step {
+      @glide.units_at(later) <= max(@glide.units_at(step), @glide.to.units)
+    }
+  } by {
+    never_turns_back(@glide, step, later)
+  }
+
   rounded_up(max(@glide.delay_at(step), @glide.to)) + @extra_older() + 1
 }
 
 // The index of the newest sample that the reading at a step is made from.
 fn Tap.newest_index(self, step: Int) -> Int {
+  proved require step >= @glide.start
+  claim result == @newest_read(step)
+
   delay = @glide.delay_at(step)
   step - 1 - rounded_down(delay) + if is_whole(delay) { 0 } else { @extra_newer() }
 }
 
 // How many of the steps after `now` can be read from the samples that were pushed by then.
 pub fn Tap.steps_ahead(self, now: Int, at_most: Size) -> Size {
+  proved require now >= @glide.start and @is_valid()
+  claim result <= at_most
+  claim every step in now + 1..=now + result { @newest_read(step) < now }
+  claim result == at_most or @newest_read(now + result + 1) >= now
+  claim if @feeds_back and at_most > 0 { result > 0 }
+
+  prove every later: Int {
+    if later >= now {
+      @glide.units_at(later) >= min(@glide.units_at(now), @glide.to.units)
+    }
+  } by {
+    never_turns_back(@glide, now, later)
+  }
+
   // The tap comes no closer than this, so only the steps beyond it have to be tried.
   closest = rounded_down(min(@glide.delay_at(now), @glide.to)) - @extra_newer()
   var steps = min(closest, at_most)
-  while steps < at_most and @newest_index(now + steps + 1) < now { steps += 1 }
+  while steps < at_most and @newest_index(now + steps + 1) < now {
+    invariant 0 <= steps <= at_most
+      and every step in now + 1..=now + steps { @newest_read(step) < now }
+
+    steps += 1
+  }
+
   steps
 }
 
 pub fn Tap.reading(self, history: History<T>, step: Int) -> T {
+  proved require @can_read(history, step)
+
   delay = @glide.delay_at(step)
 
   // The sample at the reading point, or else the first one after it.
@@ -73,6 +115,9 @@ pub fn Tap.reading(self, history: History<T>, step: Int) -> T {
 
 // Returns the readings at `count` steps in a row.
 pub fn Tap.readings(self, history: History<T>, first_step: Int, count: Size) -> List<T> {
+  proved require every step in first_step..first_step + count { @can_read(history, step) }
+  claim result.size == count
+
   if count > 0 and @glide.has_arrived(first_step) {
     @resting_readings(history, first_step, count)
   } else {
@@ -82,6 +127,10 @@ pub fn Tap.readings(self, history: History<T>, first_step: Int, count: Size) -> 
 
 // This is faster than one `reading` for each step, since it only looks at the delay once.
 fn Tap.resting_readings(self, history: History<T>, first_step: Int, count: Size) -> List<T> {
+  proved require count > 0 and first_step >= @glide.start + @glide.length
+  proved require @can_read(history, first_step) and @can_read(history, first_step + count - 1)
+  claim result.size == count
+
   delay = @glide.to
   index = first_step - 1 - rounded_down(delay)
   if is_whole(delay) {
@@ -94,4 +143,46 @@ fn Tap.resting_readings(self, history: History<T>, first_step: Int, count: Size)
   history.with_samples(index - blend.older, index + blend.newer + count - 1, samples => {
     List.filled_by(count, i => blend.mix(samples[i..i + width], position))
   })
+}
+
+// Whether the tap stays clear of the future, and only leaves whole delays if it has a blend.
+pub spec fn Tap.is_valid(self) -> Bool {
+  newer = if @blend is some(blend) { blend.newer } else { 1 }
+  shortest = (newer - 1 + Int(@feeds_back)) * units_per_step
+  @glide.to.units >= shortest
+    and @glide.from.units >= shortest
+    and if @blend is none {
+      @glide.length == 0
+        and @glide.to.units % units_per_step == 0
+        and @glide.from.units % units_per_step == 0
+    }
+}
+
+// How many of the latest samples have to be kept for the tap at a step.
+pub spec fn Tap.depth(self, step: Int) -> Int {
+  older = if @blend is some(blend) { blend.older } else { 1 }
+  @glide.units_at(step).ceil_div(units_per_step) + older
+}
+
+// The index of the newest sample that goes into the reading at a step.
+pub spec fn Tap.newest_read(self, step: Int) -> Int {
+  units = @glide.units_at(step)
+  newer = if @blend is some(blend) and units % units_per_step != 0 { blend.newer } else { 1 }
+  step - 2 - units.floor_div(units_per_step) + newer
+}
+
+pub spec fn Tap.can_read(self, history: History<T>, step: Int) -> Bool {
+  @is_valid()
+    and step >= @glide.start
+    and @newest_read(step) < history.pushed
+    and history.reaches(step - @depth(step))
+}
+
+// Whether the tap will find its samples at every step from now on.
+pub spec fn Tap.fits(self, history: History<T>) -> Bool {
+  @is_valid() and 0 <= @glide.start <= history.pushed and every step: Int {
+    if step >= history.pushed {
+      @depth(step) <= history.capacity and history.reaches(step - @depth(step))
+    }
+  }
 }
