@@ -21,9 +21,7 @@ DelayRange is Shown {
 }
 
 pub fn DelayRange.has(self, delay: Delay) -> Bool {
-  claim result
-    == (delay.units >= @shortest * units_per_step
-      and if @longest is some(longest) { delay.units <= longest * units_per_step })
+  claim result == @spans(delay)
 
   rounded_down(delay) >= @shortest and rounded_up(delay) <= (@longest else Int.max_value())
 }
@@ -38,3 +36,8 @@ pub fn gap_to_whole(delay: Delay) -> F64 {
 }
 
 pub fn is_whole(delay: Delay) -> Bool { delay.units % units_per_step == 0 }
+
+pub spec fn DelayRange.spans(self, delay: Delay) -> Bool {
+  delay.units >= @shortest * units_per_step
+    and if @longest is some(longest) { delay.units <= longest * units_per_step }
+}

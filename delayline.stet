@@ -45,6 +45,14 @@ pub fn DelayLine.add_feedback_tap(edit self, name: Str, delay: Delay, take blend
 
 fn DelayLine.add(edit self, name: Str, take tap: Tap<T>) fails Refusal {
   proved require tap.glide == Glide.resting(tap.glide.to)
+  claim succeeds
+    == (not (old @taps).has(name) and (old tap).accepts(old @history, (old tap).glide.to, 0))
+  claim if fails Refusal { reason: :needs_future(range) | :needs_discarded(range), .. } {
+    (old tap).is_exact_range(range, @history, 0)
+  }
+
+  claim if fails { identical(self, old self) } else { identical(@taps.get(name), some(old tap)) }
+  claim @changed_only(name, old self)
 
   if @taps.has(name) { fail Refusal { tap: name, reason: :name_in_use } }
   if tap.objection(@history, tap.glide.to, 0) is some(reason) { fail Refusal { tap: name, reason } }
@@ -54,12 +62,35 @@ fn DelayLine.add(edit self, name: Str, take tap: Tap<T>) fails Refusal {
 
 // Removes a tap. The history stays as long as it was.
 pub fn DelayLine.remove_tap(edit self, name: Str) fails Refusal {
+  claim succeeds == (old @taps).has(name) and not @taps.has(name)
+  claim if fails { identical(self, old self) }
+  claim @changed_only(name, old self)
+
   if @taps.swap_remove(name) is none { fail unknown_tap(name) }
 }
 
 // Moves a tap to a new delay in equal parts, one at each of the next `steps` pushes, and grows the
 // history to fit. It starts from where the tap is now, in place of any glide that's under way.
 pub fn DelayLine.glide(edit self, name: Str, to: Delay, steps: Size) fails Refusal {
+  claim succeeds
+    == ((old @taps).get(name) is some(before) and before.accepts(old @history, to, steps))
+  claim if fails Refusal { reason: :needs_future(range) | :needs_discarded(range), .. } {
+    @taps[name].is_exact_range(range, @history, steps)
+  }
+
+  claim if fails { identical(self, old self) }
+  claim if succeeds {
+    before = (old @taps)[name]
+    after = @taps[name].glide
+    identical(@taps[name], Tap { ..before, glide: after })
+      and after.from.units == before.glide.units_at(@history.pushed)
+      and after.to == to
+      and after.start == @history.pushed
+      and after.length == steps
+  }
+
+  claim @changed_only(name, old self)
+
   edit tap = @taps.get(name) else fail unknown_tap(name)
   if tap.objection(@history, to, steps) is some(reason) { fail Refusal { tap: name, reason } }
   now = @history.pushed
@@ -154,6 +185,10 @@ pub fn DelayLine.history_needed(self) -> Int {
 // Sets how many samples the line keeps. No tap's readings change. A longer history fills up as
 // samples are pushed, and one that's too short is refused in the name of the tap that needs most.
 pub fn DelayLine.resize(edit self, history: Size) fails Refusal {
+  claim fails == (history < (old self).history_needed())
+  claim if fails { identical(self, old self) } else { @history.capacity == history }
+  claim identical(@taps, old @taps) and @history.has_same_input(old @history)
+
   needed = @history_needed()
   for name, tap in @taps {
     if history < needed and tap.history_needed(@history.pushed) == needed {
@@ -194,4 +229,13 @@ spec fn DelayLine.can_read_ahead(self, name: Str, steps: Int) -> Bool {
   now = @history.pushed
   @taps.get(name) is some(tap)
     and every step in now + 1..=now + steps { tap.newest_read(step) < now }
+}
+
+// Whether the other taps, and all that they read from, are as they were.
+spec fn DelayLine.changed_only(self, name: Str, before: DelayLine<T>) -> Bool {
+  @history.has_same_input(before.history)
+    and @history.discarded == before.history.discarded
+    and every other: Text {
+      other == name or identical(@taps.get(other), before.taps.get(other))
+    }
 }

@@ -90,6 +90,10 @@ pub fn History.with_samples<T: Copy + Owned, R: Owned>(
 // Whether nothing has been discarded from this index on.
 pub spec fn History.reaches(self, index: Int) -> Bool { @discarded == 0 or index >= @discarded }
 
+pub spec fn History.has_same_input(self, other: History<T>) -> Bool {
+  identical(@stream, other.stream) and identical(@silence, other.silence)
+}
+
 // What a history that never discarded anything would have at an index.
 pub spec fn sample_of<T: Exact>(stream: [T], silence: T, index: Int) -> T {
   if 0 <= index < stream.size { stream[index] } else { silence }

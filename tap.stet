@@ -21,6 +21,8 @@ fn Tap.shortest(self) -> Int { @extra_newer() + Int(@feeds_back) }
 // The delays that the tap could glide to in this many steps. A slower glide can go further back,
 // since the history gains a sample at each step.
 pub fn Tap.allowed(self, history: History<T>, steps: Size) -> DelayRange {
+  claim @is_exact_range(result, history, steps)
+
   DelayRange {
     shortest: @shortest(),
     longest: if history.discarded == 0 {
@@ -33,6 +35,14 @@ pub fn Tap.allowed(self, history: History<T>, steps: Size) -> DelayRange {
 
 // Returns why the tap can't glide to a delay in this many steps, if it can't.
 pub fn Tap.objection(self, history: History<T>, delay: Delay, steps: Size) -> Reason? {
+  claim (result is none) == @accepts(history, delay, steps)
+  claim if result is some(:needs_future(range) | :needs_discarded(range)) {
+    @is_exact_range(range, history, steps)
+  }
+
+  claim (result is some(:needs_future(_) | :needs_discarded(_)))
+    == not @has_samples_for(history, delay, steps)
+
   range = @allowed(history, steps)
   if rounded_down(delay) < range.shortest { return :needs_future(range) }
   if not range.has(delay) { return :needs_discarded(range) }
@@ -184,5 +194,26 @@ pub spec fn Tap.fits(self, history: History<T>) -> Bool {
     if step >= history.pushed {
       @depth(step) <= history.capacity and history.reaches(step - @depth(step))
     }
+  }
+}
+
+// Whether all that the blend takes at a delay will have been pushed, and not discarded, when the
+// tap gets there in this many steps.
+pub spec fn Tap.has_samples_for(self, history: History<T>, delay: Delay, steps: Int) -> Bool {
+  (older, newer) = if @blend is some(blend) { (blend.older, blend.newer) } else { (1, 1) }
+  last = history.pushed + steps - 1
+  newest = last - delay.units.floor_div(units_per_step) + (newer - 1)
+  oldest = last - delay.units.ceil_div(units_per_step) - (older - 1)
+  (if @feeds_back { newest < last } else { newest <= last }) and history.reaches(oldest)
+}
+
+pub spec fn Tap.accepts(self, history: History<T>, delay: Delay, steps: Int) -> Bool {
+  @has_samples_for(history, delay, steps)
+    and (@blend is not none or (steps == 0 and delay.units % units_per_step == 0))
+}
+
+pub spec fn Tap.is_exact_range(self, range: DelayRange, history: History<T>, steps: Int) -> Bool {
+  every delay: Delay {
+    range.spans(delay) == @has_samples_for(history, delay, steps)
   }
 }
