@@ -1,6 +1,7 @@
 // Ways to make up a value between two samples.
 
-pub type Reach = Size where it >= 1
+// A number of samples on one side of a reading point. Both sides together have to fit in a list.
+pub type Reach = Int where 1 <= it <= 1 << 47
 
 // `mix` is given `older` samples from before the reading point and then `newer` from after it,
 // oldest first. Its second argument says where the point lies between the two samples beside it:

@@ -110,17 +110,28 @@ pub fn DelayLine.glide(edit self, name: Str, to: Delay, steps: Size) fails Refus
 pub fn DelayLine.jump(edit self, name: Str, to: Delay) fails Refusal { @glide(name, to, 0) }
 
 pub fn DelayLine.push(edit self, take sample: T) {
+  claim @advanced_from(old self, [old sample])
+
   @history.push(sample)
   @history.trim()
 }
 
 pub fn DelayLine.push_block(edit self, samples: [T]) {
+  claim @advanced_from(old self, samples)
+
   @history.extend(samples)
   @history.trim()
 }
 
 // Pushes a block of any size. Returns, by each tap's name, what it read after each of the samples.
 pub fn DelayLine.process(edit self, samples: [T]) -> Map<Text, List<T>> {
+  claim @advanced_from(old self, samples)
+  claim every name, tap in @taps {
+    result.get(name) is some(values)
+      and values.size == samples.size
+      and tap.gives(values, @history, old @history.pushed + 1)
+  }
+
   first_step = @history.pushed + 1
   @history.extend(samples)
   var readings = Map<Text, List<T>>()
@@ -134,16 +145,32 @@ pub fn DelayLine.process(edit self, samples: [T]) -> Map<Text, List<T>> {
 
 // Returns what a tap reads now.
 pub fn DelayLine.read(self, name: Str) -> T fails Refusal {
+  claim succeeds == @taps.has(name)
+  claim if succeeds {
+    identical(result, @taps[name].value_at(@history, @history.pushed))
+  }
+
   @tap(name).reading(@history, @history.pushed)
 }
 
 // Returns what a tap will read after the next push. This is never refused for a feedback tap.
 pub fn DelayLine.read_next(self, name: Str) -> T fails Refusal {
+  claim succeeds == @can_read_ahead(name, 1)
+  claim if @taps.get(name) is some(tap) and tap.feeds_back { succeeds }
+  claim if succeeds {
+    identical(result, @taps[name].value_at(@history, @history.pushed + 1))
+  }
+
   @tap_ready_for(name, 1).reading(@history, @history.pushed + 1)
 }
 
 // Returns what a tap will read after each of the next `steps` pushes.
 pub fn DelayLine.read_ahead(self, name: Str, steps: Size) -> List<T> fails Refusal {
+  claim succeeds == @can_read_ahead(name, steps)
+  claim if succeeds {
+    result.size == steps and @taps[name].gives(result, @history, @history.pushed + 1)
+  }
+
   @tap_ready_for(name, steps).readings(@history, @history.pushed + 1, steps)
 }
 
@@ -151,6 +178,14 @@ pub fn DelayLine.read_ahead(self, name: Str, steps: Size) -> List<T> fails Refus
 // 0 only if `at_most` is. A glide changes it, so ask again for each block. During a glide, this
 // can take as long as reading the block that it returns.
 pub fn DelayLine.safe_block(self, at_most: Size = 1 << 56) -> Size {
+  claim result <= at_most and (result > 0 or at_most == 0)
+  claim every name, tap in @taps {
+    if tap.feeds_back { @can_read_ahead(name, result) }
+  }
+
+  claim result == at_most
+    or any name, tap in @taps { tap.feeds_back and not @can_read_ahead(name, result + 1) }
+
   var largest = at_most
   for _, tap in @taps {
     if tap.feeds_back { largest = tap.steps_ahead(@history.pushed, largest) }
@@ -161,11 +196,17 @@ pub fn DelayLine.safe_block(self, at_most: Size = 1 << 56) -> Size {
 
 // Returns the delay that a tap has now.
 pub fn DelayLine.delay(self, name: Str) -> Delay fails Refusal {
+  claim succeeds == @taps.has(name)
+  claim if succeeds { result.units == @taps[name].glide.units_at(@history.pushed) }
+
   @tap(name).glide.delay_at(@history.pushed)
 }
 
 // Returns the delays that a tap could jump to, or could reach by a glide of this many steps.
 pub fn DelayLine.allowed(self, name: Str, steps: Size = 0) -> DelayRange fails Refusal {
+  claim succeeds == @taps.has(name)
+  claim if succeeds { @taps[name].is_exact_range(result, @history, steps) }
+
   @tap(name).allowed(@history, steps)
 }
 
@@ -238,4 +279,14 @@ spec fn DelayLine.changed_only(self, name: Str, before: DelayLine<T>) -> Bool {
     and every other: Text {
       other == name or identical(@taps.get(other), before.taps.get(other))
     }
+}
+
+// Whether this is the line `before` after some more samples. Every way of pushing claims it, and it
+// fixes all that a caller can see.
+spec fn DelayLine.advanced_from(self, before: DelayLine<T>, samples: [T]) -> Bool {
+  identical(@history.stream, before.history.stream + samples)
+    and identical(@history.silence, before.history.silence)
+    and identical(@taps, before.taps)
+    and @history.capacity == before.history.capacity
+    and @history.discarded == max(before.history.discarded, @history.pushed - @history.capacity)
 }

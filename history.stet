@@ -98,3 +98,8 @@ pub spec fn History.has_same_input(self, other: History<T>) -> Bool {
 pub spec fn sample_of<T: Exact>(stream: [T], silence: T, index: Int) -> T {
   if 0 <= index < stream.size { stream[index] } else { silence }
 }
+
+// The same, for each index from `start` up to `end`.
+pub spec fn History.recorded(self, start: Int, end: Int) -> [T] {
+  range_list(start, end).map(i => if 0 <= i < @stream.size { @stream[i] } else { @silence })
+}

@@ -6,7 +6,7 @@ import ./delay {
   Delay, DelayRange, gap_to_whole, is_whole, rounded_down, rounded_up, units_per_step,
 }
 import ./glide { Glide, never_turns_back }
-import ./history { History }
+import ./history { History, sample_of }
 import ./refusal { Reason }
 
 pub data Tap<T: Copy + Owned> { glide: Glide, blend: Blend<T>?, feeds_back: Bool }
@@ -110,6 +110,7 @@ pub fn Tap.steps_ahead(self, now: Int, at_most: Size) -> Size {
 
 pub fn Tap.reading(self, history: History<T>, step: Int) -> T {
   proved require @can_read(history, step)
+  claim identical(result, @value_at(history, step))
 
   delay = @glide.delay_at(step)
 
@@ -126,7 +127,7 @@ pub fn Tap.reading(self, history: History<T>, step: Int) -> T {
 // Returns the readings at `count` steps in a row.
 pub fn Tap.readings(self, history: History<T>, first_step: Int, count: Size) -> List<T> {
   proved require every step in first_step..first_step + count { @can_read(history, step) }
-  claim result.size == count
+  claim result.size == count and @gives(result, history, first_step)
 
   if count > 0 and @glide.has_arrived(first_step) {
     @resting_readings(history, first_step, count)
@@ -139,7 +140,7 @@ pub fn Tap.readings(self, history: History<T>, first_step: Int, count: Size) -> 
 fn Tap.resting_readings(self, history: History<T>, first_step: Int, count: Size) -> List<T> {
   proved require count > 0 and first_step >= @glide.start + @glide.length
   proved require @can_read(history, first_step) and @can_read(history, first_step + count - 1)
-  claim result.size == count
+  claim result.size == count and @gives(result, history, first_step)
 
   delay = @glide.to
   index = first_step - 1 - rounded_down(delay)
@@ -216,4 +217,22 @@ pub spec fn Tap.is_exact_range(self, range: DelayRange, history: History<T>, ste
   every delay: Delay {
     range.spans(delay) == @has_samples_for(history, delay, steps)
   }
+}
+
+// What the tap should read at a step, going by the record of every sample that was ever pushed.
+pub spec fn Tap.value_at(self, history: History<T>, step: Int) -> T {
+  units = @glide.units_at(step)
+  index = step - 1 - units.floor_div(units_per_step)
+  part = units.floor_mod(units_per_step)
+  if @blend is some(blend) and part != 0 {
+    near = history.recorded(index - blend.older, index + blend.newer)
+    return blend.mix(near, F64(units_per_step - part) / F64(units_per_step))
+  }
+
+  sample_of(history.stream, history.silence, index)
+}
+
+// Whether these are the values that the tap should read, at steps in a row.
+pub spec fn Tap.gives(self, values: [T], history: History<T>, first_step: Int) -> Bool {
+  every i, value in values { identical(value, @value_at(history, first_step + i)) }
 }
