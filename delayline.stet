@@ -33,6 +33,10 @@ pub fn DelayLine.new(take silence: T, history: Size = 0) -> DelayLine<T> {
 // Declares a tap, and grows the history to fit it. Without a blend, it can only have whole delays.
 pub fn DelayLine.add_tap(edit self, name: Str, delay: Delay, take blend: Blend<T>? = none)
     fails Refusal {
+  claim if succeeds {
+    @taps[name].rests_at(delay, old blend) and not @taps[name].feeds_back
+  }
+
   @add(name, Tap { glide: Glide.resting(delay), blend, feeds_back: false })
 }
 
@@ -40,6 +44,10 @@ pub fn DelayLine.add_tap(edit self, name: Str, delay: Delay, take blend: Blend<T
 // and is refused any delay that's too short to be read a step ahead.
 pub fn DelayLine.add_feedback_tap(edit self, name: Str, delay: Delay, take blend: Blend<T>? = none)
     fails Refusal {
+  claim if succeeds {
+    @taps[name].rests_at(delay, old blend) and @taps[name].feeds_back
+  }
+
   @add(name, Tap { glide: Glide.resting(delay), blend, feeds_back: true })
 }
 
@@ -59,6 +67,8 @@ fn DelayLine.add(edit self, name: Str, take tap: Tap<T>) fails Refusal {
   @history.grow_to(tap.history_needed(@history.pushed))
   @taps[name] = tap
 }
+
+pub fn DelayLine.has_tap(self, name: Str) -> Bool { @taps.has(name) }
 
 // Removes a tap. The history stays as long as it was.
 pub fn DelayLine.remove_tap(edit self, name: Str) fails Refusal {

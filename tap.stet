@@ -169,6 +169,10 @@ pub spec fn Tap.is_valid(self) -> Bool {
     }
 }
 
+pub spec fn Tap.rests_at(self, delay: Delay, blend: Blend<T>?) -> Bool {
+  @glide.from == delay and @glide.to == delay and identical(@blend, blend)
+}
+
 // How many of the latest samples have to be kept for the tap at a step.
 pub spec fn Tap.depth(self, step: Int) -> Int {
   older = if @blend is some(blend) { blend.older } else { 1 }

@@ -62,7 +62,9 @@ test "a name belongs to one tap until that's removed" {
   line.add_tap("a", 1)
   expect line.add_tap("a", 2) fails Refusal { tap: "a", reason: :name_in_use }
   expect line.read("a") == 8.0
+  expect line.has_tap("a")
   line.remove_tap("a")
+  expect not line.has_tap("a")
   expect line.read("a") fails Refusal { tap: "a", reason: :unknown_tap }
   expect line.remove_tap("a") fails Refusal { tap: "a", reason: :unknown_tap }
   line.add_tap("a", 2)
