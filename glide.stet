@@ -35,6 +35,7 @@ pub spec fn Glide.units_at(self, step: Int) -> Int {
   @from.units + (@to.units - @from.units) * (step - @start) / @length
 }
 
+// A glide only ever moves toward its target.
 pub proof fn never_turns_back(glide: Glide, now: Int, later: Int) {
   require now <= later
 

@@ -5,7 +5,7 @@ import ./blend { Blend }
 import ./delay {
   Delay, DelayRange, gap_to_whole, is_whole, rounded_down, rounded_up, units_per_step,
 }
-import ./glide { Glide, never_turns_back }
+import ./glide { Glide }
 import ./history { History, sample_of }
 import ./refusal { Reason }
 
@@ -59,14 +59,6 @@ pub fn Tap.history_needed(self, step: Int) -> Int {
 
   claim result == @depth(step) or result == @depth(max(step, @glide.start + @glide.length))
 
-  prove every later: Int {
-    if later >= step {
-      @glide.units_at(later) <= max(@glide.units_at(step), @glide.to.units)
-    }
-  } by {
-    never_turns_back(@glide, step, later)
-  }
-
   rounded_up(max(@glide.delay_at(step), @glide.to)) + @extra_older() + 1
 }
 
@@ -87,23 +79,10 @@ pub fn Tap.steps_ahead(self, now: Int, at_most: Size) -> Size {
   claim result == at_most or @newest_read(now + result + 1) >= now
   claim if @feeds_back and at_most > 0 { result > 0 }
 
-  prove every later: Int {
-    if later >= now {
-      @glide.units_at(later) >= min(@glide.units_at(now), @glide.to.units)
-    }
-  } by {
-    never_turns_back(@glide, now, later)
-  }
-
   // The tap comes no closer than this, so only the steps beyond it have to be tried.
   closest = rounded_down(min(@glide.delay_at(now), @glide.to)) - @extra_newer()
   var steps = min(closest, at_most)
-  while steps < at_most and @newest_index(now + steps + 1) < now {
-    invariant 0 <= steps <= at_most
-      and every step in now + 1..=now + steps { @newest_read(step) < now }
-
-    steps += 1
-  }
+  while steps < at_most and @newest_index(now + steps + 1) < now { steps += 1 }
 
   steps
 }
