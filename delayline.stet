@@ -185,8 +185,7 @@ pub fn DelayLine.read_ahead(self, name: Str, steps: Size) -> List<T> fails Refus
 }
 
 // Returns the largest block, up to `at_most`, for which every feedback tap can be read ahead. It's
-// 0 only if `at_most` is. A glide changes it, so ask again for each block. During a glide, this
-// can take as long as reading the block that it returns.
+// 0 only if `at_most` is. A glide changes it, so ask again for each block.
 pub fn DelayLine.safe_block(self, at_most: Size = 1 << 56) -> Size {
   claim result <= at_most and (result > 0 or at_most == 0)
   claim every name, tap in @taps {

@@ -51,3 +51,36 @@ pub proof fn keeps_pace(glide: Glide, limit: Int, step: Int) {
 
   claim glide.units_at(step) <= (limit + step - glide.start) * units_per_step
 }
+
+// Take a floor that rises by one at each step. A glide that's above it at two steps is in between.
+pub proof fn stays_above(glide: Glide, floor: Int, first: Int, step: Int, last: Int) {
+  require glide.start <= first <= step <= last
+  require glide.units_at(first) >= floor * units_per_step
+  require glide.units_at(last) >= (floor + last - first) * units_per_step
+
+  claim glide.units_at(step) >= (floor + step - first) * units_per_step
+
+  // A fast glide pulls away from the floor after `first`, and any other nears it until `last`.
+  distance = glide.to.units - glide.from.units
+  if step >= glide.start + glide.length or distance <= 0 {
+    never_turns_back(glide, step, last)
+  } else {
+    done = step - glide.start
+    shares_keep_pace(distance, glide.length, first - glide.start, done, units_per_step)
+    shares_keep_pace(
+      distance,
+      glide.length,
+      done,
+      min(last - glide.start, glide.length),
+      units_per_step,
+    )
+  }
+}
+
+// Rounding down doesn't change whether equal shares of a distance are above or below a whole rate.
+proof fn shares_keep_pace(distance: Int, length: Int, a: Int, b: Int, rate: Int) {
+  require distance >= 0 and length > 0 and 0 <= a <= b
+
+  spec gain = distance * b / length - distance * a / length
+  claim if distance >= rate * length { gain >= rate * (b - a) } else { gain <= rate * (b - a) }
+}

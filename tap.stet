@@ -5,7 +5,7 @@ import ./blend { Blend }
 import ./delay {
   Delay, DelayRange, gap_to_whole, is_whole, rounded_down, rounded_up, units_per_step,
 }
-import ./glide { Glide }
+import ./glide { Glide, stays_above }
 import ./history { History, sample_of }
 import ./refusal { Reason }
 
@@ -79,12 +79,40 @@ pub fn Tap.steps_ahead(self, now: Int, at_most: Size) -> Size {
   claim result == at_most or @newest_read(now + result + 1) >= now
   claim if @feeds_back and at_most > 0 { result > 0 }
 
-  // The tap comes no closer than this, so only the steps beyond it have to be tried.
-  closest = rounded_down(min(@glide.delay_at(now), @glide.to)) - @extra_newer()
-  var steps = min(closest, at_most)
+  // A whole delay skips the blend, so it may be readable a little past where the blend fits.
+  var steps = @steps_with_room(now, at_most)
   while steps < at_most and @newest_index(now + steps + 1) < now { steps += 1 }
 
   steps
+}
+
+// How many of the steps after `now` leave room for all of the blend's newer samples. A glide is a
+// straight line, so once a step has no room, no later one has, and a binary search finds the last.
+fn Tap.steps_with_room(self, now: Int, at_most: Size) -> Size {
+  proved require now >= @glide.start and @is_valid()
+  claim result <= at_most
+  claim every step in now + 1..=now + result { @newest_read(step) < now }
+
+  var low = if @has_room(now, at_most) { at_most } else { 0 }, high = at_most
+  while high - low > 1 {
+    invariant 0 <= low <= high <= at_most and @has_room(now, low)
+    decreases high - low
+
+    middle = low + (high - low) / 2
+    if @has_room(now, middle) { low = middle } else { high = middle }
+  }
+
+  prove every step in now + 1..=now + low { @newest_read(step) < now } by {
+    stays_above(@glide, @extra_newer(), now, step, now + low)
+  }
+
+  low
+}
+
+fn Tap.has_room(self, now: Int, steps: Int) -> Bool {
+  proved require now >= @glide.start and steps >= 0
+
+  rounded_down(@glide.delay_at(now + steps)) - @extra_newer() >= steps
 }
 
 pub fn Tap.reading(self, history: History<T>, step: Int) -> T {

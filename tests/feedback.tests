@@ -78,3 +78,10 @@ test "a feedback tap can't come so close that it would need the sample it's help
     reason: :needs_future(range),
   }
 }
+
+test "the safe block of a very long glide is found without stepping through it" {
+  var line = DelayLine.new(0.0)
+  line.add_feedback_tap("echo", 2, Blend.cubic())
+  line.glide("echo", to: 9_000_000_002, steps: 9_000_000_000)
+  expect line.safe_block() == 9_000_000_002
+}
