@@ -14,3 +14,13 @@ SPEC.md is a short brief. Each of these was decided here, and the owner may want
 5. A glide never overshoots, and arrives exactly and on time.
 6. Resizing never changes what my taps read, and a call that's refused changes nothing.
 7. However long the line runs, it holds no more than about twice its history.
+
+## Other rules
+- A delay along a glide is rounded to a billionth of a step, toward where the glide began.
+- A new glide or a jump replaces the glide that's under way. A glide of 0 steps is a jump.
+- A tap with no blend can't glide, even if every step would land on a whole delay.
+- A delay can be at most about 9.2 billion steps, which is the largest `Delay`.
+- `nearest` takes the older sample at a tie. `cubic` is Lagrange interpolation, and can overshoot its samples.
+- A tap's name may be any text. Declaring one that's in use is refused.
+- A history that's too short is refused in the name of a tap that needs the most, with the size that would do.
+- Any tap can be read ahead as far as its delay allows, but only feedback taps count toward `safe_block`.
