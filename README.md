@@ -98,6 +98,6 @@ Memory is taken as samples arrive. Between calls the line holds at most twice it
 - Resizing changes no reading. A refused tap, glide or resize changes nothing.
 - Between calls, the line holds at most twice its history.
 
-The proofs are checked for Int and F64 samples and the three built-in blends. The laws that span several calls are in proved.stet.
+The proofs are checked for F64 samples with the three built-in blends, and cover the calls that return. The laws that span several calls are in proved.stet.
 
-Only tested are the built-in blends' arithmetic, other types of sample, blends of your own, the rest of what a refusal says, that the history grows no more than it must, and that `add_tap`, `add_feedback_tap` and `jump` pass on the refusals of the proved code that they call. Most of those are compared with a slow model in tests/model.tests. Overflow and indexes that the compiler didn't prove are checked at run time.
+Only tested are the built-in blends' arithmetic, other types of sample, blends of your own, the rest of what a refusal says, that the history grows no more than it must, and that `add_tap`, `add_feedback_tap` and `jump` pass on the refusals of the proved code that they call. Most of those are compared with a slow model in tests/model.tests. For every type of sample and blend, each read checks at run time that its samples are in the history. Indexes and sums that the compiler didn't prove are checked at run time too.

@@ -52,7 +52,7 @@ pub fn DelayLine.add_feedback_tap(edit self, name: Str, delay: Delay, take blend
 }
 
 fn DelayLine.add(edit self, name: Str, take tap: Tap<T>) fails Refusal {
-  proved require tap.glide == Glide.resting(tap.glide.to)
+  require tap.glide == Glide.resting(tap.glide.to)
   claim succeeds
     == (not (old @taps).has(name) and (old tap).accepts(old @history, (old tap).glide.to, 0))
   claim if fails Refusal { reason: :needs_future(range) | :needs_discarded(range), .. } {
@@ -146,6 +146,7 @@ pub fn DelayLine.process(edit self, samples: [T]) -> Map<Text, List<T>> {
   @history.extend(samples)
   var readings = Map<Text, List<T>>()
   for name, tap in @taps {
+    prove @history.reaches(first_step - tap.depth(first_step))
     readings[name] = tap.readings(@history, first_step, samples.size)
   }
 

@@ -13,7 +13,7 @@ pub fn Glide.has_arrived(self, step: Int) -> Bool { step - @start >= @length }
 
 // A delay along the way is rounded toward `from`.
 pub fn Glide.delay_at(self, step: Int) -> Delay {
-  proved require step >= @start
+  require step >= @start
   claim result.units == @units_at(step)
 
   // It never overshoots, and it starts and arrives on time.

@@ -64,9 +64,9 @@ pub fn History.resize(edit self, capacity: Size) {
 pub fn History.kept(self) -> Int { @pushed - @discarded }
 
 pub fn History.sample(self, index: Int) -> T {
-  proved require index < @pushed and @reaches(index)
   claim identical(result, sample_of(@stream, @silence, index))
 
+  @check_kept(index, index + 1)
   if index < 0 { @silence } else { @buffer[index - (@pushed - @buffer.size)] }
 }
 
@@ -77,14 +77,21 @@ pub fn History.with_samples<T: Copy + Owned, R: Owned>(
   end: Int,
   use: fn([T]) -> R,
 ) -> R {
-  proved require start <= end <= @pushed and @reaches(start)
-
+  @check_kept(start, end)
   if start < 0 {
     return use(List.filled_by(end - start, i => @sample(start + i)))
   }
 
   offset = @pushed - @buffer.size
   use(@buffer[start - offset..end - offset])
+}
+
+// This isn't a `require` on its callers, since proved.stet's claim that they're never asked for
+// such samples would then hold trivially. A `proved require` would have to be proved again in each
+// program that imports the package, for its own samples and blends.
+fn History.check_kept(self, start: Int, end: Int) {
+  if end > @pushed { panic("a tap never reads a future sample") }
+  if @discarded > 0 and start < @discarded { panic("a tap never reads a discarded sample") }
 }
 
 // Whether nothing has been discarded from this index on.

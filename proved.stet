@@ -1,6 +1,7 @@
-// Laws about several calls, stated with only what a user can call. This file is only here for its
-// proofs. Each function makes the calls, and claims that the law held.
+// Laws about several calls. This file is only here for its proofs. Each function makes the calls,
+// and claims that the law held.
 import ./delayline { Blend, Delay, DelayLine }
+import ./history { History }
 
 // A tap with a whole delay can always be declared on a new line, and reads exactly the sample that
 // was pushed that many steps ago.
@@ -11,6 +12,26 @@ pub fn whole_delay_is_exact(silence: Int, steps: u32, samples: [Int]) -> Int {
   line.add_tap("lag", Delay(steps))
   line.push_block(samples)
   line.read("lag")
+}
+
+// No way of reading asks the history for a future or a discarded sample.
+pub fn reads_stay_in_history(edit line: DelayLine<F64>, name: Str, steps: Size, block: [F64]) {
+  claim before History<F64>.sample(history, index) {
+    index < history.pushed and history.reaches(index)
+  }
+
+  claim before History<F64>.with_samples<F64>(history, start, end, _) {
+    end <= history.pushed and history.reaches(start)
+  }
+
+  claim before History<F64>.with_samples<List<F64>>(history, start, end, _) {
+    end <= history.pushed and history.reaches(start)
+  }
+
+  _ = line.read(name) catch _ {}
+  _ = line.read_next(name) catch _ {}
+  _ = line.read_ahead(name, steps) catch _ {}
+  _ = line.process(block)
 }
 
 // Cutting a block in two, anywhere, changes no reading.

@@ -18,6 +18,8 @@ fn Tap.extra_newer(self) -> Int { (@blend?.newer else 1) - 1 }
 // A feedback tap is read before its step's sample is pushed, so it has to stay a step further back.
 fn Tap.shortest(self) -> Int { @extra_newer() + Int(@feeds_back) }
 
+fn Tap.is_clear_of_future(self) -> Bool { rounded_down(min(@glide.from, @glide.to)) >= @shortest() }
+
 // The delays that the tap could glide to in this many steps. A slower glide can go further back,
 // since the history gains a sample at each step.
 pub fn Tap.allowed(self, history: History<T>, steps: Size) -> DelayRange {
@@ -52,7 +54,6 @@ pub fn Tap.objection(self, history: History<T>, delay: Delay, steps: Size) -> Re
 
 // The history that the tap needs from this step on.
 pub fn Tap.history_needed(self, step: Int) -> Int {
-  proved require step >= @glide.start
   claim every later: Int {
     if later >= step { @depth(later) <= result }
   }
@@ -64,7 +65,6 @@ pub fn Tap.history_needed(self, step: Int) -> Int {
 
 // The index of the newest sample that the reading at a step is made from.
 fn Tap.newest_index(self, step: Int) -> Int {
-  proved require step >= @glide.start
   claim result == @newest_read(step)
 
   delay = @glide.delay_at(step)
@@ -73,7 +73,7 @@ fn Tap.newest_index(self, step: Int) -> Int {
 
 // How many of the steps after `now` can be read from the samples that were pushed by then.
 pub fn Tap.steps_ahead(self, now: Int, at_most: Size) -> Size {
-  proved require now >= @glide.start and @is_valid()
+  require now >= @glide.start and @is_clear_of_future()
   claim result <= at_most
   claim every step in now + 1..=now + result { @newest_read(step) < now }
   claim result == at_most or @newest_read(now + result + 1) >= now
@@ -89,7 +89,7 @@ pub fn Tap.steps_ahead(self, now: Int, at_most: Size) -> Size {
 // How many of the steps after `now` leave room for all of the blend's newer samples. A glide is a
 // straight line, so once a step has no room, no later one has, and a binary search finds the last.
 fn Tap.steps_with_room(self, now: Int, at_most: Size) -> Size {
-  proved require now >= @glide.start and @is_valid()
+  require now >= @glide.start and @is_clear_of_future()
   claim result <= at_most
   claim every step in now + 1..=now + result { @newest_read(step) < now }
 
@@ -110,13 +110,10 @@ fn Tap.steps_with_room(self, now: Int, at_most: Size) -> Size {
 }
 
 fn Tap.has_room(self, now: Int, steps: Int) -> Bool {
-  proved require now >= @glide.start and steps >= 0
-
   rounded_down(@glide.delay_at(now + steps)) - @extra_newer() >= steps
 }
 
 pub fn Tap.reading(self, history: History<T>, step: Int) -> T {
-  proved require @can_read(history, step)
   claim identical(result, @value_at(history, step))
 
   delay = @glide.delay_at(step)
@@ -133,7 +130,6 @@ pub fn Tap.reading(self, history: History<T>, step: Int) -> T {
 
 // Returns the readings at `count` steps in a row.
 pub fn Tap.readings(self, history: History<T>, first_step: Int, count: Size) -> List<T> {
-  proved require every step in first_step..first_step + count { @can_read(history, step) }
   claim result.size == count and @gives(result, history, first_step)
 
   if count > 0 and @glide.has_arrived(first_step) {
@@ -145,8 +141,7 @@ pub fn Tap.readings(self, history: History<T>, first_step: Int, count: Size) -> 
 
 // This is faster than one `reading` for each step, since it only looks at the delay once.
 fn Tap.resting_readings(self, history: History<T>, first_step: Int, count: Size) -> List<T> {
-  proved require count > 0 and first_step >= @glide.start + @glide.length
-  proved require @can_read(history, first_step) and @can_read(history, first_step + count - 1)
+  require count > 0 and @glide.has_arrived(first_step)
   claim result.size == count and @gives(result, history, first_step)
 
   delay = @glide.to
