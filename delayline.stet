@@ -21,6 +21,12 @@ pub type Reason = refusal.Reason
 pub type DelayLine<T: Copy + Owned> { history: History<T>, taps: Map<Text, Tap<T>> }
   // No tap will ever need a future or a discarded sample.
   claim every _, tap in @taps { tap.fits(@history) }
+
+  // This follows from that, but the proof about a block's first reading needs it spelled out.
+  claim every _, tap in @taps {
+    @history.reaches(@history.pushed + 1 - tap.depth(@history.pushed + 1))
+  }
+
   claim @history.kept() <= @history.capacity and @history.buffer.size <= 2 * @history.capacity
 
 // Makes a line with no taps. A tap reads `silence` where it reaches back past the first push.
@@ -146,7 +152,6 @@ pub fn DelayLine.process(edit self, samples: [T]) -> Map<Text, List<T>> {
   @history.extend(samples)
   var readings = Map<Text, List<T>>()
   for name, tap in @taps {
-    prove @history.reaches(first_step - tap.depth(first_step))
     readings[name] = tap.readings(@history, first_step, samples.size)
   }
 

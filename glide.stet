@@ -63,6 +63,7 @@ pub proof fn stays_above(glide: Glide, floor: Int, first: Int, step: Int, last: 
   // A fast glide pulls away from the floor after `first`, and any other nears it until `last`.
   distance = glide.to.units - glide.from.units
   if step >= glide.start + glide.length or distance <= 0 {
+    // The delay is no longer growing, so it is at least what it will be at `last`.
     never_turns_back(glide, step, last)
   } else {
     done = step - glide.start
