@@ -7,7 +7,7 @@ pub module
 import ./blend
 import ./delay
 import ./glide { Glide, keeps_pace }
-import ./history { History }
+import ./history { History, logged }
 import ./refusal
 import ./tap { Tap }
 
@@ -299,7 +299,7 @@ spec fn DelayLine.changed_only(self, name: Str, before: DelayLine<T>) -> Bool {
 // Whether this is the line `before` after some more samples. Every way of pushing claims it, and it
 // fixes all that a caller can see.
 spec fn DelayLine.advanced_from(self, before: DelayLine<T>, samples: [T]) -> Bool {
-  identical(@history.stream, before.history.stream + samples)
+  identical(@history.stream, before.history.stream + logged(samples))
     and identical(@history.silence, before.history.silence)
     and identical(@taps, before.taps)
     and @history.capacity == before.history.capacity

@@ -5,6 +5,10 @@
 // a century to reach it.
 type Count = Int where 0 <= it <= 1 << 62
 
+// A sample in the proofs' record of all that was pushed. A bare text or list in a `ProofOnly` could
+// be of any size, but inside one of the code's own types it's known to be one that code can hold.
+pub data Logged<T> { sample: T }
+
 // The buffer is a list that slides, and not a ring, so that a blend's neighbors and a block's
 // samples are always one slice. It may begin with samples that count as discarded. How many depends
 // on how the input was divided into blocks, so nothing may read them.
@@ -14,11 +18,13 @@ pub type History<T: Copy + Owned> {
   pub readonly pushed: Count,
   pub readonly discarded: Int,
   pub readonly buffer: List<T>,
-  pub readonly stream: ProofOnly<List<T>>,
+  pub readonly stream: ProofOnly<List<Logged<T>>>,
 }
   claim @capacity >= 0 and 0 <= @discarded <= @pushed and @pushed == @stream.size
   claim @pushed - @discarded <= @buffer.size <= @pushed
-  claim every i in 0..@buffer.size { identical(@buffer[i], @stream[@pushed - @buffer.size + i]) }
+  claim every i in 0..@buffer.size {
+    identical(@buffer[i], @stream[@pushed - @buffer.size + i].sample)
+  }
 
 pub fn History.new(take silence: T, capacity: Size) -> History<T> {
   History { silence, capacity, pushed: 0, discarded: 0, buffer: [], stream: proof_only([]) }
@@ -26,14 +32,14 @@ pub fn History.new(take silence: T, capacity: Size) -> History<T> {
 
 // Adds a sample, and discards nothing until `trim` is called.
 pub fn History.push(edit self, take sample: T) {
-  @stream = proof_only(@stream + [sample])
+  @stream = proof_only(@stream + [Logged { sample }])
   @pushed += 1
   @buffer.push(sample)
 }
 
 // Adds samples, and discards nothing until `trim` is called.
 pub fn History.extend(edit self, samples: [T]) {
-  @stream = proof_only(@stream + samples)
+  @stream = proof_only(@stream + logged(samples))
   @pushed += samples.size
   @buffer.extend(samples)
 }
@@ -64,7 +70,7 @@ pub fn History.resize(edit self, capacity: Size) {
 pub fn History.kept(self) -> Int { @pushed - @discarded }
 
 pub fn History.sample(self, index: Int) -> T {
-  claim identical(result, sample_of(@stream, @silence, index))
+  claim identical(result, @recorded_at(index))
 
   @check_kept(index, index + 1)
   if index < 0 { @silence } else { @buffer[index - (@pushed - @buffer.size)] }
@@ -102,11 +108,15 @@ pub spec fn History.has_same_input(self, other: History<T>) -> Bool {
 }
 
 // What a history that never discarded anything would have at an index.
-pub spec fn sample_of<T: Exact>(stream: [T], silence: T, index: Int) -> T {
-  if 0 <= index < stream.size { stream[index] } else { silence }
+pub spec fn History.recorded_at(self, index: Int) -> T {
+  if 0 <= index < @stream.size { @stream[index].sample } else { @silence }
 }
 
 // The same, for each index from `start` up to `end`.
 pub spec fn History.recorded(self, start: Int, end: Int) -> [T] {
-  range_list(start, end).map(i => if 0 <= i < @stream.size { @stream[i] } else { @silence })
+  range_list(start, end).map(i => if 0 <= i < @stream.size { @stream[i].sample } else { @silence })
+}
+
+pub spec fn logged<T: Copy + Owned>(samples: [T]) -> [Logged<T>] {
+  samples.map(sample => Logged { sample })
 }

@@ -6,7 +6,7 @@ import ./delay {
   Delay, DelayRange, gap_to_whole, is_whole, rounded_down, rounded_up, units_per_step,
 }
 import ./glide { Glide, stays_above }
-import ./history { History, sample_of }
+import ./history { History }
 import ./refusal { Reason }
 
 pub data Tap<T: Copy + Owned> { glide: Glide, blend: Blend<T>?, feeds_back: Bool }
@@ -235,7 +235,7 @@ pub spec fn Tap.value_at(self, history: History<T>, step: Int) -> T {
     return blend.mix(near, F64(units_per_step - part) / F64(units_per_step))
   }
 
-  sample_of(history.stream, history.silence, index)
+  history.recorded_at(index)
 }
 
 // Whether these are the values that the tap should read, at steps in a row.
