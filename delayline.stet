@@ -39,9 +39,11 @@ pub fn DelayLine.new(take silence: T, history: Size = 0) -> DelayLine<T> {
 // Declares a tap, and grows the history to fit it. Without a blend, it can only have whole delays.
 pub fn DelayLine.add_tap(edit self, name: Str, delay: Delay, take blend: Blend<T>? = none)
     fails Refusal {
-  claim if succeeds {
-    @taps[name].rests_at(delay, old blend) and not @taps[name].feeds_back
-  }
+  spec asked = Tap<T>.declared(delay, old blend, feeds_back: false)
+
+  claim succeeds == (old self).can_add(name, asked)
+  claim if fails Refusal(refusal) { @refuses_to_add(name, asked, refusal) }
+  claim if fails { identical(self, old self) } else { @has_placed(name, asked, old self) }
 
   @add(name, Tap { glide: Glide.resting(delay), blend, feeds_back: false })
 }
@@ -50,23 +52,20 @@ pub fn DelayLine.add_tap(edit self, name: Str, delay: Delay, take blend: Blend<T
 // and is refused any delay that's too short to be read a step ahead.
 pub fn DelayLine.add_feedback_tap(edit self, name: Str, delay: Delay, take blend: Blend<T>? = none)
     fails Refusal {
-  claim if succeeds {
-    @taps[name].rests_at(delay, old blend) and @taps[name].feeds_back
-  }
+  spec asked = Tap<T>.declared(delay, old blend, feeds_back: true)
+
+  claim succeeds == (old self).can_add(name, asked)
+  claim if fails Refusal(refusal) { @refuses_to_add(name, asked, refusal) }
+  claim if fails { identical(self, old self) } else { @has_placed(name, asked, old self) }
 
   @add(name, Tap { glide: Glide.resting(delay), blend, feeds_back: true })
 }
 
 fn DelayLine.add(edit self, name: Str, take tap: Tap<T>) fails Refusal {
   require tap.glide == Glide.resting(tap.glide.to)
-  claim succeeds
-    == (not (old @taps).has(name) and (old tap).accepts(old @history, (old tap).glide.to, 0))
-  claim if fails Refusal { reason: :needs_future(range) | :needs_discarded(range), .. } {
-    (old tap).is_exact_range(range, @history, 0)
-  }
-
-  claim if fails { identical(self, old self) } else { identical(@taps.get(name), some(old tap)) }
-  claim @changed_only(name, old self)
+  claim succeeds == (old self).can_add(name, old tap)
+  claim if fails Refusal(refusal) { @refuses_to_add(name, old tap, refusal) }
+  claim if fails { identical(self, old self) } else { @has_placed(name, old tap, old self) }
 
   if @taps.has(name) { fail Refusal { tap: name, reason: :name_in_use } }
   if tap.objection(@history, tap.glide.to, 0) is some(reason) { fail Refusal { tap: name, reason } }
@@ -79,6 +78,7 @@ pub fn DelayLine.has_tap(self, name: Str) -> Bool { @taps.has(name) }
 // Removes a tap. The history stays as long as it was.
 pub fn DelayLine.remove_tap(edit self, name: Str) fails Refusal {
   claim succeeds == (old @taps).has(name) and not @taps.has(name)
+  claim if fails Refusal { tap, reason } { tap == name and reason is :unknown_tap }
   claim if fails { identical(self, old self) }
   claim @changed_only(name, old self)
 
@@ -88,24 +88,9 @@ pub fn DelayLine.remove_tap(edit self, name: Str) fails Refusal {
 // Moves a tap to a new delay in equal parts, one at each of the next `steps` pushes, and grows the
 // history to fit. It starts from where the tap is now, in place of any glide that's under way.
 pub fn DelayLine.glide(edit self, name: Str, to: Delay, steps: Size) fails Refusal {
-  claim succeeds
-    == ((old @taps).get(name) is some(before) and before.accepts(old @history, to, steps))
-  claim if fails Refusal { reason: :needs_future(range) | :needs_discarded(range), .. } {
-    @taps[name].is_exact_range(range, @history, steps)
-  }
-
-  claim if fails { identical(self, old self) }
-  claim if succeeds {
-    before = (old @taps)[name]
-    after = @taps[name].glide
-    identical(@taps[name], Tap { ..before, glide: after })
-      and after.from.units == before.glide.units_at(@history.pushed)
-      and after.to == to
-      and after.start == @history.pushed
-      and after.length == steps
-  }
-
-  claim @changed_only(name, old self)
+  claim succeeds == (old self).can_move(name, to, steps)
+  claim if fails Refusal(refusal) { @refuses_to_move(name, to, steps, refusal) }
+  claim if fails { identical(self, old self) } else { @has_moved(name, to, steps, old self) }
 
   edit tap = @taps.get(name) else fail unknown_tap(name)
   if tap.objection(@history, to, steps) is some(reason) { fail Refusal { tap: name, reason } }
@@ -123,7 +108,14 @@ pub fn DelayLine.glide(edit self, name: Str, to: Delay, steps: Size) fails Refus
 }
 
 // Moves a tap to a new delay at once. Unlike a glide, this needs no blend.
-pub fn DelayLine.jump(edit self, name: Str, to: Delay) fails Refusal { @glide(name, to, 0) }
+pub fn DelayLine.jump(edit self, name: Str, to: Delay) fails Refusal {
+  claim succeeds == (old self).can_move(name, to, 0)
+  claim if fails Refusal(refusal) { @refuses_to_move(name, to, 0, refusal) }
+  claim if fails { identical(self, old self) } else { @has_moved(name, to, 0, old self) }
+  claim if succeeds { @taps[name].glide.units_at(@history.pushed) == to.units }
+
+  @glide(name, to, 0)
+}
 
 pub fn DelayLine.push(edit self, take sample: T) {
   claim @advanced_from(old self, [old sample])
@@ -285,6 +277,50 @@ spec fn DelayLine.can_read_ahead(self, name: Str, steps: Int) -> Bool {
   now = @history.pushed
   @taps.get(name) is some(tap)
     and every step in now + 1..=now + steps { tap.newest_read(step) < now }
+}
+
+spec fn DelayLine.can_add(self, name: Str, tap: Tap<T>) -> Bool {
+  not @taps.has(name) and tap.accepts(@history, tap.glide.to, 0)
+}
+
+spec fn DelayLine.can_move(self, name: Str, to: Delay, steps: Int) -> Bool {
+  @taps.get(name) is some(tap) and tap.accepts(@history, to, steps)
+}
+
+// Whether this is the right refusal for a tap that can't be added.
+spec fn DelayLine.refuses_to_add(self, name: Str, tap: Tap<T>, refusal: Refusal) -> Bool {
+  if refusal.tap != name { return false }
+  if @taps.has(name) { return refusal.reason is :name_in_use }
+  tap.is_refused_for(refusal.reason, @history, tap.glide.to, 0)
+}
+
+// Whether this is the right refusal for a glide or a jump that can't be made.
+spec fn DelayLine.refuses_to_move(
+  self,
+  name: Str,
+  to: Delay,
+  steps: Int,
+  refusal: Refusal,
+) -> Bool {
+  if refusal.tap != name { return false }
+  tap = @taps.get(name) else return refusal.reason is :unknown_tap
+  tap.is_refused_for(refusal.reason, @history, to, steps)
+}
+
+// Whether this is the line `before` with a tap under this name.
+spec fn DelayLine.has_placed(self, name: Str, tap: Tap<T>, before: DelayLine<T>) -> Bool {
+  identical(@taps.get(name), some(tap)) and @changed_only(name, before)
+}
+
+// Whether this is the line `before` with one tap on its way from where it was to a new delay.
+spec fn DelayLine.has_moved(self, name: Str, to: Delay, steps: Int, before: DelayLine<T>) -> Bool {
+  tap = before.taps.get(name) else return false
+  path = @taps.get(name)?.glide else return false
+  @has_placed(name, Tap { ..tap, glide: path }, before)
+    and path.from.units == tap.glide.units_at(@history.pushed)
+    and path.to == to
+    and path.start == @history.pushed
+    and path.length == steps
 }
 
 // Whether the other taps, and all that they read from, are as they were.

@@ -38,12 +38,7 @@ pub fn Tap.allowed(self, history: History<T>, steps: Size) -> DelayRange {
 // Returns why the tap can't glide to a delay in this many steps, if it can't.
 pub fn Tap.objection(self, history: History<T>, delay: Delay, steps: Size) -> Reason? {
   claim (result is none) == @accepts(history, delay, steps)
-  claim if result is some(:needs_future(range) | :needs_discarded(range)) {
-    @is_exact_range(range, history, steps)
-  }
-
-  claim (result is some(:needs_future(_) | :needs_discarded(_)))
-    == not @has_samples_for(history, delay, steps)
+  claim if result is some(reason) { @is_refused_for(reason, history, delay, steps) }
 
   range = @allowed(history, steps)
   if rounded_down(delay) < range.shortest { return :needs_future(range) }
@@ -171,8 +166,9 @@ pub spec fn Tap.is_valid(self) -> Bool {
     }
 }
 
-pub spec fn Tap.rests_at(self, delay: Delay, blend: Blend<T>?) -> Bool {
-  @glide.from == delay and @glide.to == delay and identical(@blend, blend)
+// The tap that a caller asks for, which rests at its delay.
+pub spec fn Tap.declared(delay: Delay, blend: Blend<T>?, feeds_back: Bool) -> Tap<T> {
+  Tap { glide: Glide { from: delay, to: delay, start: 0, length: 0 }, blend, feeds_back }
 }
 
 // How many of the latest samples have to be kept for the tap at a step.
@@ -204,19 +200,44 @@ pub spec fn Tap.fits(self, history: History<T>) -> Bool {
   }
 }
 
-// Whether all that the blend takes at a delay will have been pushed, and not discarded, when the
-// tap gets there in this many steps.
-pub spec fn Tap.has_samples_for(self, history: History<T>, delay: Delay, steps: Int) -> Bool {
-  (older, newer) = if @blend is some(blend) { (blend.older, blend.newer) } else { (1, 1) }
-  last = history.pushed + steps - 1
-  newest = last - delay.units.floor_div(units_per_step) + (newer - 1)
-  oldest = last - delay.units.ceil_div(units_per_step) - (older - 1)
-  (if @feeds_back { newest < last } else { newest <= last }) and history.reaches(oldest)
+// Whether the blend would take a sample at this delay before it has been pushed.
+spec fn Tap.needs_future(self, delay: Delay) -> Bool {
+  newer = if @blend is some(blend) { blend.newer } else { 1 }
+  newest_age = delay.units.floor_div(units_per_step) - (newer - 1)
+  if @feeds_back { newest_age <= 0 } else { newest_age < 0 }
+}
+
+// Whether the blend would take a discarded sample when the tap got to a delay in this many steps.
+spec fn Tap.needs_discarded(self, history: History<T>, delay: Delay, steps: Int) -> Bool {
+  older = if @blend is some(blend) { blend.older } else { 1 }
+  oldest_age = delay.units.ceil_div(units_per_step) + (older - 1)
+  not history.reaches(history.pushed + steps - 1 - oldest_age)
+}
+
+spec fn Tap.has_samples_for(self, history: History<T>, delay: Delay, steps: Int) -> Bool {
+  not @needs_future(delay) and not @needs_discarded(history, delay, steps)
 }
 
 pub spec fn Tap.accepts(self, history: History<T>, delay: Delay, steps: Int) -> Bool {
   @has_samples_for(history, delay, steps)
     and (@blend is not none or (steps == 0 and delay.units % units_per_step == 0))
+}
+
+// Whether this is the reason to give for refusing a delay. If several apply, it's the first here.
+pub spec fn Tap.is_refused_for(
+  self,
+  reason: Reason,
+  history: History<T>,
+  delay: Delay,
+  steps: Int,
+) -> Bool {
+  if @needs_future(delay) {
+    reason is :needs_future(range) and @is_exact_range(range, history, steps)
+  } else if @needs_discarded(history, delay, steps) {
+    reason is :needs_discarded(range) and @is_exact_range(range, history, steps)
+  } else {
+    reason is :needs_blend
+  }
 }
 
 pub spec fn Tap.is_exact_range(self, range: DelayRange, history: History<T>, steps: Int) -> Bool {

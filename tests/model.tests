@@ -124,8 +124,14 @@ fn add_tap(edit line: DelayLine<Text>, edit model: Model, name: Str, edit rng: r
 
 fn glide(edit line: DelayLine<Text>, edit model: Model, name: Str, edit rng: random.Rng) {
   to = any_delay(edit rng)
-  steps = rng.below(12)
-  reason = reason_refused(() => line.glide(name, Delay.units(to), steps))
+  is_jump = rng.below(4) == 0
+  steps = if is_jump { 0 } else { rng.below(12) }
+  reason = reason_refused(() => if is_jump {
+    line.jump(name, Delay.units(to))
+  } else {
+    line.glide(name, Delay.units(to), steps)
+  })
+
   tap = copy model.taps.get(name)
   expect reason
     == if tap is some(found) { model.place(name, found, to, steps) } else { :unknown_tap }
