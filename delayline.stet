@@ -33,6 +33,9 @@ pub type DelayLine<T: Copy + Owned> { history: History<T>, taps: Map<Text, Tap<T
 // The history grows to fit the taps, so `history` only matters for those that will be added or
 // lengthened once the line is running.
 pub fn DelayLine.new(take silence: T, history: Size = 0) -> DelayLine<T> {
+  claim result.taps.is_empty() and result.history.pushed == 0
+  claim result.history.capacity == history and identical(result.history.silence, old silence)
+
   DelayLine { history: History.new(silence, history), taps: Map() }
 }
 
@@ -80,7 +83,7 @@ pub fn DelayLine.remove_tap(edit self, name: Str) fails Refusal {
   claim succeeds == (old @taps).has(name) and not @taps.has(name)
   claim if fails Refusal { tap, reason } { tap == name and reason is :unknown_tap }
   claim if fails { identical(self, old self) }
-  claim @changed_only(name, old self)
+  claim @changed_only(name, old self) and @history.capacity == old @history.capacity
 
   if @taps.swap_remove(name) is none { fail unknown_tap(name) }
 }
@@ -222,8 +225,8 @@ pub fn DelayLine.history_size(self) -> Int { @history.capacity }
 
 // The smallest history that fits every tap, for the rest of its glide and after.
 pub fn DelayLine.history_needed(self) -> Int {
-  claim every _, tap in @taps { tap.history_needed(@history.pushed) <= result }
-  claim result == 0 or any _, tap in @taps { tap.history_needed(@history.pushed) == result }
+  claim every _, tap in @taps { tap.greatest_depth(@history.pushed) <= result }
+  claim result == 0 or any _, tap in @taps { tap.greatest_depth(@history.pushed) == result }
 
   var needed = 0
   for _, tap in @taps { needed = max(needed, tap.history_needed(@history.pushed)) }
@@ -233,9 +236,18 @@ pub fn DelayLine.history_needed(self) -> Int {
 // Sets how many samples the line keeps. No tap's readings change. A longer history fills up as
 // samples are pushed, and one that's too short is refused in the name of the tap that needs most.
 pub fn DelayLine.resize(edit self, history: Size) fails Refusal {
-  claim fails == (history < (old self).history_needed())
+  claim succeeds == every _, tap in @taps { tap.greatest_depth(@history.pushed) <= history }
+  claim if fails Refusal { tap: name, reason } {
+    reason is :needs_history(size)
+      and size == @taps[name].greatest_depth(@history.pushed)
+      and every _, tap in @taps { tap.greatest_depth(@history.pushed) <= size }
+  }
+
   claim if fails { identical(self, old self) } else { @history.capacity == history }
   claim identical(@taps, old @taps) and @history.has_same_input(old @history)
+
+  // It discards only what no longer fits.
+  claim @history.kept() == min((old @history).kept(), @history.capacity)
 
   needed = @history_needed()
   for name, tap in @taps {
@@ -307,9 +319,12 @@ spec fn DelayLine.refuses_to_move(
   tap.is_refused_for(refusal.reason, @history, to, steps)
 }
 
-// Whether this is the line `before` with a tap under this name.
+// Whether this is the line `before` with a tap under this name, and with a history that has grown
+// just enough to fit it.
 spec fn DelayLine.has_placed(self, name: Str, tap: Tap<T>, before: DelayLine<T>) -> Bool {
-  identical(@taps.get(name), some(tap)) and @changed_only(name, before)
+  identical(@taps.get(name), some(tap))
+    and @changed_only(name, before)
+    and @history.capacity == max(before.history.capacity, tap.greatest_depth(@history.pushed))
 }
 
 // Whether this is the line `before` with one tap on its way from where it was to a new delay.

@@ -14,6 +14,17 @@ pub fn whole_delay_is_exact(silence: Int, steps: u32, samples: [Int]) -> Int {
   line.read("lag")
 }
 
+// A whole delay takes a history of one sample more than itself, which stays when the tap has gone.
+pub fn history_after_a_tap(history: Size, steps: u32) -> Int {
+  claim succeeds and result == max(history, steps + 1)
+
+  var line = DelayLine.new(0.0, history)
+  line.add_tap("lag", Delay(steps))
+  line.jump("lag", to: 0)
+  line.remove_tap("lag")
+  line.history_size()
+}
+
 // No way of reading asks the history for a future or a discarded sample.
 pub fn reads_stay_in_history(edit line: DelayLine<F64>, name: Str, steps: Size, block: [F64]) {
   claim before History<F64>.sample(history, index) {

@@ -49,11 +49,7 @@ pub fn Tap.objection(self, history: History<T>, delay: Delay, steps: Size) -> Re
 
 // The history that the tap needs from this step on.
 pub fn Tap.history_needed(self, step: Int) -> Int {
-  claim every later: Int {
-    if later >= step { @depth(later) <= result }
-  }
-
-  claim result == @depth(step) or result == @depth(max(step, @glide.start + @glide.length))
+  claim result == @greatest_depth(step)
 
   rounded_up(max(@glide.delay_at(step), @glide.to)) + @extra_older() + 1
 }
@@ -175,6 +171,15 @@ pub spec fn Tap.declared(delay: Delay, blend: Blend<T>?, feeds_back: Bool) -> Ta
 pub spec fn Tap.depth(self, step: Int) -> Int {
   older = if @blend is some(blend) { blend.older } else { 1 }
   @glide.units_at(step).ceil_div(units_per_step) + older
+}
+
+// The most samples that have to be kept for the tap, at this step or any later one.
+pub spec fn Tap.greatest_depth(self, step: Int) -> Int {
+  claim every later: Int {
+    if later >= step { @depth(later) <= result }
+  }
+
+  max(@depth(step), @depth(max(step, @glide.start + @glide.length)))
 }
 
 // The index of the newest sample that goes into the reading at a step.
