@@ -157,6 +157,7 @@ pub fn DelayLine.process(edit self, samples: [T]) -> Map<Text, List<T>> {
 // Returns what a tap reads now.
 pub fn DelayLine.read(self, name: Str) -> T fails Refusal {
   claim succeeds == @taps.has(name)
+  claim if fails Refusal { tap, reason } { tap == name and reason is :unknown_tap }
   claim if succeeds {
     identical(result, @taps[name].value_at(@history, @history.pushed))
   }
@@ -167,6 +168,7 @@ pub fn DelayLine.read(self, name: Str) -> T fails Refusal {
 // Returns what a tap will read after the next push. This is never refused for a feedback tap.
 pub fn DelayLine.read_next(self, name: Str) -> T fails Refusal {
   claim succeeds == @can_read_ahead(name, 1)
+  claim if fails Refusal(refusal) { @refuses_to_read_ahead(name, refusal) }
   claim if @taps.get(name) is some(tap) and tap.feeds_back { succeeds }
   claim if succeeds {
     identical(result, @taps[name].value_at(@history, @history.pushed + 1))
@@ -178,6 +180,7 @@ pub fn DelayLine.read_next(self, name: Str) -> T fails Refusal {
 // Returns what a tap will read after each of the next `steps` pushes.
 pub fn DelayLine.read_ahead(self, name: Str, steps: Size) -> List<T> fails Refusal {
   claim succeeds == @can_read_ahead(name, steps)
+  claim if fails Refusal(refusal) { @refuses_to_read_ahead(name, refusal) }
   claim if succeeds {
     result.size == steps and @taps[name].gives(result, @history, @history.pushed + 1)
   }
@@ -207,6 +210,7 @@ pub fn DelayLine.safe_block(self, at_most: Size = 1 << 56) -> Size {
 // Returns the delay that a tap has now.
 pub fn DelayLine.delay(self, name: Str) -> Delay fails Refusal {
   claim succeeds == @taps.has(name)
+  claim if fails Refusal { tap, reason } { tap == name and reason is :unknown_tap }
   claim if succeeds { result.units == @taps[name].glide.units_at(@history.pushed) }
 
   @tap(name).glide.delay_at(@history.pushed)
@@ -215,6 +219,7 @@ pub fn DelayLine.delay(self, name: Str) -> Delay fails Refusal {
 // Returns the delays that a tap could jump to, or could reach by a glide of this many steps.
 pub fn DelayLine.allowed(self, name: Str, steps: Size = 0) -> DelayRange fails Refusal {
   claim succeeds == @taps.has(name)
+  claim if fails Refusal { tap, reason } { tap == name and reason is :unknown_tap }
   claim if succeeds { @taps[name].is_exact_range(result, @history, steps) }
 
   @tap(name).allowed(@history, steps)
@@ -266,6 +271,7 @@ fn DelayLine.tap(self, name: Str) -> read Tap<T> fails Refusal {
 // Finds a tap, and refuses it unless it can be read this many steps ahead.
 fn DelayLine.tap_ready_for(self, name: Str, steps: Size) -> read Tap<T> fails Refusal {
   claim succeeds == @can_read_ahead(name, steps)
+  claim if fails Refusal(refusal) { @refuses_to_read_ahead(name, refusal) }
   claim if succeeds {
     identical(result, @taps[name])
       and every step in @history.pushed + 1..@history.pushed + 1 + steps {
@@ -289,6 +295,15 @@ spec fn DelayLine.can_read_ahead(self, name: Str, steps: Int) -> Bool {
   now = @history.pushed
   @taps.get(name) is some(tap)
     and every step in now + 1..=now + steps { tap.newest_read(step) < now }
+}
+
+// Whether this is the right refusal for a tap that can't be read as far ahead as was asked.
+spec fn DelayLine.refuses_to_read_ahead(self, name: Str, refusal: Refusal) -> Bool {
+  if refusal.tap != name { return false }
+  if not @taps.has(name) { return refusal.reason is :unknown_tap }
+  refusal.reason is :block_too_large(largest)
+    and @can_read_ahead(name, largest)
+    and not @can_read_ahead(name, largest + 1)
 }
 
 spec fn DelayLine.can_add(self, name: Str, tap: Tap<T>) -> Bool {
