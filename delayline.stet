@@ -18,7 +18,10 @@ pub type DelayRange = delay.DelayRange
 pub type Refusal = refusal.Refusal
 pub type Reason = refusal.Reason
 
-pub type DelayLine<T: Copy + Owned> { history: History<T>, taps: Map<Text, Tap<T>> }
+pub type DelayLine<T: Copy + Owned> {
+  internal readonly history: History<T>,
+  internal readonly taps: Map<Text, Tap<T>>,
+}
   // No tap will ever need a future or a discarded sample.
   claim every _, tap in @taps { tap.fits(@history) }
 

@@ -1,14 +1,16 @@
 // Laws about several calls. This file is only here for its proofs. Each function makes the calls,
 // and claims that the law held.
+import ./delay { units_per_step }
 import ./delayline { Blend, Delay, DelayLine }
 import ./history { History }
+import ./tap { Tap }
 
 // A tap with a whole delay can always be declared on a new line, and reads exactly the sample that
 // was pushed that many steps ago.
-pub fn whole_delay_is_exact(silence: Int, steps: u32, samples: [Int]) -> Int {
-  claim succeeds and result == (samples.get(samples.size - 1 - steps) else silence)
+pub fn whole_delay_is_exact<T: Copy + Owned>(silence: T, steps: u32, samples: [T]) -> T {
+  claim succeeds and identical(result, samples.get(samples.size - 1 - steps) else silence)
 
-  var line = DelayLine.new(silence)
+  var line = DelayLine<T>.new(silence)
   line.add_tap("lag", Delay(steps))
   line.push_block(samples)
   line.read("lag")
@@ -26,16 +28,21 @@ pub fn history_after_a_tap(history: Size, steps: u32) -> Int {
 }
 
 // No way of reading asks the history for a future or a discarded sample.
-pub fn reads_stay_in_history(edit line: DelayLine<F64>, name: Str, steps: Size, block: [F64]) {
-  claim before History<F64>.sample(history, index) {
+pub fn reads_stay_in_history<T: Copy + Owned>(
+  edit line: DelayLine<T>,
+  name: Str,
+  steps: Size,
+  block: [T],
+) {
+  claim before History<T>.sample(history, index) {
     index < history.pushed and history.reaches(index)
   }
 
-  claim before History<F64>.with_samples<F64>(history, start, end, _) {
+  claim before History<T>.with_samples<T>(history, start, end, _) {
     end <= history.pushed and history.reaches(start)
   }
 
-  claim before History<F64>.with_samples<List<F64>>(history, start, end, _) {
+  claim before History<T>.with_samples<List<T>>(history, start, end, _) {
     end <= history.pushed and history.reaches(start)
   }
 
@@ -46,10 +53,10 @@ pub fn reads_stay_in_history(edit line: DelayLine<F64>, name: Str, steps: Size, 
 }
 
 // Cutting a block in two, anywhere, changes no reading.
-pub fn blocks_can_be_cut(
-  line: DelayLine<F64>,
+pub fn blocks_can_be_cut<T: Copy + Owned>(
+  line: DelayLine<T>,
   name: Str,
-  block: [F64],
+  block: [T],
   cut: Size,
   at: Size,
 ) -> ProofOnly<Bool> {
@@ -59,17 +66,49 @@ pub fn blocks_can_be_cut(
   var whole = copy line, parts = copy line
   together = whole.process(block)
   first = parts.process(block[..cut])
+  spec halfway = parts.history
   second = parts.process(block[cut..])
+
+  // A reading in the first part is made before the second is pushed, which it doesn't depend on.
+  spec history = if at < cut { halfway } else { parts.history }
+  proof ignores_later_samples(line.taps[name], history, whole.history, line.history.pushed + 1 + at)
   proof_only(
     identical(together[name][at], if at < cut { first[name][at] } else { second[name][at - cut] })
   )
 }
 
+// A reading that's made from one history's samples is the same in one that has those and more.
+proof fn ignores_later_samples<T: Copy + Owned>(
+  tap: Tap<T>,
+  history: History<T>,
+  later: History<T>,
+  step: Int,
+) {
+  require tap.newest_read(step) < history.pushed <= later.pushed
+  require identical(history.silence, later.silence)
+  require every i in 0..history.pushed {
+    identical(history.stream[i].sample, later.stream[i].sample)
+  }
+
+  claim identical(tap.value_at(history, step), tap.value_at(later, step))
+
+  units = tap.glide.units_at(step)
+  index = step - 1 - units.floor_div(units_per_step)
+  if tap.blend is some(blend) and units.floor_mod(units_per_step) != 0 {
+    (start, end) = (index - blend.older, index + blend.newer)
+    prove end <= history.pushed
+    prove identical(history.recorded(start, end), later.recorded(start, end))
+  } else {
+    prove index < history.pushed
+    prove identical(history.recorded_at(index), later.recorded_at(index))
+  }
+}
+
 // What's read ahead is what the tap then reads, whatever is pushed.
-pub fn reading_ahead_is_right(
-  edit line: DelayLine<F64>,
+pub fn reading_ahead_is_right<T: Copy + Owned>(
+  edit line: DelayLine<T>,
   name: Str,
-  block: [F64],
+  block: [T],
   at: Size,
 ) -> ProofOnly<Bool> {
   require at < block.size
@@ -81,11 +120,11 @@ pub fn reading_ahead_is_right(
 }
 
 // A resize changes no later reading.
-pub fn resizing_is_unseen(
-  line: DelayLine<F64>,
+pub fn resizing_is_unseen<T: Copy + Owned>(
+  line: DelayLine<T>,
   name: Str,
   history: Size,
-  block: [F64],
+  block: [T],
   at: Size,
 ) -> ProofOnly<Bool> {
   require line.has_tap(name) and at < block.size
@@ -98,5 +137,35 @@ pub fn resizing_is_unseen(
   proof_only(identical(readings[name][at], expected[name][at]))
 }
 
-// A proof about a blend only covers those that the program stores.
-pub fn built_in_blends() -> List<Blend<F64>> { [Blend.nearest(), Blend.linear(), Blend.cubic()] }
+// A generic function is only proved for the types that it's called with, and the blends that the
+// program stores. So this makes every call and uses every law, with each of these.
+pub fn prove_for_each_type(name: Str, delay: Delay, size: Size) {
+  use_everything<F64>(0.0, [Blend.nearest(), Blend.linear(), Blend.cubic()], name, delay, size)
+  use_everything<F32>(0.0, [Blend.nearest(), Blend.linear(), Blend.cubic()], name, delay, size)
+  use_everything<Int>(0, [Blend.nearest()], name, delay, size)
+  use_everything<Text>("", [Blend.nearest()], name, delay, size)
+}
+
+fn use_everything<T: Copy + Owned>(
+  sample: T,
+  blends: [Blend<T>],
+  name: Str,
+  delay: Delay,
+  size: Size,
+) {
+  block = List.filled(size, sample)
+  var line = DelayLine<T>.new(sample)
+  for blend in blends { line.add_tap(name, delay, blend) }
+  line.remove_tap(name)
+  line.add_feedback_tap(name, delay)
+  line.glide(name, delay, size)
+  line.jump(name, delay)
+  line.push(sample)
+  _ = (line.delay(name), line.allowed(name, size), line.safe_block(size))
+
+  _ = whole_delay_is_exact(sample, 0, block)
+  reads_stay_in_history(edit line, name, size, block)
+  _ = blocks_can_be_cut(line, name, block, 0, 0)
+  _ = reading_ahead_is_right(edit line, name, block, 0)
+  _ = resizing_is_unseen(line, name, size, block, 0)
+}
