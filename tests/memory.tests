@@ -1,0 +1,74 @@
+// The claims count a line's samples. These tests look at the memory that it takes to hold them.
+import delayline { Blend, DelayLine }
+import sim
+import tasks
+
+const sample_bytes = 8
+
+fn feed(edit line: DelayLine<F64>, block: [F64], count: Size) {
+  for _ in 0..count.ceil_div(block.size) {
+    if block is [sample] { line.push(sample) } else { line.push_block(block) }
+  }
+}
+
+test "the buffer's room is bounded, and stops growing once the history has gone by twice" {
+  history = each(0, 1, 7, 1000, 1024)
+  block = List.filled(each(1, 3, 256, 5000), 1.0)
+  var line = DelayLine.new(0.0, history)
+  taken = sim.bytes_allocated(() => feed(edit line, block, 3 * (history + block.size)))
+  expect sim.bytes_allocated(() => feed(edit line, block, 100_000)) == 0
+
+  // A list doubles its room, so all its sizes add up to less than four times the most that it held.
+  expect taken <= 4 * (2 * history + block.size) * sample_bytes
+}
+
+test "after a resize there's room for at most twice the new history" {
+  history = each(0, 10, 1000, 1500)
+  var line = DelayLine.new(0.0, 1000)
+  line.push_block(List.filled(50_000, 1.0))
+  feed(edit line, [1.0], each(0, 1, 1000))
+  line.resize(history)
+
+  // With the samples that are kept, this is one too many, so the buffer has to grow.
+  block = List.filled(2 * history - min(history, 1000) + 1, 1.0)
+  expect sim.bytes_allocated(() => line.push_block(block)) > 0
+}
+
+test "the memory that a resize gives back can be used again" {
+  // Each line takes 400 kB until it's resized, so together they would take 20 MB.
+  readings = tasks.isolated(limits: tasks.Limits { memory: 2 << 20 }, () => {
+    lines = List.filled_by(50, n => {
+      var line = DelayLine.new(0.0, 50_000)
+      line.add_tap("lag", 9)
+      line.push_block(List.filled(50_000, F64(n)))
+      line.resize(10)
+      line
+    })
+
+    lines.map(line => line.read("lag"))
+  })
+
+  expect readings == List.filled_by(50, n => F64(n))
+}
+
+test "a long run of pushes, glides and changing taps stays within a fixed memory" {
+  // The samples come to 50 MB, and the line holds at most 200 kB of them between calls.
+  sample = "x".repeat(1000)
+  last = tasks.isolated(limits: tasks.Limits { memory: 1 << 20 }, () => {
+    var line = DelayLine<Text>.new("", 100)
+    line.add_feedback_tap("echo", 50, Blend.nearest())
+    for round in 0..2500 {
+      name = "{sample} {round}"
+      line.add_tap(name, 0)
+      line.glide("echo", to: if round % 2 == 0 { 99 } else { 20 }, steps: 15)
+      _ = line.process(List.filled(10, sample))
+      line.push_block(line.read_ahead("echo", line.safe_block(at_most: 9)))
+      line.push(sample)
+      line.remove_tap(name)
+    }
+
+    line.read("echo")
+  })
+
+  expect last == sample
+}
