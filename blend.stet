@@ -25,17 +25,28 @@ fn mix_nearest<T: Copy + Owned>(samples: [T], position: F64) -> T {
   if position > 0.5 { newer } else { older }
 }
 
+// This goes at most halfway from the closer sample, so that rounding can't take it past the other.
 fn mix_linear<T: Float>(samples: [T], position: F64) -> T {
   [older, newer] = samples else panic("a linear blend takes two samples")
-  older + (newer - older) * T(position)
+  if position > 0.5 {
+    toward(newer, older, T(1.0 - position))
+  } else {
+    toward(older, newer, T(position))
+  }
 }
 
-// This works on differences from b, so that a constant input comes out exactly.
+// This scales the samples before it subtracts them, since their whole difference could overflow.
+fn toward<T: Float>(from: T, to: T, share: T) -> T { from + (to * share - from * share) }
+
+// This works on differences from b, so that a constant input comes out exactly. They're halved so
+// that they can't overflow.
 fn mix_cubic<T: Float>(samples: [T], position: F64) -> T {
   [a, b, c, d] = samples else panic("a cubic blend takes four samples")
   t = T(position)
   weight_a = t * (1.0 - t) * (t - 2.0) / 6.0
   weight_c = (t + 1.0) * t * (2.0 - t) / 2.0
   weight_d = (t + 1.0) * t * (t - 1.0) / 6.0
-  b + (weight_a * (a - b) + weight_c * (c - b) + weight_d * (d - b))
+  half =
+    weight_a * (a / 2.0 - b / 2.0) + weight_c * (c / 2.0 - b / 2.0) + weight_d * (d / 2.0 - b / 2.0)
+  b + half + half
 }

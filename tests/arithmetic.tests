@@ -1,0 +1,90 @@
+// The built-in blends' arithmetic, in both sizes of float.
+import delayline { Blend }
+import random
+import ./exact { follows_polynomial, one }
+
+// The positions that a tap can give a blend, in billionths.
+type Position = Int where 0 < it < one
+
+fn mixed<T: Float + Ordered>(near: [T], position: Position) -> T {
+  blend = if near.size == 2 { Blend<T>.linear() } else { Blend<T>.cubic() }
+  blend.mix(near, F64(position) / 1e9)
+}
+
+// The samples have 24 bits and the scale is a power of two, so even an F32 holds them exactly.
+fn check_against_exact<T: Float + Ordered>(seed: u64, scale: T) {
+  var rng = random.new(seed)
+  for size in [2, 4] {
+    near = List.filled_by(size, _ => rng.below(1 << 24) * (2 * rng.below(2) - 1))
+    for position in [1, one / 2, one - 1, 1 + rng.below(one - 1)] {
+      value = mixed(near.map(sample => T(sample) * scale), position)
+      expect follows_polynomial(value / scale, near, position)
+    }
+  }
+}
+
+test "the blends agree with exact arithmetic, on small and large samples" (seed: u64) {
+  for power in [-900, -24, 0, 999] { check_against_exact(seed, F64(2.0).powi(power)) }
+  for power in [-80, -24, 0, 103] { check_against_exact(seed, F32(2.0).powi(power)) }
+}
+
+fn stays_between<T: Float + Ordered>(older: T, newer: T, position: Position) -> Bool {
+  value = mixed([older, newer], position)
+  if not F64(older).is_finite() or not F64(newer).is_finite() { return not F64(value).is_finite() }
+  older <= value <= newer or newer <= value <= older
+}
+
+test "a linear blend stays between any two finite samples" (
+  wide: [F64; 2],
+  narrow: [F32; 2],
+  position: Position,
+) {
+  expect stays_between(wide[0], wide[1], position)
+  expect stays_between(narrow[0], narrow[1], position)
+}
+
+test "a linear blend stays between samples that are only a few floats apart" (
+  bits: u64,
+  position: Position,
+) {
+  for gap in u32(1)..=3 {
+    expect stays_between(F64.from_bits(bits), F64.from_bits(bits +% u64(gap)), position)
+    expect stays_between(
+      F32.from_bits(u32.wrap(bits)),
+      F32.from_bits(u32.wrap(bits) +% gap),
+      position,
+    )
+  }
+}
+
+test "any finite constant comes out exactly" (wide: F64, narrow: F32, position: Position) {
+  for size in [2, 4] {
+    if wide.is_finite() { expect mixed(List.filled(size, wide), position) == wide }
+    if narrow.is_finite() { expect mixed(List.filled(size, narrow), position) == narrow }
+  }
+}
+
+test "a position that would round to 1 in 32 bits doesn't overshoot the newer sample" {
+  expect mixed<F32>([1e8, 1.0], one - 1) == 1.1
+  expect mixed<F32>([21_236_392.0, 1.0], 999_999_971).is_near(1.6158553, 1e-6)
+}
+
+fn check_far_apart<T: Float + Ordered>(large: T) {
+  expect mixed([-large, large], one / 2) == 0.0
+  expect mixed([-large, large], one / 4) == -large / 2.0
+  expect mixed([-large, -large, large, large], one / 2) == 0.0
+  expect mixed([large, -large, large, large], one / 2) == -large / 8.0
+}
+
+test "samples can be so far apart that their difference overflows" {
+  check_far_apart(F64(2.0).powi(1023))
+  check_far_apart(F32(2.0).powi(127))
+}
+
+test "a sample that isn't finite is never hidden" {
+  var near = List.filled(each(2, 4), 1.0)
+  near[each(0..near.size)] = each(F64.nan(), F64.infinity(), -F64.infinity())
+  position = each(1, one / 2, one - 1)
+  expect not mixed(near, position).is_finite()
+  expect not mixed(near.map(F32), position).is_finite()
+}
