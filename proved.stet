@@ -1,5 +1,5 @@
-// Laws about several calls. This file is only here for its proofs. Each function makes the calls,
-// and claims that the law held.
+// Laws about several calls, and about the built-in blends. This file is only here for its proofs.
+// Each function makes the calls, and claims that the law held.
 import ./delay { units_per_step }
 import ./delayline { Blend, Delay, DelayLine }
 import ./history { History }
@@ -168,4 +168,41 @@ fn use_everything<T: Copy + Owned>(
   _ = blocks_can_be_cut(line, name, block, 0, 0)
   _ = reading_ahead_is_right(edit line, name, block, 0)
   _ = resizing_is_unseen(line, name, size, block, 0)
+}
+
+pub proof fn nearest_takes_the_closer(older: Text, newer: Text, position: F64) {
+  require 0.0 <= position <= 1.0
+  claim Blend<Text>.nearest().mix([older, newer], position)
+    == if position <= 0.5 { older } else { newer }
+}
+
+// The prover needs a range to bound rounding, so these take samples from -1 to 1, as sound has.
+pub proof fn linear_follows_the_line(a: F64, b: F64, x: F64) {
+  require a.abs() <= 1.0, b.abs() <= 1.0, 0.0 <= x <= 1.0
+  claim (Blend<F64>.linear().mix([a, b], x) - line_at(a, b, x)).abs() <= 1e-14
+}
+
+pub proof fn linear_follows_the_line_in_f32(a: F32, b: F32, x: F64) {
+  require a.abs() <= 1.0, b.abs() <= 1.0, 0.0 <= x <= 1.0
+  claim (F64(Blend<F32>.linear().mix([a, b], x)) - line_at(a, b, x)).abs() <= 1e-6
+}
+
+pub proof fn cubic_follows_the_curve(a: F64, b: F64, c: F64, d: F64, x: F64) {
+  require a.abs() <= 1.0, b.abs() <= 1.0, c.abs() <= 1.0, d.abs() <= 1.0, 0.0 <= x <= 1.0
+  claim (Blend<F64>.cubic().mix([a, b, c, d], x) - cubic_at(a, b, c, d, x)).abs() <= 1e-13
+}
+
+pub proof fn cubic_follows_the_curve_in_f32(a: F32, b: F32, c: F32, d: F32, x: F64) {
+  require a.abs() <= 1.0, b.abs() <= 1.0, c.abs() <= 1.0, d.abs() <= 1.0, 0.0 <= x <= 1.0
+  claim (F64(Blend<F32>.cubic().mix([a, b, c, d], x)) - cubic_at(a, b, c, d, x)).abs() <= 1e-5
+}
+
+spec fn line_at(a: F64, b: F64, x: F64) -> F64 { a * (1.0 - x) + b * x }
+
+// This is Newton's form, which shares no weights with the blend's. The samples are at -1, 0, 1
+// and 2.
+spec fn cubic_at(a: F64, b: F64, c: F64, d: F64, x: F64) -> F64 {
+  a + (x + 1.0) * (
+    (b - a) + x / 2.0 * ((c - 2.0 * b + a) + (x - 1.0) / 3.0 * (d - 3.0 * c + 3.0 * b - a))
+  )
 }
