@@ -2,26 +2,57 @@
 // will pass through, and finds what's allowed by trying it. It shares no code with the package.
 import delayline { Blend, Delay, DelayLine, DelayRange, Reason, Refusal }
 import random
+import ./exact { follows_polynomial, one }
 
-const one = 1_000_000_000
+// The model's samples are integers, which are all different from each other and from this.
+const silence = 6000
+
+type Kind = nearest | linear | cubic | described(Int, Int)
+
+// What a tap should read: one sample, or a mix of several at a position in billionths.
+type Reading = sample(Int) | mixed(List<Int>, Int)
+
+// How the model's samples, blends and readings correspond to those of a line of T.
+data Subject<T> {
+  kinds: List<Kind>,
+  sample: fn(Int) -> T,
+  blend: fn(Kind) -> Blend<T>,
+  is_mix_of: fn(T, [Int], Int) -> Bool,
+}
+
+fn Subject.agrees<T: Equal>(self, values: [T], readings: [Reading]) -> Bool {
+  if values.size != readings.size { return false }
+  for at, reading in readings {
+    is_right = match reading {
+      :sample(n) => values[at] == @sample(n)
+      :mixed(near, position) => @is_mix_of(values[at], near, position)
+    }
+
+    if not is_right { return false }
+  }
+
+  true
+}
 
 // `delays` has the delay now, and after each later push until it rests, in billionths of a step.
-data ModelTap { delays: List<Int>, reach: (Int, Int)?, feeds_back: Bool }
+data ModelTap { delays: List<Int>, kind: Kind?, feeds_back: Bool }
 
 // The first `lost` samples have been discarded.
 data Model {
-  samples: List<Text> = [],
+  samples: List<Int> = [],
   lost: Int = 0,
   history: Int = 0,
   taps: Map<Text, ModelTap> = Map(),
 }
 
-// This blend hides nothing, so a wrong neighbor or position always shows.
-fn describe(samples: [Text], position: F64) -> Text { "{samples.join(",")}@{position}" }
-
 // How many steps ago the oldest and the newest of a blend's samples may have been pushed.
 fn ModelTap.ages(self, delay: Int) -> (Int, Int) {
-  (older, newer) = @reach else (1, 1)
+  (older, newer) = match @kind {
+    some(:described(before, after)) => (before, after)
+    some(:cubic) => (2, 2)
+    else => (1, 1)
+  }
+
   (delay.ceil_div(one) + older - 1, delay.floor_div(one) - newer + 1)
 }
 
@@ -37,22 +68,24 @@ fn ModelTap.steps_ahead(self, at_most: Int) -> Int {
   at_most
 }
 
-fn Model.ago(self, age: Int) -> Text {
+fn Model.ago(self, age: Int) -> Int {
   index = @samples.size - 1 - age
   expect age >= 0 and (@lost == 0 or index >= @lost)
-  @samples.get(index) else "-"
+  @samples.get(index) else silence
 }
 
-fn Model.read(self, name: Str) -> Text {
+fn Model.read(self, name: Str) -> Reading {
   delay = @taps[name].delays[0]
-  if delay % one == 0 { return @ago(delay / one) }
+  if delay % one == 0 { return :sample(@ago(delay / one)) }
+  if @taps[name].kind is some(:nearest) { return :sample(@ago((delay + one / 2) / one)) }
   (oldest, newest) = @taps[name].ages(delay)
   near = List.filled_by(oldest - newest + 1, i => @ago(oldest - i))
-  describe(near, F64(one - delay % one) / 1e9)
+  :mixed(near, one - delay % one)
 }
 
-fn Model.push(edit self) -> Text {
-  sample = "{@samples.size}"
+fn Model.push(edit self) -> Int {
+  // These lie on no smooth curve, and don't repeat within a run.
+  sample = (@samples.size + 100).pow(3) % 10_007 - 5003
   @samples.push(sample)
   if @samples.size - @lost > @history { @lost += 1 }
   for name in @taps.keys() {
@@ -91,7 +124,7 @@ fn Model.place(edit self, name: Str, tap: ModelTap, to: Int, steps: Int) -> Reas
   moved = tap.gliding(to, steps)
   if @needs_future(moved) { return :needs_future(@allowed(tap, steps)) }
   if @needs_discarded(moved) { return :needs_discarded(@allowed(tap, steps)) }
-  if tap.reach is none and (steps > 0 or to % one != 0) { return :needs_blend }
+  if tap.kind is none and (steps > 0 or to % one != 0) { return :needs_blend }
   @history = max(@history, moved.history_needed())
   @taps[name] = moved
   none
@@ -108,10 +141,16 @@ fn any_delay(edit rng: random.Rng) -> Int {
   (rng.below(16) - 1) * one + fractions[rng.below(fractions.size)]
 }
 
-fn add_tap(edit line: DelayLine<Text>, edit model: Model, name: Str, edit rng: random.Rng) {
-  reach = if rng.below(4) == 0 { none } else { some((1 + rng.below(3), 1 + rng.below(3))) }
-  blend = reach.map(((older, newer)) => Blend<Text> { older, newer, mix: describe })
-  tap = ModelTap { delays: [], reach, feeds_back: rng.below(2) == 0 }
+fn Subject.add_tap<T: Copy + Owned>(
+  self,
+  edit line: DelayLine<T>,
+  edit model: Model,
+  name: Str,
+  edit rng: random.Rng,
+) {
+  kind = if rng.below(4) == 0 { none } else { some(@kinds[rng.below(@kinds.size)]) }
+  blend = kind.map(chosen => @blend(chosen))
+  tap = ModelTap { delays: [], kind, feeds_back: rng.below(2) == 0 }
   to = any_delay(edit rng)
   reason = reason_refused(() => if tap.feeds_back {
     line.add_feedback_tap(name, Delay.units(to), blend)
@@ -122,7 +161,12 @@ fn add_tap(edit line: DelayLine<Text>, edit model: Model, name: Str, edit rng: r
   expect reason == if model.taps.has(name) { :name_in_use } else { model.place(name, tap, to, 0) }
 }
 
-fn glide(edit line: DelayLine<Text>, edit model: Model, name: Str, edit rng: random.Rng) {
+fn glide<T: Copy + Owned>(
+  edit line: DelayLine<T>,
+  edit model: Model,
+  name: Str,
+  edit rng: random.Rng,
+) {
   to = any_delay(edit rng)
   is_jump = rng.below(4) == 0
   steps = if is_jump { 0 } else { rng.below(12) }
@@ -137,7 +181,7 @@ fn glide(edit line: DelayLine<Text>, edit model: Model, name: Str, edit rng: ran
     == if tap is some(found) { model.place(name, found, to, steps) } else { :unknown_tap }
 }
 
-fn resize(edit line: DelayLine<Text>, edit model: Model, history: Size) {
+fn resize<T: Copy + Owned>(edit line: DelayLine<T>, edit model: Model, history: Size) {
   needed = model.taps.map((_, tap) => tap.history_needed()).max() else 0
   expect line.history_needed() == needed
   reason = reason_refused(() => line.resize(history))
@@ -148,17 +192,23 @@ fn resize(edit line: DelayLine<Text>, edit model: Model, history: Size) {
 }
 
 // Takes some steps in the model, and the same ones in the line by any of its three ways.
-fn advance(edit line: DelayLine<Text>, edit model: Model, size: Size, edit rng: random.Rng) {
+fn Subject.advance<T: Copy + Owned + Equal>(
+  self,
+  edit line: DelayLine<T>,
+  edit model: Model,
+  size: Size,
+  edit rng: random.Rng,
+) {
   limits = Map.of(model.taps.keys(), name => (name, model.taps[name].steps_ahead(size)))
-  var expected = Map.of(model.taps.keys(), name => (name, List<Text>())), block = List<Text>()
+  var expected = Map.of(model.taps.keys(), name => (name, List<Reading>())), block = List<T>()
   for _ in 0..size {
-    block.push(model.push())
+    block.push(@sample(model.push()))
     for name, _ in model.taps { expected[name].push(model.read(name)) }
   }
 
   for name, limit in limits {
-    expect line.read_ahead(name, limit) == expected[name][..limit]
-    if limit > 0 { expect line.read_next(name) == expected[name][0] }
+    expect @agrees(line.read_ahead(name, limit), expected[name][..limit])
+    if limit > 0 { expect @agrees([line.read_next(name)], expected[name][..1]) }
     if limit < size {
       expect line.read_ahead(name, size) fails Refusal {
         tap: name,
@@ -168,31 +218,35 @@ fn advance(edit line: DelayLine<Text>, edit model: Model, size: Size, edit rng: 
   }
 
   match rng.below(3) {
-    0 => expect line.process(block) == expected
+    0 => {
+      readings = line.process(block)
+      expect readings.size == expected.size
+      for name, values in readings { expect @agrees(values, expected[name]) }
+    }
     1 => line.push_block(block)
     else => for sample in block { line.push(sample) }
   }
 }
 
-test "any run of calls agrees with the model" (seed: u64) {
-  var rng = random.new(seed), line = DelayLine<Text>.new("-"), model = Model {}
+fn Subject.check_run<T: Copy + Owned + Equal>(self, seed: u64) {
+  var rng = random.new(seed), line = DelayLine<T>.new(@sample(silence)), model = Model {}
   for _ in 0..80 {
     name = ["a", "b", "c"][rng.below(3)]
     match rng.below(12) {
-      0..=2 => add_tap(edit line, edit model, name, edit rng)
+      0..=2 => @add_tap(edit line, edit model, name, edit rng)
       3..=5 => glide(edit line, edit model, name, edit rng)
       6 => {
         is_removed = reason_refused(() => line.remove_tap(name)) is none
         expect is_removed == (model.taps.swap_remove(name) is not none)
       }
       7 => resize(edit line, edit model, rng.below(20))
-      8 => advance(edit line, edit model, rng.below(30), edit rng)
-      else => advance(edit line, edit model, rng.below(4), edit rng)
+      8 => @advance(edit line, edit model, rng.below(30), edit rng)
+      else => @advance(edit line, edit model, rng.below(4), edit rng)
     }
 
     var safe_block = 99
     for tap_name, tap in model.taps {
-      expect line.read(tap_name) == model.read(tap_name)
+      expect @agrees([line.read(tap_name)], [model.read(tap_name)])
       expect line.delay(tap_name).units == tap.delays[0]
       expect line.allowed(tap_name, 3) == model.allowed(tap, 3)
       if tap.feeds_back { safe_block = tap.steps_ahead(safe_block) }
@@ -201,4 +255,55 @@ test "any run of calls agrees with the model" (seed: u64) {
     expect line.safe_block(at_most: 99) == safe_block and safe_block > 0
     expect line.history_size() == model.history
   }
+}
+
+// This blend hides nothing, so a wrong neighbor or position always shows.
+fn describe(samples: [Text], position: F64) -> Text { "{samples.join(",")}@{position}" }
+
+fn text_sample(n: Int) -> Text { "{n}" }
+
+fn text_blend(kind: Kind) -> Blend<Text> {
+  if kind is :described(older, newer) {
+    Blend { older, newer, mix: describe }
+  } else {
+    Blend.nearest()
+  }
+}
+
+fn is_description(value: Text, near: [Int], position: Int) -> Bool {
+  value == describe(near.map(text_sample), F64(position) / 1e9)
+}
+
+test "any run of calls agrees with the model" (seed: u64) {
+  var kinds: List<Kind> = [:nearest]
+  for older in 1..=3 {
+    for newer in 1..=3 { kinds.push(:described(older, newer)) }
+  }
+
+  texts = Subject<Text> { kinds, sample: text_sample, blend: text_blend, is_mix_of: is_description }
+  texts.check_run(seed)
+}
+
+fn float_sample<T: Float>(n: Int) -> T { T(n) }
+
+fn float_blend<T: Float>(kind: Kind) -> Blend<T> {
+  match kind {
+    :linear => Blend.linear()
+    :cubic => Blend.cubic()
+    else => Blend.nearest()
+  }
+}
+
+fn floats<T: Float + Ordered>() -> Subject<T> {
+  Subject {
+    kinds: [:nearest, :linear, :cubic],
+    sample: float_sample,
+    blend: float_blend,
+    is_mix_of: follows_polynomial,
+  }
+}
+
+test "any run with the built-in blends agrees with the model" (seed: u64) {
+  floats<F64>().check_run(seed)
+  floats<F32>().check_run(seed)
 }
