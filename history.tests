@@ -1,3 +1,6 @@
+import sim
+import tasks { StopReport }
+
 test "a sample is found by its index, and before the first there's silence" {
   var history = History.new(-1, 3)
   history.push(10)
@@ -26,4 +29,17 @@ test "growing doesn't bring back what was discarded" {
   history.push(3)
   history.trim()
   expect history.kept() == 3
+}
+
+test "asking for a future or a discarded sample panics, even one that's still in the buffer" {
+  var history = History.new(-1, 2)
+  history.extend([10, 11, 12])
+  history.trim()
+  expect history.buffer.size == 3
+  index = each(-1, 0, 3)
+  sim.allow_panics(2)
+  expect tasks.isolated(() => history.sample(index)) fails StopReport { reason: :panic, .. }
+  expect tasks.isolated(
+    () => history.with_samples(index, index + 1, near => near.size)
+  ) fails StopReport { reason: :panic, .. }
 }

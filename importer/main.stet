@@ -1,6 +1,6 @@
 // A user's program, with claims of its own about its own samples and blends. test/importer.sh
 // proves it from outside the package.
-import delayline { Blend, DelayLine }
+import delayline { Blend, Delay, DelayLine }
 
 data Order { customer: Text, quantities: List<Int> }
 
@@ -44,10 +44,24 @@ fn text_through_a_blend(a: Text, b: Text) -> Text {
   line.read("between")
 }
 
+// Whatever is asked of another tap or of the history, and whether or not it's refused.
+fn level_after_changes(level: F32, delay: Delay, size: Size) -> F32 {
+  claim succeeds and identical(result, level)
+
+  var line = DelayLine<F32>.new(0.0)
+  line.add_tap("level", 0)
+  line.push(level)
+  line.add_tap("other", delay, Blend.linear()) catch _ {}
+  line.jump("other", to: 0.5) catch _ {}
+  line.resize(size) catch _ {}
+  line.read("level")
+}
+
 fn main() {
   order = Order { customer: "Ann", quantities: [2] }
   Console.print(text_from_a_step_ago("a", "b"))
   Console.print("{first_in_a_block(order, [order, order])}")
   Console.print("{echo_of([1, 2])}")
   Console.print(text_through_a_blend("a", "b"))
+  Console.print("{level_after_changes(0.5, 2, 4)}")
 }

@@ -1,4 +1,4 @@
-import delayline { Delay, DelayLine, DelayRange, Refusal }
+import delayline { Delay, DelayLine, DelayRange, Reason, Refusal }
 import ./helpers { ramp_line }
 
 test "a whole delay gives the sample from that many steps ago" (samples: List<Int>, steps: u8) {
@@ -81,4 +81,14 @@ test "a refusal's message gives the range" {
   expect "{DelayRange { shortest: 2, longest: none }}" == "delays of 2 or more are allowed"
   expect "{DelayRange { shortest: 1, longest: 0 }}"
     == "no delay is allowed until more history is kept"
+}
+
+fn message(reason: Reason) -> Text { "{Refusal { tap: "a", reason }}" }
+
+test "each other refusal's message says what's wrong" {
+  expect message(:unknown_tap) == `tap "a" doesn't exist`
+  expect message(:name_in_use) == `tap "a" already exists`
+  expect message(:needs_blend) == `tap "a" needs a blend to read between samples`
+  expect message(:needs_future(DelayRange { shortest: 1, longest: 4 }))
+    == `tap "a" would need a future sample: delays from 1 to 4 are allowed`
 }
