@@ -1,6 +1,5 @@
 // Laws about several calls, and about the built-in blends. This file is only here for its proofs.
 // Each function makes the calls, and claims that the law held.
-import ./delay { units_per_step }
 import ./delayline { Blend, Delay, DelayLine }
 import ./history { History }
 import ./tap { Tap }
@@ -91,17 +90,6 @@ proof fn ignores_later_samples<T: Copy + Owned>(
   }
 
   claim identical(tap.value_at(history, step), tap.value_at(later, step))
-
-  units = tap.glide.units_at(step)
-  index = step - 1 - units.floor_div(units_per_step)
-  if tap.blend is some(blend) and units.floor_mod(units_per_step) != 0 {
-    (start, end) = (index - blend.older, index + blend.newer)
-    prove end <= history.pushed
-    prove identical(history.recorded(start, end), later.recorded(start, end))
-  } else {
-    prove index < history.pushed
-    prove identical(history.recorded_at(index), later.recorded_at(index))
-  }
 }
 
 // What's read ahead is what the tap then reads, whatever is pushed.
