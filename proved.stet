@@ -158,6 +158,13 @@ fn use_everything<T: Copy + Owned>(
   _ = resizing_is_unseen(line, name, size, block, 0)
 }
 
+// The laws below take the reading point to be in the middle of a blend's samples.
+pub proof fn blends_are_centered() {
+  claim Blend<Text>.nearest() is Blend { older: 1, newer: 1, .. }
+  claim Blend<F64>.linear() is Blend { older: 1, newer: 1, .. }
+  claim Blend<F64>.cubic() is Blend { older: 2, newer: 2, .. }
+}
+
 pub proof fn nearest_takes_the_closer(older: Text, newer: Text, position: F64) {
   require 0.0 <= position <= 1.0
   claim Blend<Text>.nearest().mix([older, newer], position)
