@@ -5,6 +5,7 @@ SPEC.md is a short brief. Each of these was decided here, and the owner may want
 - **What does a tap read from before the first push?** The line's `silence`, which its user chooses. That's not counted as a discarded sample, so a long echo can be declared on a new line.
 - **If the package works out the history, when is a sample discarded?** The history grows to fit each tap and glide that's accepted, and shrinks only on request. Growing can't bring a sample back, so a tap that's added or lengthened late may be refused.
 - **May a tap with a blend sit at a whole delay where its blend wouldn't fit,** such as a cubic tap at 0? No. That keeps the allowed delays one unbroken range, across which the tap can glide. A tap with no blend can read there.
+- **Does "twice its history" in rule 7 count samples or memory?** Samples. The buffer's room can be larger, as rule 8 says, and one huge block leaves its room behind until a resize. Giving that back sooner would mean allocating again for each large block.
 
 ## Rules that must always hold
 1. A whole-number delay gives me exactly the sample that I pushed that many steps ago.
@@ -14,6 +15,9 @@ SPEC.md is a short brief. Each of these was decided here, and the owner may want
 5. A glide never overshoots, and arrives exactly and on time.
 6. Resizing never changes what my taps read, and a call that's refused changes nothing.
 7. However long the line runs, it holds no more than about twice its history.
+8. Its buffer never has room for more than about four times its history and twice its largest block, and a resize gives the spare room back.
+9. Adding, moving or removing a tap leaves my other taps alone. It never shrinks the history, or grows it more than that tap needs.
+10. A linear blend of two finite samples lies between them.
 
 ## Other rules
 - A delay along a glide is rounded to a billionth of a step, toward where the glide began.

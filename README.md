@@ -71,6 +71,8 @@ test "an echo" {
 | `Blend.linear()` | F32 or F64 | 0 | 1 |
 | `Blend.cubic()` | F32 or F64 | 1 | 2 |
 
+If a sample that `linear` or `cubic` mixes is infinite or NaN, the reading is infinite or NaN too.
+
 For your own, say how many samples it takes on each side of the reading point, and name a function. That's given the samples, oldest first, and the point's position between the two beside it, from 0 at the older to 1 at the newer. A whole delay never calls it.
 
 ```stet
@@ -87,7 +89,7 @@ test "a blend of your own" {
 ## History
 The history grows to fit each tap and glide, and shrinks only by `resize`. Until a sample has been discarded, no delay is too long. After that, a new tap or a jump can only reach what was kept, and a glide can go one sample further for each step that it takes. If you'll need a long delay suddenly, ask for the history in advance, in `new` or by `resize`.
 
-Memory is taken as samples arrive. Between calls the line holds at most twice its history, and it keeps spare room for the largest block until it's resized. A push takes constant time on average, but about once in each history's worth of samples it moves them all, and block reads return new lists. So it doesn't suit a thread that must never allocate. In bench/main.stet, a resting tap takes 1 to 2 ns a sample in blocks, and a gliding cubic one about 30 ns.
+Memory is taken as samples arrive. Between calls the line holds at most twice its history. Its buffer also keeps room for the largest block, and grows by doubling, so it may have room for up to four times the history and twice that block. `resize` gives all the spare room back. A push takes constant time on average, but about once in each history's worth of samples it moves them all, and block reads return new lists. So it doesn't suit a thread that must never allocate. In bench/main.stet, a resting tap takes 1 to 2 ns a sample in blocks, and a gliding cubic one about 30 ns.
 
 ## What's proved
 - A whole delay reads exactly the sample from that many steps ago, or silence if there was none. A fractional one reads the blend of the right neighbors, at the right position.
@@ -95,9 +97,20 @@ Memory is taken as samples arrive. Between calls the line holds at most twice it
 - No tap ever reads a future or a discarded sample. A delay is refused for that only if the tap's blend wouldn't fit there, and the range in the refusal is exactly the delays where it would.
 - Every feedback tap can be read ahead by the safe block, and unless that's `at_most`, one of them can't be read a step further. What's read ahead is what the tap then reads.
 - A glide starts from the tap's present delay, never turns back or overshoots, and arrives exactly and on time.
-- Resizing changes no reading. A refused tap, glide or resize changes nothing.
-- Between calls, the line holds at most twice its history.
+- Adding, moving or removing a tap changes no other tap, and discards no sample. The history grows just enough for a tap that's added or moved, and only `resize` shrinks it.
+- Resizing changes no reading, and discards only the samples that no longer fit. It's refused only if a tap needs more.
+- A call that's refused changes nothing. Its refusal has the right tap and reason, with the exact range, block or size that would do.
+- Between calls, the line holds at most twice as many samples as its history.
+- `nearest` takes the closer sample. For samples from -1 to 1, `linear` is within 1e-14 of the straight line's formula and `cubic` within 1e-13 of the cubic's. In F32 those are 1e-6 and 1e-5.
 
-The proofs are checked for F64 samples with the three built-in blends, and cover the calls that return. The laws that span several calls are in proved.stet.
+The proofs about the line are checked for F64, F32, Int and Text samples, each with the built-in blends that it can have, and the one about `nearest` for Text. They cover the calls that return. The laws that span several calls, and those about the blends, are in proved.stet.
 
-Only tested are the built-in blends' arithmetic, other types of sample, blends of your own, the rest of what a refusal says, that the history grows no more than it must, and that `add_tap`, `add_feedback_tap` and `jump` pass on the refusals of the proved code that they call. Most of those are compared with a slow model in tests/model.tests. For every type of sample and blend, each read checks at run time that its samples are in the history. Indexes and sums that the compiler didn't prove are checked at run time too.
+Your program can prove claims of its own about a line, with its own samples and blends. importer/main.stet does that for texts, lists and records.
+
+Only tested are:
+- The memory that the samples take: that it stops growing, and that `resize` gives it back (tests/memory.tests).
+- That `linear` and `cubic` are within a few roundings of the largest sample at other scales too, that `linear` never leaves the range of its two samples, and that a constant comes out exactly (tests/arithmetic.tests).
+- Blends of your own. tests/model.tests compares random runs with a slow model, using those and the built-in ones.
+- `has_tap`, the wording of a refusal, and that calls return and don't panic.
+
+For every type of sample and blend, each read checks at run time that its samples are in the history. Indexes and sums that the compiler didn't prove are checked at run time too.
