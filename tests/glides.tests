@@ -65,6 +65,18 @@ test "a tap with no blend can jump, but can't glide" {
   expect line.read("a") == 6.0
 }
 
+test "a tap with no blend isn't offered a range to glide in" {
+  var line = ramp_line(10, history: 5)
+  line.add_tap("a", 1)
+  expect line.glide("a", to: each(100, -1, 8), steps: 4) fails Refusal {
+    tap: "a",
+    reason: :needs_blend,
+  }
+
+  expect line.allowed("a", steps: 4) fails Refusal { tap: "a", reason: :needs_blend }
+  expect line.allowed("a") == DelayRange { shortest: 0, longest: 4 }
+}
+
 test "the longest delay and the slowest glide don't overflow, or take memory before they need it" {
   longest = Delay.units(Int.max_value())
   var line = DelayLine.new(0.0)
