@@ -245,9 +245,14 @@ pub spec fn Tap.is_refused_for(
   }
 }
 
+// Whether the tap would be accepted at just the delays in this range. With no blend, that's the
+// whole ones among them.
 pub spec fn Tap.is_exact_range(self, range: DelayRange, history: History<T>, steps: Int) -> Bool {
   every delay: Delay {
     range.spans(delay) == @has_samples_for(history, delay, steps)
+      and if @blend is not none or delay.units % units_per_step == 0 {
+        range.spans(delay) == @accepts(history, delay, steps)
+      }
   }
 }
 
