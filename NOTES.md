@@ -22,7 +22,7 @@ SPEC.md is a short brief. Each of these was decided here, and the owner may want
 ## Other rules
 - A delay along a glide is rounded to a billionth of a step, toward where the glide began.
 - A new glide or a jump replaces the glide that's under way. A glide of 0 steps is a jump.
-- A tap with no blend can't glide, even if every step would land on a whole delay.
+- A tap with no blend can't glide, even if every step would land on a whole delay. Its refusal says that it needs a blend, whatever the delay, and gives no range.
 - A delay can be at most about 9.2 billion steps, which is the largest `Delay`.
 - `nearest` takes the older sample at a tie. `cubic` is Lagrange interpolation, and can overshoot its samples.
 - A tap's name may be any text. Declaring one that's in use is refused.

@@ -38,7 +38,7 @@ Each push is one step, and a delay of 0 is the sample that was pushed last. A `D
 | `read_next(name)`, `read_ahead(name, steps)` | What it will read after the next push, or after each of several |
 | `safe_block(at_most)` | The largest block for which every feedback tap can be read ahead. With no such tap it's `at_most`, which is 2^56 if left out |
 | `glide(name, to, steps)`, `jump(name, to)` | Changes a delay in equal parts over the next pushes, or at once |
-| `allowed(name, steps = 0)` | The range of delays that a tap could move to in that many steps |
+| `allowed(name, steps = 0)` | The range of delays that a tap could move to in that many steps. A tap with no blend can only have the whole ones, and is refused unless `steps` is 0 |
 | `history_size()`, `history_needed()` | How many samples the line keeps, and the fewest that its taps need |
 | `resize(history)` | Keeps more samples or fewer, without changing any reading |
 

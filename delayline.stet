@@ -219,13 +219,17 @@ pub fn DelayLine.delay(self, name: Str) -> Delay fails Refusal {
   @tap(name).glide.delay_at(@history.pushed)
 }
 
-// Returns the delays that a tap could jump to, or could reach by a glide of this many steps.
+// Returns the delays that a tap could jump to, or could reach by a glide of this many steps. A tap
+// with no blend can only jump, and only to the whole ones, so asking about a glide is refused.
 pub fn DelayLine.allowed(self, name: Str, steps: Size = 0) -> DelayRange fails Refusal {
-  claim succeeds == @taps.has(name)
-  claim if fails Refusal { tap, reason } { tap == name and reason is :unknown_tap }
+  claim succeeds == (@taps.get(name) is some(tap) and tap.can_move_in(steps))
+  claim if fails Refusal { tap, reason } {
+    tap == name and if @taps.has(name) { reason is :needs_blend } else { reason is :unknown_tap }
+  }
+
   claim if succeeds { @taps[name].is_exact_range(result, @history, steps) }
 
-  @tap(name).allowed(@history, steps)
+  @tap(name).allowed(@history, steps) else fail Refusal { tap: name, reason: :needs_blend }
 }
 
 // How many samples the line keeps.

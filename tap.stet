@@ -20,11 +20,13 @@ fn Tap.shortest(self) -> Int { @extra_newer() + Int(@feeds_back) }
 
 fn Tap.is_clear_of_future(self) -> Bool { rounded_down(min(@glide.from, @glide.to)) >= @shortest() }
 
-// The delays that the tap could glide to in this many steps. A slower glide can go further back,
-// since the history gains a sample at each step.
-pub fn Tap.allowed(self, history: History<T>, steps: Size) -> DelayRange {
-  claim @is_exact_range(result, history, steps)
+// The delays that the tap could move to in this many steps, or none if that would take a blend that
+// it lacks. A slower glide can go further back, since the history gains a sample at each step.
+pub fn Tap.allowed(self, history: History<T>, steps: Size) -> DelayRange? {
+  claim (result is not none) == @can_move_in(steps)
+  claim if result is some(range) { @is_exact_range(range, history, steps) }
 
+  if @blend is none and steps > 0 { return none }
   DelayRange {
     shortest: @shortest(),
     longest: if history.discarded == 0 {
@@ -40,10 +42,10 @@ pub fn Tap.objection(self, history: History<T>, delay: Delay, steps: Size) -> Re
   claim (result is none) == @accepts(history, delay, steps)
   claim if result is some(reason) { @is_refused_for(reason, history, delay, steps) }
 
-  range = @allowed(history, steps)
+  range = @allowed(history, steps) else return :needs_blend
   if rounded_down(delay) < range.shortest { return :needs_future(range) }
   if not range.has(delay) { return :needs_discarded(range) }
-  if @blend is none and (steps > 0 or not is_whole(delay)) { return :needs_blend }
+  if @blend is none and not is_whole(delay) { return :needs_blend }
   none
 }
 
@@ -223,6 +225,9 @@ spec fn Tap.has_samples_for(self, history: History<T>, delay: Delay, steps: Int)
   not @needs_future(delay) and not @needs_discarded(history, delay, steps)
 }
 
+// Any tap can jump, but it takes a blend to glide.
+pub spec fn Tap.can_move_in(self, steps: Int) -> Bool { steps == 0 or @blend is not none }
+
 pub spec fn Tap.accepts(self, history: History<T>, delay: Delay, steps: Int) -> Bool {
   @has_samples_for(history, delay, steps)
     and (@blend is not none or (steps == 0 and delay.units % units_per_step == 0))
@@ -236,7 +241,9 @@ pub spec fn Tap.is_refused_for(
   delay: Delay,
   steps: Int,
 ) -> Bool {
-  if @needs_future(delay) {
+  if not @can_move_in(steps) {
+    reason is :needs_blend
+  } else if @needs_future(delay) {
     reason is :needs_future(range) and @is_exact_range(range, history, steps)
   } else if @needs_discarded(history, delay, steps) {
     reason is :needs_discarded(range) and @is_exact_range(range, history, steps)

@@ -121,10 +121,11 @@ fn Model.allowed(self, tap: ModelTap, steps: Int) -> DelayRange {
 }
 
 fn Model.place(edit self, name: Str, tap: ModelTap, to: Int, steps: Int) -> Reason? {
+  if tap.kind is none and steps > 0 { return :needs_blend }
   moved = tap.gliding(to, steps)
   if @needs_future(moved) { return :needs_future(@allowed(tap, steps)) }
   if @needs_discarded(moved) { return :needs_discarded(@allowed(tap, steps)) }
-  if tap.kind is none and (steps > 0 or to % one != 0) { return :needs_blend }
+  if tap.kind is none and to % one != 0 { return :needs_blend }
   @history = max(@history, moved.history_needed())
   @taps[name] = moved
   none
@@ -248,7 +249,13 @@ fn Subject.check_run<T: Copy + Owned + Equal>(self, seed: u64) {
     for tap_name, tap in model.taps {
       expect @agrees([line.read(tap_name)], [model.read(tap_name)])
       expect line.delay(tap_name).units == tap.delays[0]
-      expect line.allowed(tap_name, 3) == model.allowed(tap, 3)
+      expect line.allowed(tap_name) == model.allowed(tap, 0)
+      if tap.kind is none {
+        expect line.allowed(tap_name, 3) fails Refusal { tap: tap_name, reason: :needs_blend }
+      } else {
+        expect line.allowed(tap_name, 3) == model.allowed(tap, 3)
+      }
+
       if tap.feeds_back { safe_block = tap.steps_ahead(safe_block) }
     }
 
