@@ -72,3 +72,18 @@ test "a long run of pushes, glides and changing taps stays within a fixed memory
 
   expect last == sample
 }
+
+test "resizing after every push doesn't copy the history each time" {
+  history = 48_000
+  var line = DelayLine.new(0.0, history)
+  line.push_block(List.filled(history, 1.0))
+  change = each(0, 1, -1)
+  taken = sim.bytes_allocated(() => {
+    for step in 0..100 {
+      line.push(1.0)
+      line.resize(history + change * step)
+    }
+  })
+
+  expect taken <= 4 * history * sample_bytes
+}
