@@ -1,5 +1,6 @@
 // The claims count a line's samples. These tests look at the memory that it takes to hold them.
-import delayline { Blend, DelayLine }
+import delayline { Blend, Delay, DelayLine }
+import random
 import sim
 import tasks
 
@@ -86,4 +87,35 @@ test "resizing after every push doesn't copy the history each time" {
   })
 
   expect taken <= 4 * history * sample_bytes
+}
+
+// Moving the samples to a new buffer allocates, so this bounds the time that's spent on that too.
+test "any run of calls allocates in proportion to the samples that it pushes" (seed: u64) {
+  var rng = random.new(seed), line = DelayLine.new(0.0)
+  input = List.filled(100 + rng.below(5000), 1.0)
+  line.add_tap("lag", Delay(input.size), Blend.linear())
+  largest_block = 1 + rng.below(100)
+  largest_change = 1 << rng.below(12)
+  var pushed = input.size
+  taken = sim.bytes_allocated(() => {
+    line.push_block(input)
+    for _ in 0..500 {
+      change = rng.below(2 * largest_change + 1) - largest_change
+      match rng.below(3) {
+        0 => {
+          size = 1 + rng.below(largest_block)
+          feed(edit line, input[..size], size)
+          pushed += size
+        }
+        1 => {
+          steps = rng.below(20)
+          longest = line.allowed("lag", steps).longest else input.size
+          line.glide("lag", Delay(max(0, longest - change.abs())), steps)
+        }
+        else => line.resize(max(line.history_needed(), line.history_size() + change))
+      }
+    }
+  })
+
+  expect taken <= 16 * pushed * sample_bytes
 }
