@@ -15,9 +15,10 @@ SPEC.md is a short brief. Each of these was decided here, and the owner may want
 5. A glide never overshoots, and arrives exactly and on time.
 6. Resizing never changes what my taps read, and a call that's refused changes nothing.
 7. However long the line runs, it holds no more than about twice its history.
-8. Its buffer never has room for more than about four times its history and twice its largest block, and a resize gives the spare room back.
+8. Its buffer never has room for more than about four times its history and twice its largest block, and a resize leaves room for at most twice the new history.
 9. Adding, moving or removing a tap leaves my other taps alone. It never shrinks the history, or grows it more than that tap needs.
 10. A linear blend of two finite samples lies between them.
+11. However often I resize, the work of moving samples stays in proportion to the samples that I push.
 
 ## Other rules
 - A delay along a glide is rounded to a billionth of a step, toward where the glide began.

@@ -89,7 +89,9 @@ test "a blend of your own" {
 ## History
 The history grows to fit each tap and glide, and shrinks only by `resize`. Until a sample has been discarded, no delay is too long. After that, a new tap or a jump can only reach what was kept, and a glide can go one sample further for each step that it takes. If you'll need a long delay suddenly, ask for the history in advance, in `new` or by `resize`.
 
-Memory is taken as samples arrive. Between calls the line holds at most twice its history. Its buffer also keeps room for the largest block, and grows by doubling, so it may have room for up to four times the history and twice that block. `resize` gives all the spare room back. A push takes constant time on average, but about once in each history's worth of samples it moves them all, and block reads return new lists. So it doesn't suit a thread that must never allocate. In bench/main.stet, a resting tap takes 1 to 2 ns a sample in blocks, and a gliding cubic one about 30 ns.
+Memory is taken as samples arrive. Between calls the line holds at most twice its history. Its buffer also keeps room for the largest block, and grows by doubling, so it may have room for up to four times the history and twice that block. A `resize` leaves room for at most twice the new history.
+
+A push takes constant time on average, however often you resize. But now and then a push or a resize moves all the samples, and block reads return new lists. So a line doesn't suit a thread that must never allocate. In bench/main.stet, a resting tap takes 1 to 2 ns a sample in blocks, and a gliding cubic one about 30 ns.
 
 ## What's proved
 - A whole delay reads exactly the sample from that many steps ago, or silence if there was none. A fractional one reads the blend of the right neighbors, at the right position.

@@ -18,6 +18,7 @@ pub type History<T: Copy + Owned> {
   pub readonly pushed: Count,
   pub readonly discarded: Int,
   pub readonly buffer: List<T>,
+  room: Int,  // How many samples the buffer may take memory for, which a list doesn't tell.
   pub readonly stream: ProofOnly<List<Logged<T>>>,
 }
   claim @capacity >= 0 and 0 <= @discarded <= @pushed and @pushed == @stream.size
@@ -27,11 +28,20 @@ pub type History<T: Copy + Owned> {
   }
 
 pub fn History.new(take silence: T, capacity: Size) -> History<T> {
-  History { silence, capacity, pushed: 0, discarded: 0, buffer: [], stream: proof_only([]) }
+  History {
+    silence,
+    capacity,
+    pushed: 0,
+    discarded: 0,
+    buffer: [],
+    room: 0,
+    stream: proof_only([]),
+  }
 }
 
 // Adds a sample, and discards nothing until `trim` is called.
 pub fn History.push(edit self, take sample: T) {
+  @make_room(1)
   @stream = proof_only(@stream + [Logged { sample }])
   @pushed += 1
   @buffer.push(sample)
@@ -39,9 +49,20 @@ pub fn History.push(edit self, take sample: T) {
 
 // Adds samples, and discards nothing until `trim` is called.
 pub fn History.extend(edit self, samples: [T]) {
+  @make_room(samples.size)
   @stream = proof_only(@stream + logged(samples))
   @pushed += samples.size
   @buffer.extend(samples)
+}
+
+// Doubles the room if it's too small for this many more samples. The list never grows by itself,
+// so it's never larger than `room` says.
+fn History.make_room(edit self, more: Size) {
+  claim identical(@buffer, old @buffer)
+
+  needed = @buffer.size + more
+  if needed > @room { @room = max(needed, 2 * @room) }
+  @buffer.reserve_exact(@room - @buffer.size)
 }
 
 // Discards all but the newest `capacity` samples.
@@ -59,11 +80,17 @@ pub fn History.trim(edit self) {
 // Keeps at least this many samples from now on.
 pub fn History.grow_to(edit self, capacity: Int) { @capacity = max(@capacity, capacity) }
 
-// Sets how many samples to keep, and gives back any spare memory.
+// Sets how many samples to keep, and leaves room for at most twice as many.
 pub fn History.resize(edit self, capacity: Size) {
   @capacity = capacity
   @trim()
+  if @room < 2 * capacity { return }
+  @buffer.remove_range(0, @buffer.size - @kept())
   @buffer.shrink_to_fit()
+
+  // That moved every sample. With half as much again, the room is neither outgrown by the next few
+  // pushes nor too large for a slightly shorter history, so frequent resizes seldom move them.
+  @room = @kept() + @kept() / 2
 }
 
 // The number of pushed samples that can still be read.

@@ -24,7 +24,7 @@ test "the buffer's room is bounded, and stops growing once the history has gone 
 }
 
 test "after a resize there's room for at most twice the new history" {
-  history = each(0, 10, 1000, 1500)
+  history = each(0, 10, 500, 1000, 1500)
   var line = DelayLine.new(0.0, 1000)
   line.push_block(List.filled(50_000, 1.0))
   feed(edit line, [1.0], each(0, 1, 1000))
@@ -50,6 +50,22 @@ test "the memory that a resize gives back can be used again" {
   })
 
   expect readings == List.filled_by(50, n => F64(n))
+}
+
+test "halving a full history gives memory back" {
+  // Each line takes 400 kB until it's resized, so together they would take 8 MB.
+  count = tasks.isolated(limits: tasks.Limits { memory: 5 << 20 }, () => {
+    lines = List.filled_by(20, _ => {
+      var line = DelayLine.new(0.0, 50_000)
+      line.push_block(List.filled(50_000, 1.0))
+      line.resize(25_000)
+      line
+    })
+
+    lines.size
+  })
+
+  expect count == 20
 }
 
 test "a long run of pushes, glides and changing taps stays within a fixed memory" {
