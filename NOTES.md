@@ -6,11 +6,13 @@ SPEC.md is a short brief. Each of these was decided here, and the owner may want
 - **If the package works out the history, when is a sample discarded?** The history grows to fit each tap and glide that's accepted, and shrinks only on request. Growing can't bring a sample back, so a tap that's added or lengthened late may be refused.
 - **May a tap with a blend sit at a whole delay where its blend wouldn't fit,** such as a cubic tap at 0? No. That keeps the allowed delays one unbroken range, across which the tap can glide. A tap with no blend can read there.
 - **Does "twice its history" in rule 7 count samples or memory?** Samples. The buffer's room can be larger, as rule 8 says, and one huge block leaves its room behind until a resize. Giving that back sooner would mean allocating again for each large block.
+- **Should a range say that only its whole delays will do?** It doesn't. For a tap with no blend, "delays from 0 to 4 are allowed" and `range.has(2.5)` is true, though 2.5 is refused for want of a blend. Saying so would add a field to `DelayRange`, which callers build and match on.
+- **Should `process` list the taps in the order they were declared?** It promises no order, so look readings up by name. Removing a from a, b, c, d gives d, b, c. Keeping the order would make each removal visit every tap.
 
 ## Rules that must always hold
 1. A whole-number delay gives me exactly the sample that I pushed that many steps ago.
 2. I get the same results however I divide my input into blocks.
-3. No tap ever reads a future or a discarded sample. One that would is refused, and I'm told the range of delays that would be accepted.
+3. No tap ever reads a future or a discarded sample. One that would is refused, and I'm told the range of delays that would be accepted. With no blend, that's the whole ones in it.
 4. The block that I'm told is safe with feedback is safe, and no larger one is.
 5. A glide never overshoots, and arrives exactly and on time.
 6. Resizing never changes what my taps read, and a call that's refused changes nothing.

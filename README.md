@@ -96,7 +96,8 @@ A push takes constant time on average, however often you resize. But now and the
 ## What's proved
 - A whole delay reads exactly the sample from that many steps ago, or silence if there was none. A fractional one reads the blend of the right neighbors, at the right position.
 - Cutting a block in two changes no reading, and all three ways of pushing leave the line with the same samples and taps.
-- No tap ever reads a future or a discarded sample. A delay is refused for that only if the tap's blend wouldn't fit there, and the range in the refusal is exactly the delays where it would.
+- No tap ever reads a future or a discarded sample. A delay is refused for that only if the tap's blend wouldn't fit there.
+- The range in a refusal, or from `allowed`, is exactly the delays that would be accepted. For a tap with no blend, that means the whole ones in it.
 - Every feedback tap can be read ahead by the safe block, and unless that's `at_most`, one of them can't be read a step further. What's read ahead is what the tap then reads.
 - A glide starts from the tap's present delay, never turns back or overshoots, and arrives exactly and on time.
 - Adding, moving or removing a tap changes no other tap, and discards no sample. The history grows just enough for a tap that's added or moved, and only `resize` shrinks it.
@@ -110,9 +111,9 @@ The proofs about the line are checked for F64, F32, Int and Text samples, each w
 Your program can prove claims of its own about a line, with its own samples and blends. importer/main.stet does that for texts, lists and records.
 
 Only tested are:
-- The memory that the samples take: that it stops growing, and that `resize` gives it back (tests/memory.tests).
+- The memory that the samples take: that it stops growing, that `resize` gives it back, and that frequent resizes don't keep allocating it again (tests/memory.tests).
 - That `linear` and `cubic` are within a few roundings of the largest sample at other scales too, that `linear` never leaves the range of its two samples, and that a constant comes out exactly (tests/arithmetic.tests).
 - Blends of your own. tests/model.tests compares random runs with a slow model, using those and the built-in ones.
-- `has_tap`, the wording of a refusal, and that calls return and don't panic.
+- `has_tap`, that `process` returns no names but the taps', the wording of a refusal, and that calls return and don't panic.
 
 For every type of sample and blend, each read checks at run time that its samples are in the history. Indexes and sums that the compiler didn't prove are checked at run time too.
