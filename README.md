@@ -41,6 +41,7 @@ Each push is one step, and a delay of 0 is the sample that was pushed last. A `D
 | `allowed(name, steps = 0)` | The range of delays that a tap could move to in that many steps. A tap with no blend can only have the whole ones, and is refused unless `steps` is 0 |
 | `history_size()`, `history_needed()` | How many samples the line keeps, and the fewest that its taps need |
 | `resize(history)` | Keeps more samples or fewer, without changing any reading |
+| `free_spare_room()` | Leaves room for just the samples that are kept, without changing the history's size or any reading |
 
 A call that can't be done fails with a `Refusal`, and changes nothing. Its `reason` is a case to match on, and it prints as `tap "far" would need a discarded sample: delays from 0 to 5 are allowed`.
 
@@ -89,7 +90,7 @@ test "a blend of your own" {
 ## History
 The history grows to fit each tap and glide, and shrinks only by `resize`. Until a sample has been discarded, no delay is too long. After that, a new tap or a jump can only reach what was kept, and a glide can go one sample further for each step that it takes. If you'll need a long delay suddenly, ask for the history in advance, in `new` or by `resize`.
 
-Memory is taken as samples arrive. Between calls the line holds at most twice its history. Its buffer also keeps room for the largest block, and grows by doubling, so it may have room for up to four times the history and twice that block. A `resize` leaves room for at most twice the new history.
+Memory is taken as samples arrive. Between calls the line holds at most twice its history. Its buffer also keeps room for the largest block, and grows by doubling, so it may have room for up to four times the history and twice that block. A `resize` leaves room for at most twice the new history. `free_spare_room` leaves room for just the samples that are kept. It may move them all, and so may the next push, so keep it for when the memory matters.
 
 A push takes constant time on average, however often you resize. But now and then a push or a resize moves all the samples, and block reads return new lists. So a line doesn't suit a thread that must never allocate. In bench/main.stet, a resting tap takes 1 to 2 ns a sample in blocks, and a gliding cubic one about 30 ns.
 

@@ -271,6 +271,15 @@ pub fn DelayLine.resize(edit self, history: Size) fails Refusal {
   @history.resize(history)
 }
 
+// Leaves room for just the samples that are kept. The history's size and the taps' readings don't
+// change. This may move every sample, and so may the next push, so it isn't for frequent use.
+pub fn DelayLine.free_spare_room(edit self) {
+  claim @advanced_from(old self, [])
+  claim @history.room == @history.kept() and @history.buffer.size == @history.kept()
+
+  @history.free_spare_room()
+}
+
 fn DelayLine.tap(self, name: Str) -> read Tap<T> fails Refusal {
   @taps.get(name) else fail unknown_tap(name)
 }

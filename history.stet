@@ -18,7 +18,9 @@ pub type History<T: Copy + Owned> {
   pub readonly pushed: Count,
   pub readonly discarded: Int,
   pub readonly buffer: List<T>,
-  room: Int,  // How many samples the buffer may take memory for, which a list doesn't tell.
+
+  // How many samples the buffer may take memory for, which a list doesn't tell.
+  pub readonly room: Int,
   pub readonly stream: ProofOnly<List<Logged<T>>>,
 }
   claim @capacity >= 0 and 0 <= @discarded <= @pushed and @pushed == @stream.size
@@ -85,12 +87,18 @@ pub fn History.resize(edit self, capacity: Size) {
   @capacity = capacity
   @trim()
   if @room < 2 * capacity { return }
-  @buffer.remove_range(0, @buffer.size - @kept())
-  @buffer.shrink_to_fit()
+  @free_spare_room()
 
   // That moved every sample. With half as much again, the room is neither outgrown by the next few
   // pushes nor too large for a slightly shorter history, so frequent resizes seldom move them.
   @room = @kept() + @kept() / 2
+}
+
+// Leaves room for just the samples that are kept, which may move them all.
+pub fn History.free_spare_room(edit self) {
+  @buffer.remove_range(0, @buffer.size - @kept())
+  @buffer.shrink_to_fit()
+  @room = @kept()
 }
 
 // The number of pushed samples that can still be read.

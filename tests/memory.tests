@@ -135,3 +135,51 @@ test "any run of calls allocates in proportion to the samples that it pushes" (s
 
   expect taken <= 16 * pushed * sample_bytes
 }
+
+fn line_with_spare_room() -> DelayLine<F64> {
+  var line = DelayLine.new(0.0, 1000)
+  line.add_tap("lag", 999)
+  line.push_block(List.filled_by(1500, n => F64((n + 1) * (n + 1))))
+  line
+}
+
+test "freeing the spare room leaves room for just the samples kept, and changes no reading" {
+  var untouched = line_with_spare_room(), freed = line_with_spare_room()
+  freed.free_spare_room()
+  expect freed.history_size() == 1000
+  expect freed.read("lag") == 501.0 * 501.0 and untouched.read("lag") == 501.0 * 501.0
+
+  // There's no room for even one more sample.
+  expect sim.bytes_allocated(() => freed.push(1.0)) > 0
+  untouched.push(1.0)
+  input = List.filled_by(2500, n => F64(n))
+  expect freed.process(input) == untouched.process(input)
+}
+
+test "the spare room that's freed can be used again" {
+  // Each line keeps 200 kB of samples, so there's memory for all 40 only if little else is left.
+  (history, pushes) = each((25_000, 37_500), (1_000_000, 25_000))
+  count = tasks.isolated(limits: tasks.Limits { memory: 9 << 20 }, () => {
+    lines = List.filled_by(40, _ => {
+      var line = DelayLine.new(0.0, history)
+      line.push_block(List.filled(pushes - 1, 1.0))
+      line.push(1.0)
+      line.free_spare_room()
+      line
+    })
+
+    lines.size
+  })
+
+  expect count == 40
+}
+
+test "a line that keeps nothing can have its room freed, and carry on" {
+  var line = DelayLine.new(0.0)
+  line.push_block(List.filled(each(0, 100), 1.0))
+  line.free_spare_room()
+  line.resize(1)
+  line.push(2.0)
+  line.add_tap("last", 0)
+  expect line.read("last") == 2.0
+}
