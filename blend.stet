@@ -25,9 +25,13 @@ fn mix_nearest<T: Copy + Owned>(samples: [T], position: F64) -> T {
   if position > 0.5 { newer } else { older }
 }
 
-// This goes at most halfway from the closer sample, so that rounding can't take it past the other.
 fn mix_linear<T: Float>(samples: [T], position: F64) -> T {
   [older, newer] = samples else panic("a linear blend takes two samples")
+  between(older, newer, position)
+}
+
+// This goes at most halfway from the closer value, so that rounding can't take it past the other.
+pub fn between<T: Float>(older: T, newer: T, position: F64) -> T {
   if position > 0.5 {
     toward(newer, older, T(1.0 - position))
   } else {

@@ -8,11 +8,13 @@ import ./blend
 import ./delay
 import ./glide { Glide, keeps_pace }
 import ./history { History, logged }
+import ./mixer
 import ./refusal
 import ./tap { Tap }
 
 pub type Blend<T> = blend.Blend<T>
 pub type Reach = blend.Reach
+pub type Mixer<T> = mixer.Mixer<T>
 pub type Delay = delay.Delay
 pub type DelayRange = delay.DelayRange
 pub type Refusal = refusal.Refusal
