@@ -9,6 +9,7 @@ import ./delay
 import ./glide { Glide, keeps_pace }
 import ./history { History, logged }
 import ./mixer
+import ./motion { Motion }
 import ./refusal
 import ./tap { Tap }
 
@@ -53,7 +54,7 @@ pub fn DelayLine.add_tap(edit self, name: Str, delay: Delay, take blend: Blend<T
   claim if fails Refusal(refusal) { @refuses_to_add(name, asked, refusal) }
   claim if fails { identical(self, old self) } else { @has_placed(name, asked, old self) }
 
-  @add(name, Tap { glide: Glide.resting(delay), blend, feeds_back: false })
+  @add(name, Tap { motion: Motion.resting(delay), blend, feeds_back: false })
 }
 
 // Declares a tap whose readings go into the samples that are pushed. It counts toward `safe_block`,
@@ -66,17 +67,20 @@ pub fn DelayLine.add_feedback_tap(edit self, name: Str, delay: Delay, take blend
   claim if fails Refusal(refusal) { @refuses_to_add(name, asked, refusal) }
   claim if fails { identical(self, old self) } else { @has_placed(name, asked, old self) }
 
-  @add(name, Tap { glide: Glide.resting(delay), blend, feeds_back: true })
+  @add(name, Tap { motion: Motion.resting(delay), blend, feeds_back: true })
 }
 
 fn DelayLine.add(edit self, name: Str, take tap: Tap<T>) fails Refusal {
-  require tap.glide == Glide.resting(tap.glide.to)
+  require tap.motion is :gliding(glide) and glide == Glide.resting(glide.to)
   claim succeeds == (old self).can_add(name, old tap)
   claim if fails Refusal(refusal) { @refuses_to_add(name, old tap, refusal) }
   claim if fails { identical(self, old self) } else { @has_placed(name, old tap, old self) }
 
   if @taps.has(name) { fail Refusal { tap: name, reason: :name_in_use } }
-  if tap.objection(@history, tap.glide.to, 0) is some(reason) { fail Refusal { tap: name, reason } }
+  if tap.objection(@history, tap.motion.destination(), 0) is some(reason) {
+    fail Refusal { tap: name, reason }
+  }
+
   @history.grow_to(tap.history_needed(@history.pushed))
   @taps[name] = tap
 }
@@ -95,34 +99,61 @@ pub fn DelayLine.remove_tap(edit self, name: Str) fails Refusal {
 
 // Moves a tap to a new delay in equal parts, one at each of the next `steps` pushes, and grows the
 // history to fit. It starts from where the tap is now, in place of any glide that's under way.
+// Unless it's of 0 steps, it's refused while the tap has a fade.
 pub fn DelayLine.glide(edit self, name: Str, to: Delay, steps: Size) fails Refusal {
   claim succeeds == (old self).can_move(name, to, steps)
   claim if fails Refusal(refusal) { @refuses_to_move(name, to, steps, refusal) }
   claim if fails { identical(self, old self) } else { @has_moved(name, to, steps, old self) }
 
   edit tap = @taps.get(name) else fail unknown_tap(name)
-  if tap.objection(@history, to, steps) is some(reason) { fail Refusal { tap: name, reason } }
   now = @history.pushed
-  tap.glide = Glide { from: tap.glide.delay_at(now), to, start: now, length: steps }
+  if tap.objection_to_gliding(now, steps) is some(reason) { fail Refusal { tap: name, reason } }
+  if tap.objection(@history, to, steps) is some(reason) { fail Refusal { tap: name, reason } }
+  path = Glide { from: tap.motion.delay_at(now), to, start: now, length: steps }
+  tap.motion = :gliding(path)
   prove every step: Int {
     if step >= now { @history.reaches(step - tap.depth(step)) }
   } by {
     if @history.discarded > 0 {
-      keeps_pace(tap.glide, @history.kept() - (tap.blend?.older else 1), step)
+      keeps_pace(path, @history.kept() - (tap.blend?.older else 1), step)
     }
   }
 
   @history.grow_to(tap.history_needed(now))
 }
 
-// Moves a tap to a new delay at once. Unlike a glide, this needs no blend.
+// Moves a tap to a new delay at once, and cancels its fades. Unlike a glide, this needs no blend.
 pub fn DelayLine.jump(edit self, name: Str, to: Delay) fails Refusal {
   claim succeeds == (old self).can_move(name, to, 0)
   claim if fails Refusal(refusal) { @refuses_to_move(name, to, 0, refusal) }
   claim if fails { identical(self, old self) } else { @has_moved(name, to, 0, old self) }
-  claim if succeeds { @taps[name].glide.units_at(@history.pushed) == to.units }
+  claim if succeeds { @taps[name].motion.units_at(@history.pushed) == to.units }
 
   @glide(name, to, 0)
+}
+
+// Moves a tap to a new delay by reading both and mixing them, over `steps` pushes, and grows the
+// history to fit. It waits for a fade that's under way, replaces any other, and stops a glide where
+// it is. It starts nothing if it's to the delay that it would start from. With 0 steps, it's a
+// jump.
+pub fn DelayLine.fade(edit self, name: Str, to: Delay, steps: Size, take mixer: Mixer<T>)
+    fails Refusal {
+  claim succeeds == (old self).can_fade(name, to, steps)
+  claim if fails Refusal(refusal) { @refuses_to_fade(name, to, steps, refusal) }
+  claim if fails {
+    identical(self, old self)
+  } else if steps == 0 {
+    @has_moved(name, to, 0, old self)
+  } else {
+    @has_faded(name, to, steps, old mixer, old self)
+  }
+
+  edit tap = @taps.get(name) else fail unknown_tap(name)
+  now = @history.pushed
+  first_read = tap.motion.steps_to_first_read(now, steps)
+  if tap.objection(@history, to, first_read) is some(reason) { fail Refusal { tap: name, reason } }
+  tap.motion = tap.motion.with_fade(now, to, steps, mixer)
+  @history.grow_to(tap.history_needed(now))
 }
 
 pub fn DelayLine.push(edit self, take sample: T) {
@@ -194,7 +225,7 @@ pub fn DelayLine.read_ahead(self, name: Str, steps: Size) -> List<T> fails Refus
 }
 
 // Returns the largest block, up to `at_most`, for which every feedback tap can be read ahead. It's
-// 0 only if `at_most` is. A glide changes it, so ask again for each block.
+// 0 only if `at_most` is. A glide or a fade changes it, so ask again for each block.
 pub fn DelayLine.safe_block(self, at_most: Size = 1 << 56) -> Size {
   claim result <= at_most and (result > 0 or at_most == 0)
   claim every name, tap in @taps {
@@ -212,32 +243,56 @@ pub fn DelayLine.safe_block(self, at_most: Size = 1 << 56) -> Size {
   largest
 }
 
-// Returns the delay that a tap has now.
+// Returns the delay that a tap has now. A fade changes it at its last push.
 pub fn DelayLine.delay(self, name: Str) -> Delay fails Refusal {
   claim succeeds == @taps.has(name)
   claim if fails Refusal { tap, reason } { tap == name and reason is :unknown_tap }
-  claim if succeeds { result.units == @taps[name].glide.units_at(@history.pushed) }
+  claim if succeeds { result.units == @taps[name].motion.units_at(@history.pushed) }
 
-  @tap(name).glide.delay_at(@history.pushed)
+  @tap(name).motion.delay_at(@history.pushed)
 }
 
 // Returns the delays that a tap could jump to, or could reach by a glide of this many steps. A tap
-// with no blend can only jump, and only to the whole ones, so asking about a glide is refused.
+// with no blend can only jump, and only to the whole ones, so asking about a glide is refused. So
+// it is while the tap has a fade.
 pub fn DelayLine.allowed(self, name: Str, steps: Size = 0) -> DelayRange fails Refusal {
-  claim succeeds == (@taps.get(name) is some(tap) and tap.can_move_in(steps))
+  claim succeeds == (@taps.get(name) is some(tap) and tap.can_move_in(@history.pushed, steps))
   claim if fails Refusal { tap, reason } {
-    tap == name and if @taps.has(name) { reason is :needs_blend } else { reason is :unknown_tap }
+    tap == name
+      and if @taps.has(name) {
+        @taps[name].is_held_for(reason, @history.pushed)
+      } else {
+        reason is :unknown_tap
+      }
   }
 
   claim if succeeds { @taps[name].is_exact_range(result, @history, steps) }
 
-  @tap(name).allowed(@history, steps) else fail Refusal { tap: name, reason: :needs_blend }
+  tap = @tap(name)
+  if tap.objection_to_gliding(@history.pushed, steps) is some(reason) {
+    fail Refusal { tap: name, reason }
+  }
+
+  tap.allowed(@history, steps)
+}
+
+// Returns the delays that a tap could fade to, which are the same for any number of steps but 0. A
+// tap with no blend can only have the whole ones.
+pub fn DelayLine.allowed_fade(self, name: Str, steps: Size = 1) -> DelayRange fails Refusal {
+  claim succeeds == @taps.has(name)
+  claim if fails Refusal { tap, reason } { tap == name and reason is :unknown_tap }
+  claim if succeeds and @taps.get(name) is some(tap) {
+    tap.is_exact_range(result, @history, tap.motion.first_read(@history.pushed, steps))
+  }
+
+  tap = @tap(name)
+  tap.allowed(@history, tap.motion.steps_to_first_read(@history.pushed, steps))
 }
 
 // How many samples the line keeps.
 pub fn DelayLine.history_size(self) -> Int { @history.capacity }
 
-// The smallest history that fits every tap, for the rest of its glide and after.
+// The smallest history that fits every tap, for the rest of its glide or fades and after.
 pub fn DelayLine.history_needed(self) -> Int {
   claim every _, tap in @taps { tap.greatest_depth(@history.pushed) <= result }
   claim result == 0 or any _, tap in @taps { tap.greatest_depth(@history.pushed) == result }
@@ -325,18 +380,25 @@ spec fn DelayLine.refuses_to_read_ahead(self, name: Str, refusal: Refusal) -> Bo
 }
 
 spec fn DelayLine.can_add(self, name: Str, tap: Tap<T>) -> Bool {
-  not @taps.has(name) and tap.accepts(@history, tap.glide.to, 0)
+  not @taps.has(name) and tap.accepts(@history, tap.motion.destination(), 0)
 }
 
 spec fn DelayLine.can_move(self, name: Str, to: Delay, steps: Int) -> Bool {
-  @taps.get(name) is some(tap) and tap.accepts(@history, to, steps)
+  @taps.get(name) is some(tap)
+    and tap.can_move_in(@history.pushed, steps)
+    and tap.accepts(@history, to, steps)
+}
+
+spec fn DelayLine.can_fade(self, name: Str, to: Delay, steps: Int) -> Bool {
+  @taps.get(name) is some(tap)
+    and tap.accepts(@history, to, tap.motion.first_read(@history.pushed, steps))
 }
 
 // Whether this is the right refusal for a tap that can't be added.
 spec fn DelayLine.refuses_to_add(self, name: Str, tap: Tap<T>, refusal: Refusal) -> Bool {
   if refusal.tap != name { return false }
   if @taps.has(name) { return refusal.reason is :name_in_use }
-  tap.is_refused_for(refusal.reason, @history, tap.glide.to, 0)
+  tap.is_refused_for(refusal.reason, @history, tap.motion.destination(), 0)
 }
 
 // Whether this is the right refusal for a glide or a jump that can't be made.
@@ -349,7 +411,24 @@ spec fn DelayLine.refuses_to_move(
 ) -> Bool {
   if refusal.tap != name { return false }
   tap = @taps.get(name) else return refusal.reason is :unknown_tap
+  if not tap.can_move_in(@history.pushed, steps) {
+    return tap.is_held_for(refusal.reason, @history.pushed)
+  }
+
   tap.is_refused_for(refusal.reason, @history, to, steps)
+}
+
+// Whether this is the right refusal for a fade that can't be made.
+spec fn DelayLine.refuses_to_fade(
+  self,
+  name: Str,
+  to: Delay,
+  steps: Int,
+  refusal: Refusal,
+) -> Bool {
+  if refusal.tap != name { return false }
+  tap = @taps.get(name) else return refusal.reason is :unknown_tap
+  tap.is_refused_for(refusal.reason, @history, to, tap.motion.first_read(@history.pushed, steps))
 }
 
 // Whether this is the line `before` with a tap under this name, and with a history that has grown
@@ -363,12 +442,28 @@ spec fn DelayLine.has_placed(self, name: Str, tap: Tap<T>, before: DelayLine<T>)
 // Whether this is the line `before` with one tap on its way from where it was to a new delay.
 spec fn DelayLine.has_moved(self, name: Str, to: Delay, steps: Int, before: DelayLine<T>) -> Bool {
   tap = before.taps.get(name) else return false
-  path = @taps.get(name)?.glide else return false
-  @has_placed(name, Tap { ..tap, glide: path }, before)
-    and path.from.units == tap.glide.units_at(@history.pushed)
+  motion = @taps.get(name)?.motion else return false
+  @has_placed(name, Tap { ..tap, motion }, before)
+    and motion is :gliding(path)
+    and path.from.units == tap.motion.units_at(@history.pushed)
     and path.to == to
     and path.start == @history.pushed
     and path.length == steps
+}
+
+// Whether this is the line `before` with one tap that has been asked for a fade.
+spec fn DelayLine.has_faded(
+  self,
+  name: Str,
+  to: Delay,
+  steps: Int,
+  mixer: Mixer<T>,
+  before: DelayLine<T>,
+) -> Bool {
+  tap = before.taps.get(name) else return false
+  motion = @taps.get(name)?.motion else return false
+  @has_placed(name, Tap { ..tap, motion }, before)
+    and motion.has_queued(tap.motion, @history.pushed, to, steps, mixer)
 }
 
 // Whether the other taps, and all that they read from, are as they were.

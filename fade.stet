@@ -15,3 +15,18 @@ pub fn Fade.delay_at(self, step: Int) -> Delay {
 }
 
 pub fn Fade.share_at(self, step: Int) -> F64 { F64(step - @start) / F64(@length) }
+
+pub spec fn Fade.is_made_of(
+  self,
+  from_units: Int,
+  to: Delay,
+  start: Int,
+  length: Int,
+  mixer: Mixer<T>,
+) -> Bool {
+  @from.units == from_units
+    and @to == to
+    and @start == start
+    and @length == length
+    and identical(@mixer, mixer)
+}

@@ -1,6 +1,6 @@
 // Which delays a tap reads at each step from now on. A push doesn't change a motion, since all of
 // it is worked out from the step, so nothing can depend on how the steps were grouped.
-import ./delay { Delay }
+import ./delay { Delay, units_per_step }
 import ./fade { Fade }
 import ./glide { Glide }
 import ./mixer { Mixer }
@@ -79,4 +79,115 @@ pub fn Motion.with_fade(self, now: Int, to: Delay, steps: Size, take mixer: Mixe
   from = @delay_at(now)
   if to == from { return Motion.resting(to) }
   :fading(Fade { from, to, start: now, length: steps, mixer }, none)
+}
+
+// Whether it began by this step, and any second fade follows on from the first.
+pub spec fn Motion.has_begun(self, step: Int) -> Bool {
+  match self {
+    :gliding(glide) => 0 <= glide.start <= step
+    :fading(first, second) => 0 <= first.start <= step
+      and first.length > 0
+      and if second is some(next) {
+        next.start == first.start + first.length and next.from == first.to and next.length > 0
+      }
+  }
+}
+
+// Whether every delay that it reads is at least this many billionths.
+pub spec fn Motion.is_at_least(self, units: Int) -> Bool {
+  match self {
+    :gliding(glide) => glide.from.units >= units and glide.to.units >= units
+    :fading(first, second) => first.from.units >= units
+      and first.to.units >= units
+      and if second is some(next) { next.from.units >= units and next.to.units >= units }
+  }
+}
+
+// Whether it reads only whole delays, and doesn't glide.
+pub spec fn Motion.stays_whole(self) -> Bool {
+  match self {
+    :gliding(glide) => glide.length == 0 and are_whole(glide.from, glide.to)
+    :fading(first, second) => are_whole(first.from, first.to)
+      and if second is some(next) { are_whole(next.from, next.to) }
+  }
+}
+
+spec fn are_whole(a: Delay, b: Delay) -> Bool {
+  a.units % units_per_step == 0 and b.units % units_per_step == 0
+}
+
+// The delay at a step, in billionths. A fade changes it at its last push.
+pub spec fn Motion.units_at(self, step: Int) -> Int {
+  match self {
+    :gliding(glide) => glide.units_at(step)
+    :fading(_, some(next)) if step >= next.start + next.length => next.to.units
+    :fading(first, _) if step >= first.start + first.length => first.to.units
+    :fading(first, _) => first.from.units
+  }
+}
+
+// The delay that's being faded in at a step, or else the only one that's read. A fade changes this
+// at its first push.
+pub spec fn Motion.incoming_units_at(self, step: Int) -> Int {
+  match self {
+    :gliding(glide) => glide.units_at(step)
+    :fading(_, some(next)) if step > next.start => next.to.units
+    :fading(first, _) if step > first.start => first.to.units
+    :fading(first, _) => first.from.units
+  }
+}
+
+// The fade that mixes two readings at a step.
+pub spec fn Motion.mixing_at(self, step: Int) -> Fade<T>? {
+  :fading(first, second) = self else return none
+  if 0 < step - first.start < first.length { return first }
+  if second is some(next) and 0 < step - next.start < next.length { next } else { none }
+}
+
+// The step of its last glide's or fade's last push.
+pub spec fn Motion.last_step(self) -> Int {
+  match self {
+    :gliding(glide) => glide.start + glide.length
+    :fading(first, second) => first.start + first.length + (second?.length else 0)
+  }
+}
+
+pub spec fn Motion.is_fading(self, step: Int) -> Bool {
+  self is :fading(_, _) and step < @last_step()
+}
+
+// The step just before the first push of a fade that's asked for now.
+pub spec fn Motion.next_start(self, now: Int) -> Int {
+  if @mixing_at(now) is some(fade) { fade.start + fade.length } else { now }
+}
+
+// How many pushes from now a new fade first reads its new delay.
+pub spec fn Motion.first_read(self, now: Int, steps: Int) -> Int {
+  if steps == 0 { 0 } else { @next_start(now) + 1 - now }
+}
+
+// Whether this is the motion `before` once it has been asked for a fade of one step or more.
+pub spec fn Motion.has_queued(
+  self,
+  before: Motion<T>,
+  now: Int,
+  to: Delay,
+  steps: Int,
+  mixer: Mixer<T>,
+) -> Bool {
+  start = before.next_start(now)
+  from = before.units_at(start)
+  if before.mixing_at(now) is some(current) {
+    self is :fading(first, second)
+      and identical(first, current)
+      and if from == to.units {
+        second is none
+      } else {
+        second is some(next) and next.is_made_of(from, to, start, steps, mixer)
+      }
+  } else if from == to.units {
+    self is :gliding(glide) and glide == Glide { from: to, to, start: 0, length: 0 }
+  } else {
+    self is :fading(first, none) and first.is_made_of(from, to, start, steps, mixer)
+  }
 }

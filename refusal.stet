@@ -11,6 +11,7 @@ pub type Reason =
   | needs_discarded(DelayRange)
   | block_too_large(Size)  // This holds the largest block that could be read.
   | needs_history(Int)     // This holds the smallest history that all the taps would fit in.
+  | fading(Int)            // This holds the steps until all the tap's fades end.
 
 Refusal is Shown {
   fn text(self) -> Text {
@@ -22,6 +23,7 @@ Refusal is Shown {
       :needs_discarded(range) => "would need a discarded sample: {range}"
       :block_too_large(largest) => "can be read at most {largest.with_noun("step", "steps")} ahead"
       :needs_history(size) => "needs a history of at least {size.with_noun("sample", "samples")}"
+      :fading(steps) => "can't glide until its fades end, in {steps.with_noun("step", "steps")}"
     }
 
     "tap \"{@tap}\" {problem}"

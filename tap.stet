@@ -5,11 +5,13 @@ import ./blend { Blend }
 import ./delay {
   Delay, DelayRange, gap_to_whole, is_whole, rounded_down, rounded_up, units_per_step,
 }
+import ./fade { Fade }
 import ./glide { Glide, stays_above }
 import ./history { History }
+import ./motion { Motion }
 import ./refusal { Reason }
 
-pub data Tap<T: Copy + Owned> { glide: Glide, blend: Blend<T>?, feeds_back: Bool }
+pub data Tap<T: Copy + Owned> { motion: Motion<T>, blend: Blend<T>?, feeds_back: Bool }
 
 // How many samples past the nearest one the blend needs, on each side of the reading point.
 fn Tap.extra_older(self) -> Int { (@blend?.older else 1) - 1 }
@@ -18,15 +20,19 @@ fn Tap.extra_newer(self) -> Int { (@blend?.newer else 1) - 1 }
 // A feedback tap is read before its step's sample is pushed, so it has to stay a step further back.
 fn Tap.shortest(self) -> Int { @extra_newer() + Int(@feeds_back) }
 
-fn Tap.is_clear_of_future(self) -> Bool { rounded_down(min(@glide.from, @glide.to)) >= @shortest() }
+// Returns why the tap can't make any glide of this many steps, if it can't.
+pub fn Tap.objection_to_gliding(self, now: Int, steps: Size) -> Reason? {
+  if steps == 0 { return none }
+  if @blend is none { return :needs_blend }
+  if @motion.has_fade(now) { return :fading(@motion.end() - now) }
+  none
+}
 
-// The delays that the tap could move to in this many steps, or none if that would take a blend that
-// it lacks. A slower glide can go further back, since the history gains a sample at each step.
-pub fn Tap.allowed(self, history: History<T>, steps: Size) -> DelayRange? {
-  claim (result is not none) == @can_move_in(steps)
-  claim if result is some(range) { @is_exact_range(range, history, steps) }
+// The delays that the tap could first read in this many steps. A later one can be further back,
+// since the history gains a sample at each step.
+pub fn Tap.allowed(self, history: History<T>, steps: Size) -> DelayRange {
+  claim @is_exact_range(result, history, steps)
 
-  if @blend is none and steps > 0 { return none }
   DelayRange {
     shortest: @shortest(),
     longest: if history.discarded == 0 {
@@ -37,12 +43,12 @@ pub fn Tap.allowed(self, history: History<T>, steps: Size) -> DelayRange? {
   }
 }
 
-// Returns why the tap can't glide to a delay in this many steps, if it can't.
+// Returns why the tap can't first read a delay in this many steps, if it can't.
 pub fn Tap.objection(self, history: History<T>, delay: Delay, steps: Size) -> Reason? {
   claim (result is none) == @accepts(history, delay, steps)
   claim if result is some(reason) { @is_refused_for(reason, history, delay, steps) }
 
-  range = @allowed(history, steps) else return :needs_blend
+  range = @allowed(history, steps)
   if rounded_down(delay) < range.shortest { return :needs_future(range) }
   if not range.has(delay) { return :needs_discarded(range) }
   if @blend is none and not is_whole(delay) { return :needs_blend }
@@ -51,65 +57,108 @@ pub fn Tap.objection(self, history: History<T>, delay: Delay, steps: Size) -> Re
 
 // The history that the tap needs from this step on.
 pub fn Tap.history_needed(self, step: Int) -> Int {
-  claim result == @greatest_depth(step)
+  claim if @motion.has_begun(step) { result == @greatest_depth(step) }
 
-  rounded_up(max(@glide.delay_at(step), @glide.to)) + @extra_older() + 1
+  rounded_up(@motion.longest_from(step)) + @extra_older() + 1
 }
 
-// The index of the newest sample that the reading at a step is made from.
-fn Tap.newest_index(self, step: Int) -> Int {
-  claim result == @newest_read(step)
-
-  delay = @glide.delay_at(step)
-  step - 1 - rounded_down(delay) + if is_whole(delay) { 0 } else { @extra_newer() }
+// How many steps before a reading at this delay its newest sample was pushed.
+fn Tap.newest_age(self, delay: Delay) -> Int {
+  rounded_down(delay) - if is_whole(delay) { 0 } else { @extra_newer() }
 }
 
 // How many of the steps after `now` can be read from the samples that were pushed by then.
 pub fn Tap.steps_ahead(self, now: Int, at_most: Size) -> Size {
-  require now >= @glide.start and @is_clear_of_future()
   claim result <= at_most
-  claim every step in now + 1..=now + result { @newest_read(step) < now }
-  claim result == at_most or @newest_read(now + result + 1) >= now
-  claim if @feeds_back and at_most > 0 { result > 0 }
+  claim if @motion.has_begun(now) and @is_valid() {
+    every step in now + 1..=now + result { @newest_read(step) < now }
+      and (result == at_most or @newest_read(now + result + 1) >= now)
+      and if @feeds_back and at_most > 0 { result > 0 }
+  }
 
+  match @motion {
+    :gliding(glide) => @steps_ahead_in_glide(glide, now, at_most)
+    :fading(first, second) => @steps_ahead_in_fades(first, second, now, at_most)
+  }
+}
+
+// A delay is read from the first push of the fade to it, until the last push of the fade from it.
+fn Tap.steps_ahead_in_fades(
+  self,
+  first: Fade<T>,
+  second: Fade<T>?,
+  now: Int,
+  at_most: Size,
+) -> Size {
+  var blocked = now + at_most + 1
+  from_blocked = @first_blocked(first.from, now, now)
+  if from_blocked < first.end() { blocked = min(blocked, from_blocked) }
+  to_blocked = @first_blocked(first.to, first.start, now)
+  if second is some(next) {
+    if to_blocked < next.end() { blocked = min(blocked, to_blocked) }
+    blocked = min(blocked, @first_blocked(next.to, next.start, now))
+  } else {
+    blocked = min(blocked, to_blocked)
+  }
+
+  blocked - now - 1
+}
+
+// The first step after `start` at which a delay takes a sample that hasn't been pushed by `now`.
+fn Tap.first_blocked(self, delay: Delay, start: Int, now: Int) -> Int {
+  max(start, now + @newest_age(delay)) + 1
+}
+
+fn Tap.steps_ahead_in_glide(self, glide: Glide, now: Int, at_most: Size) -> Size {
   // A whole delay skips the blend, so it may be readable a little past where the blend fits.
-  var steps = @steps_with_room(now, at_most)
-  while steps < at_most and @newest_index(now + steps + 1) < now { steps += 1 }
+  var steps = @steps_with_room(glide, now, at_most)
+  while steps < at_most and @newest_age(glide.delay_at(now + steps + 1)) > steps { steps += 1 }
 
   steps
 }
 
 // How many of the steps after `now` leave room for all of the blend's newer samples. A glide is a
 // straight line, so once a step has no room, no later one has, and a binary search finds the last.
-fn Tap.steps_with_room(self, now: Int, at_most: Size) -> Size {
-  require now >= @glide.start and @is_clear_of_future()
+fn Tap.steps_with_room(self, glide: Glide, now: Int, at_most: Size) -> Size {
+  require now >= glide.start and rounded_down(min(glide.from, glide.to)) >= @shortest()
   claim result <= at_most
-  claim every step in now + 1..=now + result { @newest_read(step) < now }
+  claim every step in now + 1..=now + result { @newest_at(glide.units_at(step), step) < now }
 
-  var low = if @has_room(now, at_most) { at_most } else { 0 }, high = at_most
+  var low = if @has_room(glide, now, at_most) { at_most } else { 0 }, high = at_most
   while high - low > 1 {
-    invariant 0 <= low <= high <= at_most and @has_room(now, low)
+    invariant 0 <= low <= high <= at_most and @has_room(glide, now, low)
     decreases high - low
 
     middle = low + (high - low) / 2
-    if @has_room(now, middle) { low = middle } else { high = middle }
+    if @has_room(glide, now, middle) { low = middle } else { high = middle }
   }
 
-  prove every step in now + 1..=now + low { @newest_read(step) < now } by {
-    stays_above(@glide, @extra_newer(), now, step, now + low)
+  prove every step in now + 1..=now + low { @newest_at(glide.units_at(step), step) < now } by {
+    stays_above(glide, @extra_newer(), now, step, now + low)
   }
 
   low
 }
 
-fn Tap.has_room(self, now: Int, steps: Int) -> Bool {
-  rounded_down(@glide.delay_at(now + steps)) - @extra_newer() >= steps
+fn Tap.has_room(self, glide: Glide, now: Int, steps: Int) -> Bool {
+  rounded_down(glide.delay_at(now + steps)) - @extra_newer() >= steps
 }
 
 pub fn Tap.reading(self, history: History<T>, step: Int) -> T {
   claim identical(result, @value_at(history, step))
 
-  delay = @glide.delay_at(step)
+  if @motion.fade_under_way(step) is some(fade) {
+    from = @reading_at(fade.from, history, step)
+    to = @reading_at(fade.to, history, step)
+    return fade.mixer.mix(from, to, fade.share_at(step))
+  }
+
+  @reading_at(@motion.delay_at(step), history, step)
+}
+
+// What the tap would read at a step if it rested at this delay.
+fn Tap.reading_at(self, delay: Delay, history: History<T>, step: Int) -> T {
+  claim identical(result, @resting_value(delay.units, history, step))
 
   // The sample at the reading point, or else the first one after it.
   index = step - 1 - rounded_down(delay)
@@ -125,7 +174,7 @@ pub fn Tap.reading(self, history: History<T>, step: Int) -> T {
 pub fn Tap.readings(self, history: History<T>, first_step: Int, count: Size) -> List<T> {
   claim result.size == count and @gives(result, history, first_step)
 
-  if count > 0 and @glide.has_arrived(first_step) {
+  if count > 0 and first_step >= @motion.end() {
     @resting_readings(history, first_step, count)
   } else {
     List.filled_by(count, i => @reading(history, first_step + i))
@@ -134,10 +183,10 @@ pub fn Tap.readings(self, history: History<T>, first_step: Int, count: Size) -> 
 
 // This is faster than one `reading` for each step, since it only looks at the delay once.
 fn Tap.resting_readings(self, history: History<T>, first_step: Int, count: Size) -> List<T> {
-  require count > 0 and @glide.has_arrived(first_step)
+  require count > 0 and first_step >= @motion.end()
   claim result.size == count and @gives(result, history, first_step)
 
-  delay = @glide.to
+  delay = @motion.destination()
   index = first_step - 1 - rounded_down(delay)
   if is_whole(delay) {
     return history.with_samples(index, index + count, samples => samples.list())
@@ -154,53 +203,52 @@ fn Tap.resting_readings(self, history: History<T>, first_step: Int, count: Size)
 // Whether the tap stays clear of the future, and only leaves whole delays if it has a blend.
 pub spec fn Tap.is_valid(self) -> Bool {
   newer = if @blend is some(blend) { blend.newer } else { 1 }
-  shortest = (newer - 1 + Int(@feeds_back)) * units_per_step
-  @glide.to.units >= shortest
-    and @glide.from.units >= shortest
-    and if @blend is none {
-      @glide.length == 0
-        and @glide.to.units % units_per_step == 0
-        and @glide.from.units % units_per_step == 0
-    }
+  @motion.is_at_least((newer - 1 + Int(@feeds_back)) * units_per_step)
+    and if @blend is none { @motion.stays_whole() }
 }
 
 // The tap that a caller asks for, which rests at its delay.
 pub spec fn Tap.declared(delay: Delay, blend: Blend<T>?, feeds_back: Bool) -> Tap<T> {
-  Tap { glide: Glide { from: delay, to: delay, start: 0, length: 0 }, blend, feeds_back }
+  Tap { motion: :gliding(Glide { from: delay, to: delay, start: 0, length: 0 }), blend, feeds_back }
 }
 
 // How many of the latest samples have to be kept for the tap at a step.
 pub spec fn Tap.depth(self, step: Int) -> Int {
   older = if @blend is some(blend) { blend.older } else { 1 }
-  @glide.units_at(step).ceil_div(units_per_step) + older
+  max(@motion.units_at(step), @motion.incoming_units_at(step)).ceil_div(units_per_step) + older
 }
 
 // The most samples that have to be kept for the tap, at this step or any later one.
 pub spec fn Tap.greatest_depth(self, step: Int) -> Int {
   claim every later: Int {
-    if later >= step { @depth(later) <= result }
+    if later >= step and @motion.has_begun(step) { @depth(later) <= result }
   }
 
-  max(@depth(step), @depth(max(step, @glide.start + @glide.length)))
+  between_fades = if @motion is :fading(first, _) { first.start + first.length } else { step }
+  max(@depth(step), max(@depth(max(step, between_fades)), @depth(max(step, @motion.last_step()))))
 }
 
 // The index of the newest sample that goes into the reading at a step.
 pub spec fn Tap.newest_read(self, step: Int) -> Int {
-  units = @glide.units_at(step)
+  max(@newest_at(@motion.units_at(step), step), @newest_at(@motion.incoming_units_at(step), step))
+}
+
+// The same for one delay, which is given in billionths.
+spec fn Tap.newest_at(self, units: Int, step: Int) -> Int {
   newer = if @blend is some(blend) and units % units_per_step != 0 { blend.newer } else { 1 }
   step - 2 - units.floor_div(units_per_step) + newer
 }
 
 pub spec fn Tap.can_read(self, history: History<T>, step: Int) -> Bool {
   @is_valid()
-    and step >= @glide.start
+    and @motion.has_begun(step)
     and @newest_read(step) < history.pushed
     and history.reaches(step - @depth(step))
 }
 
 // Whether the tap will find its samples at every step from now on.
 pub spec fn Tap.fits(self, history: History<T>) -> Bool {
-  @is_valid() and 0 <= @glide.start <= history.pushed and every step: Int {
+  @is_valid() and @motion.has_begun(history.pushed) and every step: Int {
     if step >= history.pushed {
       @depth(step) <= history.capacity and history.reaches(step - @depth(step))
     }
@@ -225,12 +273,20 @@ spec fn Tap.has_samples_for(self, history: History<T>, delay: Delay, steps: Int)
   not @needs_future(delay) and not @needs_discarded(history, delay, steps)
 }
 
-// Any tap can jump, but it takes a blend to glide.
-pub spec fn Tap.can_move_in(self, steps: Int) -> Bool { steps == 0 or @blend is not none }
+// Any tap can jump, but to glide it has to have a blend and no fade.
+pub spec fn Tap.can_move_in(self, now: Int, steps: Int) -> Bool {
+  steps == 0 or (@blend is not none and not @motion.is_fading(now))
+}
+
+// Whether this is the reason to give for a tap that can't glide.
+pub spec fn Tap.is_held_for(self, reason: Reason, now: Int) -> Bool {
+  if @blend is none { return reason is :needs_blend }
+  reason is :fading(steps) and now + steps == @motion.last_step()
+}
 
 pub spec fn Tap.accepts(self, history: History<T>, delay: Delay, steps: Int) -> Bool {
   @has_samples_for(history, delay, steps)
-    and (@blend is not none or (steps == 0 and delay.units % units_per_step == 0))
+    and (@blend is not none or delay.units % units_per_step == 0)
 }
 
 // Whether this is the reason to give for refusing a delay. If several apply, it's the first here.
@@ -241,9 +297,7 @@ pub spec fn Tap.is_refused_for(
   delay: Delay,
   steps: Int,
 ) -> Bool {
-  if not @can_move_in(steps) {
-    reason is :needs_blend
-  } else if @needs_future(delay) {
+  if @needs_future(delay) {
     reason is :needs_future(range) and @is_exact_range(range, history, steps)
   } else if @needs_discarded(history, delay, steps) {
     reason is :needs_discarded(range) and @is_exact_range(range, history, steps)
@@ -265,7 +319,17 @@ pub spec fn Tap.is_exact_range(self, range: DelayRange, history: History<T>, ste
 
 // What the tap should read at a step, going by the record of every sample that was ever pushed.
 pub spec fn Tap.value_at(self, history: History<T>, step: Int) -> T {
-  units = @glide.units_at(step)
+  if @motion.mixing_at(step) is some(fade) {
+    from = @resting_value(fade.from.units, history, step)
+    to = @resting_value(fade.to.units, history, step)
+    return fade.mixer.mix(from, to, F64(step - fade.start) / F64(fade.length))
+  }
+
+  @resting_value(@motion.units_at(step), history, step)
+}
+
+// The same for a tap that rests at a delay, which is given in billionths.
+pub spec fn Tap.resting_value(self, units: Int, history: History<T>, step: Int) -> T {
   index = step - 1 - units.floor_div(units_per_step)
   part = units.floor_mod(units_per_step)
   if @blend is some(blend) and part != 0 {

@@ -89,6 +89,7 @@ test "each other refusal's message says what's wrong" {
   expect message(:unknown_tap) == `tap "a" doesn't exist`
   expect message(:name_in_use) == `tap "a" already exists`
   expect message(:needs_blend) == `tap "a" needs a blend to read between samples`
+  expect message(:fading(4)) == `tap "a" can't glide until its fades end, in 4 steps`
   expect message(:needs_future(DelayRange { shortest: 1, longest: 4 }))
     == `tap "a" would need a future sample: delays from 1 to 4 are allowed`
 }
