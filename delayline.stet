@@ -252,6 +252,39 @@ pub fn DelayLine.delay(self, name: Str) -> Delay fails Refusal {
   @tap(name).motion.delay_at(@history.pushed)
 }
 
+// Whether a tap has a fade that's under way or waiting.
+pub fn DelayLine.has_fade(self, name: Str) -> Bool fails Refusal {
+  claim succeeds == @taps.has(name)
+  claim if fails Refusal { tap, reason } { tap == name and reason is :unknown_tap }
+  claim if succeeds { result == @taps[name].motion.is_fading(@history.pushed) }
+
+  @tap(name).motion.has_fade(@history.pushed)
+}
+
+// Returns the delay that a tap will have once its glide or all its fades have ended.
+pub fn DelayLine.resting_delay(self, name: Str) -> Delay fails Refusal {
+  claim succeeds == @taps.has(name)
+  claim if fails Refusal { tap, reason } { tap == name and reason is :unknown_tap }
+  claim if succeeds and @taps.get(name) is some(tap) {
+    every step: Int {
+      if step >= tap.motion.last_step() { tap.motion.units_at(step) == result.units }
+    }
+  }
+
+  @tap(name).motion.destination()
+}
+
+// Returns the steps until a tap's glide or all its fades end, which is 0 if it's at rest.
+pub fn DelayLine.steps_to_rest(self, name: Str) -> Int fails Refusal {
+  claim succeeds == @taps.has(name)
+  claim if fails Refusal { tap, reason } { tap == name and reason is :unknown_tap }
+  claim if succeeds {
+    result == max(@taps[name].motion.last_step() - @history.pushed, 0)
+  }
+
+  max(@tap(name).motion.end() - @history.pushed, 0)
+}
+
 // Returns the delays that a tap could jump to, or could reach by a glide of this many steps. A tap
 // with no blend can only jump, and only to the whole ones, so asking about a glide is refused. So
 // it is while the tap has a fade.

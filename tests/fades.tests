@@ -166,3 +166,45 @@ test "a mixer of your own is given the old reading, the new one and the share" {
   line.push("s")
   expect line.read("a") == "q"
 }
+
+fn outlook(line: DelayLine<F64>) -> (Bool, F64, Int) {
+  (line.has_fade("a"), F64(line.resting_delay("a")), line.steps_to_rest("a"))
+}
+
+test "a tap says whether it has a fade, and where and when it will rest" {
+  var line = turned_line()
+  expect outlook(line) == (true, 2.0, 4)
+  line.push_block([64.0, 81.0])
+  expect outlook(line) == (true, 2.0, 2)
+  line.push_block(squares(10, each(11, 12)))
+  expect outlook(line) == (false, 2.0, 0)
+  fade(edit line, to: 2, steps: 5)
+  expect outlook(line) == (false, 2.0, 0)
+  line.glide("a", to: 3.5, steps: 5)
+  expect outlook(line) == (false, 3.5, 5)
+}
+
+test "a tap that doesn't exist can't be faded or asked about" {
+  var line = DelayLine.new(0.0)
+  refusal = Refusal { tap: "a", reason: :unknown_tap }
+  expect fade(edit line, to: 1, steps: 1) fails refusal
+  expect line.allowed_fade("a") fails refusal
+  expect line.has_fade("a") fails refusal
+  expect line.resting_delay("a") fails refusal
+  expect line.steps_to_rest("a") fails refusal
+}
+
+test "the longest delay and the slowest fades don't overflow" {
+  longest = Delay.units(Int.max_value())
+  var line = DelayLine.new(0.0)
+  line.add_feedback_tap("a", 3, Blend.cubic())
+  line.push_block(List.filled(9, 1.0))
+  fade(edit line, to: 2, steps: 1 << 56)
+  line.push(1.0)
+  fade(edit line, longest, steps: 1 << 56)
+  steps = (1 << 57) - 1
+  expect line.steps_to_rest("a") == steps and line.safe_block() == 2
+  expect line.glide("a", to: 3, steps: 1) fails Refusal { tap: "a", reason: :fading(steps) }
+  expect line.allowed_fade("a").has(longest) and line.history_size() == 9_223_372_039
+  expect line.process([1.0, 1.0])["a"] == [1.0, 1.0]
+}
