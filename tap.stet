@@ -147,17 +147,22 @@ fn Tap.has_room(self, glide: Glide, now: Int, steps: Int) -> Bool {
 pub fn Tap.reading(self, history: History<T>, step: Int) -> T {
   claim identical(result, @value_at(history, step))
 
-  if @motion.fade_under_way(step) is some(fade) {
-    from = @reading_at(fade.from, history, step)
-    to = @reading_at(fade.to, history, step)
-    return fade.mixer.mix(from, to, fade.share_at(step))
-  }
+  // Fades have a function of their own, so that they don't slow the taps that have none.
+  :gliding(glide) = @motion else return @reading_with_fades(history, step)
+  @reading_at(glide.delay_at(step), history, step)
+}
 
-  @reading_at(@motion.delay_at(step), history, step)
+fn Tap.reading_with_fades(self, history: History<T>, step: Int) -> T {
+  claim identical(result, @value_at(history, step))
+
+  fade = @motion.fade_under_way(step) else return @reading_at(@motion.delay_at(step), history, step)
+  from = @reading_at(fade.from, history, step)
+  to = @reading_at(fade.to, history, step)
+  fade.mixer.mix(from, to, fade.share_at(step))
 }
 
 // What the tap would read at a step if it rested at this delay.
-fn Tap.reading_at(self, delay: Delay, history: History<T>, step: Int) -> T {
+inline fn Tap.reading_at(self, delay: Delay, history: History<T>, step: Int) -> T {
   claim identical(result, @resting_value(delay.units, history, step))
 
   // The sample at the reading point, or else the first one after it.
