@@ -1,4 +1,4 @@
-import delayline { Blend, DelayLine, DelayRange, Refusal }
+import delayline { Blend, DelayLine, DelayRange, Mixer, Refusal }
 import ./helpers { ramp_line }
 
 // Adds half of the tap "echo" to each sample, and pushes the sum.
@@ -84,4 +84,21 @@ test "the safe block of a very long glide is found without stepping through it" 
   line.add_feedback_tap("echo", 2, Blend.cubic())
   line.glide("echo", to: 9_000_000_002, steps: 9_000_000_000)
   expect line.safe_block() == 9_000_000_002
+}
+
+test "a fading feedback loop gives the same output in blocks as a step at a time" {
+  input = List.filled_by(60, n => F64(n * n).sin())
+  var single = DelayLine.new(0.0)
+  single.add_feedback_tap("echo", 9.5, Blend.cubic())
+  single.fade("echo", to: each(2, 30), steps: each(3, 20), mixer: Mixer.straight())
+  single.push(1.0)
+  single.fade("echo", to: each(2.5, 17), steps: each(1, 15), mixer: Mixer.equal_power())
+  var blocks = copy single
+  expected = input.map(sample => {
+    output = sample + 0.5 * single.read_next("echo")
+    single.push(output)
+    output
+  })
+
+  expect echoed(edit blocks, input, each(2, 7, 60)) == expected
 }

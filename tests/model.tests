@@ -1,16 +1,20 @@
 // Compares the package with a slow model, which keeps every sample, lists each delay that a glide
-// will pass through, and finds what's allowed by trying it. It shares no code with the package.
-import delayline { Blend, Delay, DelayLine, DelayRange, Reason, Refusal }
+// or a fade will read, and finds what's allowed by trying it. It shares no code with the package.
+import delayline { Blend, Delay, DelayLine, DelayRange, Mixer, Reason, Refusal }
 import random
-import ./exact { follows_polynomial, one }
+import ./exact { follows_polynomial, one, polynomial_at }
 
 // The model's samples are integers, which are all different from each other and from this.
 const silence = 6000
 
 type Kind = nearest | linear | cubic | described(Int, Int)
 
-// What a tap should read: one sample, or a mix of several at a position in billionths.
-type Reading = sample(Int) | mixed(List<Int>, Int)
+// Push number `push` of a fade to the delay `to`, by one of two mixers.
+data Mix { to: Int, push: Int, steps: Int, is_straight: Bool }
+
+// What a tap should read: one sample, a mix of several at a position in billionths, or a fade's mix
+// of an old and a new reading.
+type Reading = sample(Int) | mixed(List<Int>, Int) | faded(Reading, Reading, Mix)
 
 // How the model's samples, blends and readings correspond to those of a line of T.
 data Subject<T> {
@@ -18,6 +22,8 @@ data Subject<T> {
   sample: fn(Int) -> T,
   blend: fn(Kind) -> Blend<T>,
   is_mix_of: fn(T, [Int], Int) -> Bool,
+  mixer: fn(Bool) -> Mixer<T>,
+  is_fade_of: fn(T, Reading, Reading, Mix) -> Bool,
 }
 
 fn Subject.agrees<T: Equal>(self, values: [T], readings: [Reading]) -> Bool {
@@ -26,6 +32,7 @@ fn Subject.agrees<T: Equal>(self, values: [T], readings: [Reading]) -> Bool {
     is_right = match reading {
       :sample(n) => values[at] == @sample(n)
       :mixed(near, position) => @is_mix_of(values[at], near, position)
+      :faded(from, to, mix) => @is_fade_of(values[at], from, to, mix)
     }
 
     if not is_right { return false }
@@ -34,8 +41,19 @@ fn Subject.agrees<T: Equal>(self, values: [T], readings: [Reading]) -> Bool {
   true
 }
 
-// `delays` has the delay now, and after each later push until it rests, in billionths of a step.
-data ModelTap { delays: List<Int>, kind: Kind?, feeds_back: Bool }
+// What a tap reads at one step. Delays are in billionths of a step.
+data Stage { delay: Int, mix: Mix? = none }
+
+fn Stage.delays(self) -> List<Int> {
+  if @mix is some(mix) { [@delay, mix.to] } else { [@delay] }
+}
+
+// `stages` has the stage now, and after each later push until it rests.
+data ModelTap { stages: List<Stage>, kind: Kind?, feeds_back: Bool, is_fading: Bool = false }
+
+fn ModelTap.delays(self) -> List<Int> { @stages.flat_map(stage => stage.delays()) }
+
+fn ModelTap.has_fade(self) -> Bool { @is_fading and @stages.size > 1 }
 
 // The first `lost` samples have been discarded.
 data Model {
@@ -56,13 +74,14 @@ fn ModelTap.ages(self, delay: Int) -> (Int, Int) {
   (delay.ceil_div(one) + older - 1, delay.floor_div(one) - newer + 1)
 }
 
-fn ModelTap.history_needed(self) -> Int { @delays.map(delay => @ages(delay).0 + 1).max() else 0 }
+fn ModelTap.history_needed(self) -> Int { @delays().map(delay => @ages(delay).0 + 1).max() else 0 }
 
 fn ModelTap.steps_ahead(self, at_most: Int) -> Int {
   for step in 1..=at_most {
-    delay = @delays[min(step, @delays.size - 1)]
-    newest = if delay % one == 0 { delay / one } else { @ages(delay).1 }
-    if newest < step { return step - 1 }
+    for delay in @stages[min(step, @stages.size - 1)].delays() {
+      newest = if delay % one == 0 { delay / one } else { @ages(delay).1 }
+      if newest < step { return step - 1 }
+    }
   }
 
   at_most
@@ -75,7 +94,12 @@ fn Model.ago(self, age: Int) -> Int {
 }
 
 fn Model.read(self, name: Str) -> Reading {
-  delay = @taps[name].delays[0]
+  stage = @taps[name].stages[0]
+  mix = stage.mix else return @read_at(name, stage.delay)
+  :faded(@read_at(name, stage.delay), @read_at(name, mix.to), mix)
+}
+
+fn Model.read_at(self, name: Str, delay: Int) -> Reading {
   if delay % one == 0 { return :sample(@ago(delay / one)) }
   if @taps[name].kind is some(:nearest) { return :sample(@ago((delay + one / 2) / one)) }
   (oldest, newest) = @taps[name].ages(delay)
@@ -89,19 +113,21 @@ fn Model.push(edit self) -> Int {
   @samples.push(sample)
   if @samples.size - @lost > @history { @lost += 1 }
   for name in @taps.keys() {
-    if @taps[name].delays.size > 1 { @taps[name].delays.remove(0) }
+    if @taps[name].stages.size > 1 { @taps[name].stages.remove(0) }
   }
 
   sample
 }
 
 fn Model.needs_future(self, tap: ModelTap) -> Bool {
-  tap.delays.any(delay => tap.ages(delay).1 < Int(tap.feeds_back))
+  tap.delays().any(delay => tap.ages(delay).1 < Int(tap.feeds_back))
 }
 
 fn Model.needs_discarded(self, tap: ModelTap) -> Bool {
-  for step, delay in tap.delays {
-    if @lost > 0 and @samples.size + step - 1 - tap.ages(delay).0 < @lost { return true }
+  for step, stage in tap.stages {
+    for delay in stage.delays() {
+      if @lost > 0 and @samples.size + step - 1 - tap.ages(delay).0 < @lost { return true }
+    }
   }
 
   false
@@ -109,22 +135,60 @@ fn Model.needs_discarded(self, tap: ModelTap) -> Bool {
 
 // Returns the tap as it would be on its way to a delay.
 fn ModelTap.gliding(self, to: Int, steps: Int) -> ModelTap {
-  delays = List.filled_by(steps, step => @delays[0] + (to - @delays[0]) * step / steps) + [to]
-  ModelTap { ..self, delays }
+  delays =
+    List.filled_by(steps, step => { @stages[0].delay + (to - @stages[0].delay) * step / steps })
+
+  ModelTap { ..self, stages: (delays + [to]).map(delay => Stage { delay }), is_fading: false }
 }
 
-fn Model.allowed(self, tap: ModelTap, steps: Int) -> DelayRange {
-  var shortest = -1, longest = @samples.size + steps
-  while @needs_future(tap.gliding(shortest * one, steps)) { shortest += 1 }
-  while @needs_discarded(tap.gliding(longest * one, steps)) { longest -= 1 }
+// Returns the tap as it would be with a new fade. All that's left of what it had is the rest of a
+// fade that's under way, up to its last push.
+fn ModelTap.fading(self, to: Int, steps: Int, is_straight: Bool) -> ModelTap {
+  if steps == 0 { return @gliding(to, 0) }
+  last = @stages.find_where(stage => stage.mix is none) else panic("every fade ends")
+  var stages = copy @stages[..last + 1]
+  from = stages[last].delay
+  if to != from {
+    for push in 1..steps {
+      stages.push(Stage { delay: from, mix: Mix { to, push, steps, is_straight } })
+    }
+
+    stages.push(Stage { delay: to })
+  }
+
+  ModelTap { ..self, stages, is_fading: true }
+}
+
+// A glide or a fade, with its steps. A fade also says whether its mixer is the straight one.
+type Move = glide(Int) | fade(Int, Bool)
+
+fn ModelTap.moved(self, to: Int, move: Move) -> ModelTap {
+  match move {
+    :glide(steps) => @gliding(to, steps)
+    :fade(steps, is_straight) => @fading(to, steps, is_straight)
+  }
+}
+
+fn ModelTap.objection_to_gliding(self) -> Reason? {
+  if @kind is none { return :needs_blend }
+  if @has_fade() { :fading(@stages.size - 1) } else { none }
+}
+
+fn Model.allowed(self, tap: ModelTap, move: Move) -> DelayRange {
+  var shortest = -1, longest = @samples.size + tap.moved(-one, move).stages.size
+  while @needs_future(tap.moved(shortest * one, move)) { shortest += 1 }
+  while @needs_discarded(tap.moved(longest * one, move)) { longest -= 1 }
   DelayRange { shortest, longest: if @lost == 0 { none } else { longest } }
 }
 
-fn Model.place(edit self, name: Str, tap: ModelTap, to: Int, steps: Int) -> Reason? {
-  if tap.kind is none and steps > 0 { return :needs_blend }
-  moved = tap.gliding(to, steps)
-  if @needs_future(moved) { return :needs_future(@allowed(tap, steps)) }
-  if @needs_discarded(moved) { return :needs_discarded(@allowed(tap, steps)) }
+fn Model.place(edit self, name: Str, tap: ModelTap, to: Int, move: Move) -> Reason? {
+  if move is :glide(steps) and steps > 0 and tap.objection_to_gliding() is some(reason) {
+    return reason
+  }
+
+  moved = tap.moved(to, move)
+  if @needs_future(moved) { return :needs_future(@allowed(tap, move)) }
+  if @needs_discarded(moved) { return :needs_discarded(@allowed(tap, move)) }
   if tap.kind is none and to % one != 0 { return :needs_blend }
   @history = max(@history, moved.history_needed())
   @taps[name] = moved
@@ -151,7 +215,7 @@ fn Subject.add_tap<T: Copy + Owned>(
 ) {
   kind = if rng.below(4) == 0 { none } else { some(@kinds[rng.below(@kinds.size)]) }
   blend = kind.map(chosen => @blend(chosen))
-  tap = ModelTap { delays: [], kind, feeds_back: rng.below(2) == 0 }
+  tap = ModelTap { stages: [], kind, feeds_back: rng.below(2) == 0 }
   to = any_delay(edit rng)
   reason = reason_refused(() => if tap.feeds_back {
     line.add_feedback_tap(name, Delay.units(to), blend)
@@ -159,7 +223,8 @@ fn Subject.add_tap<T: Copy + Owned>(
     line.add_tap(name, Delay.units(to), blend)
   })
 
-  expect reason == if model.taps.has(name) { :name_in_use } else { model.place(name, tap, to, 0) }
+  expect reason
+    == if model.taps.has(name) { :name_in_use } else { model.place(name, tap, to, :glide(0)) }
 }
 
 fn glide<T: Copy + Owned>(
@@ -179,7 +244,33 @@ fn glide<T: Copy + Owned>(
 
   tap = copy model.taps.get(name)
   expect reason
-    == if tap is some(found) { model.place(name, found, to, steps) } else { :unknown_tap }
+    == if tap is some(found) { model.place(name, found, to, :glide(steps)) } else { :unknown_tap }
+}
+
+fn Subject.fade<T: Copy + Owned>(
+  self,
+  edit line: DelayLine<T>,
+  edit model: Model,
+  name: Str,
+  edit rng: random.Rng,
+) {
+  tap = copy model.taps.get(name)
+  var to = any_delay(edit rng)
+
+  // Some fades are to a delay that the tap already reads, and so may start nothing.
+  if tap is some(found) and rng.below(4) == 0 {
+    to = found.stages[rng.below(found.stages.size)].delay
+  }
+
+  steps = rng.below(12)
+  is_straight = rng.below(2) == 0
+  reason = reason_refused(() => line.fade(name, Delay.units(to), steps, @mixer(is_straight)))
+  expect reason
+    == if tap is some(found) {
+      model.place(name, found, to, :fade(steps, is_straight))
+    } else {
+      :unknown_tap
+    }
 }
 
 fn resize<T: Copy + Owned>(edit line: DelayLine<T>, edit model: Model, history: Size) {
@@ -229,11 +320,11 @@ fn Subject.advance<T: Copy + Owned + Equal>(
   }
 }
 
-fn Subject.check_run<T: Copy + Owned + Equal>(self, seed: u64) {
+fn Subject.check_run<T: Copy + Owned + Equal>(self, seed: u64, with_fades: Bool) {
   var rng = random.new(seed), line = DelayLine<T>.new(@sample(silence)), model = Model {}
   for _ in 0..80 {
     name = ["a", "b", "c"][rng.below(3)]
-    match rng.below(12) {
+    match rng.below(if with_fades { 20 } else { 12 }) {
       0..=2 => @add_tap(edit line, edit model, name, edit rng)
       3..=5 => glide(edit line, edit model, name, edit rng)
       6 => {
@@ -242,18 +333,25 @@ fn Subject.check_run<T: Copy + Owned + Equal>(self, seed: u64) {
       }
       7 => resize(edit line, edit model, rng.below(20))
       8 => @advance(edit line, edit model, rng.below(30), edit rng)
+      12..=16 => @fade(edit line, edit model, name, edit rng)
+      17 => line.free_spare_room()
+      18 => resize(edit line, edit model, line.history_needed())
       else => @advance(edit line, edit model, rng.below(4), edit rng)
     }
 
     var safe_block = 99
     for tap_name, tap in model.taps {
       expect @agrees([line.read(tap_name)], [model.read(tap_name)])
-      expect line.delay(tap_name).units == tap.delays[0]
-      expect line.allowed(tap_name) == model.allowed(tap, 0)
-      if tap.kind is none {
-        expect line.allowed(tap_name, 3) fails Refusal { tap: tap_name, reason: :needs_blend }
+      expect line.delay(tap_name).units == tap.stages[0].delay
+      expect line.has_fade(tap_name) == tap.has_fade()
+      expect line.steps_to_rest(tap_name) == tap.stages.size - 1
+      expect line.resting_delay(tap_name).units == tap.stages[tap.stages.size - 1].delay
+      expect line.allowed_fade(tap_name) == model.allowed(tap, :fade(3, true))
+      expect line.allowed(tap_name) == model.allowed(tap, :glide(0))
+      if tap.objection_to_gliding() is some(reason) {
+        expect line.allowed(tap_name, 3) fails Refusal { tap: tap_name, reason }
       } else {
-        expect line.allowed(tap_name, 3) == model.allowed(tap, 3)
+        expect line.allowed(tap_name, 3) == model.allowed(tap, :glide(3))
       }
 
       if tap.feeds_back { safe_block = tap.steps_ahead(safe_block) }
@@ -281,14 +379,49 @@ fn is_description(value: Text, near: [Int], position: Int) -> Bool {
   value == describe(near.map(text_sample), F64(position) / 1e9)
 }
 
-test "any run of calls agrees with the model" (seed: u64) {
+fn describe_fade(from: Text, to: Text, share: F64, is_straight: Bool) -> Text {
+  "({from}) to ({to}) at {share}, {is_straight}"
+}
+
+fn text_mixer(is_straight: Bool) -> Mixer<Text> {
+  Mixer { mix: describe_fade(_, _, _, is_straight) }
+}
+
+fn text_of(reading: Reading) -> Text {
+  match reading {
+    :sample(n) => text_sample(n)
+    :mixed(near, position) => describe(near.map(text_sample), F64(position) / 1e9)
+    :faded(_, _, _) => panic("a fade never mixes another's mix")
+  }
+}
+
+fn is_fade_description(value: Text, from: Reading, to: Reading, mix: Mix) -> Bool {
+  value
+    == describe_fade(text_of(from), text_of(to), F64(mix.push) / F64(mix.steps), mix.is_straight)
+}
+
+fn texts() -> Subject<Text> {
   var kinds: List<Kind> = [:nearest]
   for older in 1..=3 {
     for newer in 1..=3 { kinds.push(:described(older, newer)) }
   }
 
-  texts = Subject<Text> { kinds, sample: text_sample, blend: text_blend, is_mix_of: is_description }
-  texts.check_run(seed)
+  Subject {
+    kinds,
+    sample: text_sample,
+    blend: text_blend,
+    is_mix_of: is_description,
+    mixer: text_mixer,
+    is_fade_of: is_fade_description,
+  }
+}
+
+test "any run of calls agrees with the model" (seed: u64) {
+  texts().check_run(seed, with_fades: false)
+}
+
+test "any run with fades agrees with the model" (seed: u64) {
+  texts().check_run(seed, with_fades: true)
 }
 
 fn float_sample<T: Float>(n: Int) -> T { T(n) }
@@ -301,16 +434,50 @@ fn float_blend<T: Float>(kind: Kind) -> Blend<T> {
   }
 }
 
+fn float_mixer<T: Float>(is_straight: Bool) -> Mixer<T> {
+  if is_straight { Mixer.straight() } else { Mixer.equal_power() }
+}
+
+fn float_of(reading: Reading) -> F64 {
+  match reading {
+    :sample(n) => F64(n)
+    :mixed(near, position) => polynomial_at(near, position)
+    :faded(_, _, _) => panic("a fade never mixes another's mix")
+  }
+}
+
+// This allows each of the two readings the error that `follows_polynomial` does, and the mixer as
+// much again. No sample is larger than the silence.
+fn is_weighted_sum<T: Float + Ordered>(value: T, from: Reading, to: Reading, mix: Mix) -> Bool {
+  share = F64(mix.push) / F64(mix.steps)
+  angle = (90.0 * share).to_radians()
+  (old_weight, new_weight) = if mix.is_straight {
+    (1.0 - share, share)
+  } else {
+    (angle.cos(), angle.sin())
+  }
+
+  expected = old_weight * float_of(from) + new_weight * float_of(to)
+  (F64(value) - expected).abs() <= 18.0 * F64(T.epsilon()) * F64(silence)
+}
+
 fn floats<T: Float + Ordered>() -> Subject<T> {
   Subject {
     kinds: [:nearest, :linear, :cubic],
     sample: float_sample,
     blend: float_blend,
     is_mix_of: follows_polynomial,
+    mixer: float_mixer,
+    is_fade_of: is_weighted_sum,
   }
 }
 
 test "any run with the built-in blends agrees with the model" (seed: u64) {
-  floats<F64>().check_run(seed)
-  floats<F32>().check_run(seed)
+  floats<F64>().check_run(seed, with_fades: false)
+  floats<F32>().check_run(seed, with_fades: false)
+}
+
+test "any run with the built-in mixers agrees with the model" (seed: u64) {
+  floats<F64>().check_run(seed, with_fades: true)
+  floats<F32>().check_run(seed, with_fades: true)
 }
