@@ -9,7 +9,7 @@ import ./delay
 import ./glide { Glide, keeps_pace }
 import ./history { History, logged }
 import ./mixer
-import ./motion { Motion }
+import ./motion { Motion, reads_as_queued }
 import ./refusal
 import ./tap { Tap }
 
@@ -134,8 +134,8 @@ pub fn DelayLine.jump(edit self, name: Str, to: Delay) fails Refusal {
 
 // Moves a tap to a new delay by reading both and mixing them, over `steps` pushes, and grows the
 // history to fit. It waits for a fade that's under way, replaces any other, and stops a glide where
-// it is. It starts nothing if it's to the delay that it would start from. With 0 steps, it's a
-// jump.
+// it is. It starts nothing if it's to the delay that it would start from. A fade of 0 steps is a
+// jump, and so doesn't wait.
 pub fn DelayLine.fade(edit self, name: Str, to: Delay, steps: Size, take mixer: Mixer<T>)
     fails Refusal {
   claim succeeds == (old self).can_fade(name, to, steps)
@@ -152,7 +152,19 @@ pub fn DelayLine.fade(edit self, name: Str, to: Delay, steps: Size, take mixer: 
   now = @history.pushed
   first_read = tap.motion.steps_to_first_read(now, steps)
   if tap.objection(@history, to, first_read) is some(reason) { fail Refusal { tap: name, reason } }
+  spec before = tap
   tap.motion = tap.motion.with_fade(now, to, steps, mixer)
+  prove every step: Int {
+    if step >= now { @history.reaches(step - tap.depth(step)) }
+  } by {
+    // Until the fade starts, the tap reads what it would have. Its old delay then stays put.
+    if steps > 0 {
+      reads_as_queued(tap.motion, before.motion, now, to, steps, old mixer, step)
+      unchanged = min(step, before.motion.next_start(now))
+      prove @history.reaches(unchanged - before.depth(unchanged))
+    }
+  }
+
   @history.grow_to(tap.history_needed(now))
 }
 

@@ -14,6 +14,8 @@ pub fn Motion.resting(delay: Delay) -> Motion<T> { :gliding(Glide.resting(delay)
 
 // The delay that it comes to rest at.
 pub fn Motion.destination(self) -> Delay {
+  claim if @is_well_formed() { result.units == @units_at(@last_step()) }
+
   match self {
     :gliding(glide) => glide.to
     :fading(first, second) => second?.to else first.to
@@ -33,6 +35,8 @@ pub fn Motion.has_fade(self, step: Int) -> Bool { self is :fading(_, _) and step
 
 // During a fade, this is the old delay.
 pub fn Motion.delay_at(self, step: Int) -> Delay {
+  claim if @has_begun(step) { result.units == @units_at(step) }
+
   match self {
     :gliding(glide) => glide.delay_at(step)
     :fading(_, some(second)) if step >= second.start => second.delay_at(step)
@@ -41,6 +45,8 @@ pub fn Motion.delay_at(self, step: Int) -> Delay {
 }
 
 pub fn Motion.fade_under_way(self, step: Int) -> read Fade<T>? {
+  claim identical(result, @mixing_at(step))
+
   match self {
     :fading(first, _) if first.is_under_way(step) => first
     :fading(_, some(second)) if second.is_under_way(step) => second
@@ -60,12 +66,16 @@ pub fn Motion.longest_from(self, step: Int) -> Delay {
 
 // How many pushes it would take for a new fade of this many steps to read its new delay.
 pub fn Motion.steps_to_first_read(self, now: Int, steps: Size) -> Size {
+  claim result == @first_read(now, steps)
+
   if steps == 0 { return 0 }
   if @fade_under_way(now) is some(fade) { fade.end() - now + 1 } else { 1 }
 }
 
 // Returns the motion with a new fade, which follows the one that's under way and replaces all else.
 pub fn Motion.with_fade(self, now: Int, to: Delay, steps: Size, take mixer: Mixer<T>) -> Motion<T> {
+  claim if @has_begun(now) and steps > 0 { result.has_queued(self, now, to, steps, old mixer) }
+
   if steps == 0 {
     return :gliding(Glide { from: @delay_at(now), to, start: now, length: 0 })
   }
@@ -81,20 +91,39 @@ pub fn Motion.with_fade(self, now: Int, to: Delay, steps: Size, take mixer: Mixe
   :fading(Fade { from, to, start: now, length: steps, mixer }, none)
 }
 
-// Whether it began by this step, and any second fade follows on from the first.
+// Whether it's well formed, and began by this step.
 pub spec fn Motion.has_begun(self, step: Int) -> Bool {
+  @is_well_formed() and 0 <= @first_step() <= step
+}
+
+// Whether each fade takes some steps, and any second one follows on from the first.
+spec fn Motion.is_well_formed(self) -> Bool {
+  opaque
+  :fading(first, second) = self else return true
+  first.length > 0
+    and if second is some(next) {
+      next.start == first.start + first.length and next.from == first.to and next.length > 0
+    }
+}
+
+spec fn Motion.first_step(self) -> Int {
+  opaque
   match self {
-    :gliding(glide) => 0 <= glide.start <= step
-    :fading(first, second) => 0 <= first.start <= step
-      and first.length > 0
-      and if second is some(next) {
-        next.start == first.start + first.length and next.from == first.to and next.length > 0
-      }
+    :gliding(glide) => glide.start
+    :fading(first, _) => first.start
   }
 }
 
 // Whether every delay that it reads is at least this many billionths.
 pub spec fn Motion.is_at_least(self, units: Int) -> Bool {
+  opaque
+
+  claim if result {
+    every step: Int {
+      @units_at(step) >= units and @incoming_units_at(step) >= units
+    }
+  }
+
   match self {
     :gliding(glide) => glide.from.units >= units and glide.to.units >= units
     :fading(first, second) => first.from.units >= units
@@ -105,6 +134,7 @@ pub spec fn Motion.is_at_least(self, units: Int) -> Bool {
 
 // Whether it reads only whole delays, and doesn't glide.
 pub spec fn Motion.stays_whole(self) -> Bool {
+  opaque
   match self {
     :gliding(glide) => glide.length == 0 and are_whole(glide.from, glide.to)
     :fading(first, second) => are_whole(first.from, first.to)
@@ -118,6 +148,7 @@ spec fn are_whole(a: Delay, b: Delay) -> Bool {
 
 // The delay at a step, in billionths. A fade changes it at its last push.
 pub spec fn Motion.units_at(self, step: Int) -> Int {
+  opaque
   match self {
     :gliding(glide) => glide.units_at(step)
     :fading(_, some(next)) if step >= next.start + next.length => next.to.units
@@ -129,6 +160,7 @@ pub spec fn Motion.units_at(self, step: Int) -> Int {
 // The delay that's being faded in at a step, or else the only one that's read. A fade changes this
 // at its first push.
 pub spec fn Motion.incoming_units_at(self, step: Int) -> Int {
+  opaque
   match self {
     :gliding(glide) => glide.units_at(step)
     :fading(_, some(next)) if step > next.start => next.to.units
@@ -139,6 +171,16 @@ pub spec fn Motion.incoming_units_at(self, step: Int) -> Int {
 
 // The fade that mixes two readings at a step.
 pub spec fn Motion.mixing_at(self, step: Int) -> Fade<T>? {
+  opaque
+
+  claim if @is_well_formed() {
+    if result is some(fade) {
+      fade.from.units == @units_at(step) and fade.to.units == @incoming_units_at(step)
+    } else {
+      @units_at(step) == @incoming_units_at(step)
+    }
+  }
+
   :fading(first, second) = self else return none
   if 0 < step - first.start < first.length { return first }
   if second is some(next) and 0 < step - next.start < next.length { next } else { none }
@@ -175,6 +217,7 @@ pub spec fn Motion.has_queued(
   steps: Int,
   mixer: Mixer<T>,
 ) -> Bool {
+  opaque
   start = before.next_start(now)
   from = before.units_at(start)
   if before.mixing_at(now) is some(current) {
@@ -189,5 +232,31 @@ pub spec fn Motion.has_queued(
     self is :gliding(glide) and glide == Glide { from: to, to, start: 0, length: 0 }
   } else {
     self is :fading(first, none) and first.is_made_of(from, to, start, steps, mixer)
+  }
+}
+
+// What a motion reads at a step, once it has been asked for a fade.
+pub proof fn reads_as_queued<T: Copy + Owned>(
+  motion: Motion<T>,
+  before: Motion<T>,
+  now: Int,
+  to: Delay,
+  steps: Int,
+  mixer: Mixer<T>,
+  step: Int,
+) {
+  require before.has_begun(now) and motion.has_queued(before, now, to, steps, mixer)
+  require steps > 0 and step >= now
+
+  spec start = before.next_start(now)
+  spec from = before.units_at(start)
+  claim start >= now and motion.has_begun(now)
+  claim if step <= start {
+    identical(motion.mixing_at(step), before.mixing_at(step))
+      and motion.units_at(step) == before.units_at(step)
+  } else if step - start < steps and from != to.units {
+    motion.mixing_at(step) is some(fade) and fade.is_made_of(from, to, start, steps, mixer)
+  } else {
+    motion.mixing_at(step) is none and motion.units_at(step) == to.units
   }
 }

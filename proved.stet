@@ -1,7 +1,8 @@
-// Laws about several calls, and about the built-in blends. This file is only here for its proofs.
-// Each function makes the calls, and claims that the law held.
-import ./delayline { Blend, Delay, DelayLine }
+// Laws about several calls, and about the built-in blends and mixers. This file is only here for
+// its proofs. Each function makes the calls, and claims that the law held.
+import ./delayline { Blend, Delay, DelayLine, Mixer }
 import ./history { History }
+import ./motion { reads_as_queued }
 import ./tap { Tap }
 
 // A tap with a whole delay can always be declared on a new line, and reads exactly the sample that
@@ -83,13 +84,32 @@ proof fn ignores_later_samples<T: Copy + Owned>(
   later: History<T>,
   step: Int,
 ) {
-  require tap.newest_read(step) < history.pushed <= later.pushed
+  require tap.motion.has_begun(step) and tap.newest_read(step) < history.pushed <= later.pushed
   require identical(history.silence, later.silence)
   require every i in 0..history.pushed {
     identical(history.stream[i].sample, later.stream[i].sample)
   }
 
   claim identical(tap.value_at(history, step), tap.value_at(later, step))
+
+  delay_ignores_later_samples(tap, tap.motion.units_at(step), history, later, step)
+  delay_ignores_later_samples(tap, tap.motion.incoming_units_at(step), history, later, step)
+}
+
+proof fn delay_ignores_later_samples<T: Copy + Owned>(
+  tap: Tap<T>,
+  units: Int,
+  history: History<T>,
+  later: History<T>,
+  step: Int,
+) {
+  require tap.newest_at(units, step) < history.pushed <= later.pushed
+  require identical(history.silence, later.silence)
+  require every i in 0..history.pushed {
+    identical(history.stream[i].sample, later.stream[i].sample)
+  }
+
+  claim identical(tap.resting_value(units, history, step), tap.resting_value(units, later, step))
 }
 
 // What's read ahead is what the tap then reads, whatever is pushed.
@@ -102,8 +122,10 @@ pub fn reading_ahead_is_right<T: Copy + Owned>(
   require at < block.size
   claim result
 
+  spec before = line.history
   ahead = line.read_ahead(name, block.size) catch _ { return proof_only(true) }
   readings = line.process(block)
+  proof ignores_later_samples(line.taps[name], before, line.history, before.pushed + 1 + at)
   proof_only(identical(ahead[at], readings[name][at]))
 }
 
@@ -125,18 +147,103 @@ pub fn resizing_is_unseen<T: Copy + Owned>(
   proof_only(identical(readings[name][at], expected[name][at]))
 }
 
-// A generic function is only proved for the types that it's called with, and the blends that the
-// program stores. So this makes every call and uses every law, with each of these.
+// A new fade changes no reading until the one that's under way has ended. Then it mixes what taps
+// resting at its two delays would read, and from its last push it reads just the new one.
+pub fn fades_keep_to_time<T: Copy + Owned>(
+  line: DelayLine<T>,
+  name: Str,
+  to: Delay,
+  steps: Size,
+  mixer: Mixer<T>,
+  block: [T],
+  at: Size,
+) -> ProofOnly<Bool> {
+  require steps > 0 and at < block.size
+  claim result
+
+  var untouched = copy line, faded = copy line
+  faded.fade(name, to, steps, mixer) catch _ { return proof_only(true) }
+  expected = untouched.process(block)
+  readings = faded.process(block)
+
+  spec tap = line.taps[name]
+  spec start = tap.motion.next_start(line.history.pushed)
+  spec from = tap.motion.units_at(start)
+  spec step = line.history.pushed + 1 + at
+  proof reads_as_queued(
+    faded.taps[name].motion,
+    tap.motion,
+    line.history.pushed,
+    to,
+    steps,
+    mixer,
+    step,
+  )
+  spec old_reading = tap.resting_value(from, faded.history, step)
+  spec new_reading = tap.resting_value(to.units, faded.history, step)
+  proof_only(
+    identical(
+      readings[name][at],
+      if step <= start {
+        expected[name][at]
+      } else if step - start < steps and from != to.units {
+        mixer.mix(old_reading, new_reading, F64(step - start) / F64(steps))
+      } else {
+        new_reading
+      },
+    )
+  )
+}
+
+// Asking for a fade never clicks, since what the tap reads now and its delay now stay as they were.
+pub fn fading_makes_no_jump<T: Copy + Owned>(
+  line: DelayLine<T>,
+  name: Str,
+  to: Delay,
+  steps: Size,
+  mixer: Mixer<T>,
+) -> ProofOnly<Bool> {
+  require line.has_tap(name) and steps > 0
+  claim succeeds and result
+
+  var faded = copy line
+  faded.fade(name, to, steps, mixer) catch _ {}
+  before = (line.read(name), line.delay(name))
+  after = (faded.read(name), faded.delay(name))
+  proof_only(identical(before, after))
+}
+
+// A generic function is only proved for the types that it's called with, and the blends and mixers
+// that the program stores. So this makes every call and uses every law, with each of these.
 pub fn prove_for_each_type(name: Str, delay: Delay, size: Size) {
-  use_everything<F64>(0.0, [Blend.nearest(), Blend.linear(), Blend.cubic()], name, delay, size)
-  use_everything<F32>(0.0, [Blend.nearest(), Blend.linear(), Blend.cubic()], name, delay, size)
-  use_everything<Int>(0, [Blend.nearest()], name, delay, size)
-  use_everything<Text>("", [Blend.nearest()], name, delay, size)
+  use_everything<F64>(
+    0.0,
+    [Blend.nearest(), Blend.linear(), Blend.cubic()],
+    [Mixer.straight(), Mixer.equal_power()],
+    name,
+    delay,
+    size,
+  )
+  use_everything<F32>(
+    0.0,
+    [Blend.nearest(), Blend.linear(), Blend.cubic()],
+    [Mixer.straight(), Mixer.equal_power()],
+    name,
+    delay,
+    size,
+  )
+  use_everything<Int>(0, [Blend.nearest()], [Mixer { mix: switch_halfway }], name, delay, size)
+  use_everything<Text>("", [Blend.nearest()], [Mixer { mix: switch_halfway }], name, delay, size)
+}
+
+fn switch_halfway<T: Copy + Owned>(from: T, to: T, share: F64) -> T {
+  if share < 0.5 { from } else { to }
 }
 
 fn use_everything<T: Copy + Owned>(
   sample: T,
   blends: [Blend<T>],
+  mixers: [Mixer<T>],
   name: Str,
   delay: Delay,
   size: Size,
@@ -148,8 +255,17 @@ fn use_everything<T: Copy + Owned>(
   line.add_feedback_tap(name, delay)
   line.glide(name, delay, size)
   line.jump(name, delay)
+  for mixer in mixers {
+    line.fade(name, delay, size, mixer)
+    _ = fades_keep_to_time(line, name, delay, size, mixer, block, 0)
+    _ = fading_makes_no_jump(line, name, delay, size, mixer)
+  }
+
   line.push(sample)
+  line.free_spare_room()
   _ = (line.delay(name), line.allowed(name, size), line.safe_block(size))
+  _ = (line.has_fade(name), line.resting_delay(name), line.steps_to_rest(name))
+  _ = line.allowed_fade(name, size)
 
   _ = whole_delay_is_exact(sample, 0, block)
   reads_stay_in_history(edit line, name, size, block)
@@ -190,6 +306,16 @@ pub proof fn cubic_follows_the_curve(a: F64, b: F64, c: F64, d: F64, x: F64) {
 pub proof fn cubic_follows_the_curve_in_f32(a: F32, b: F32, c: F32, d: F32, x: F64) {
   require a.abs() <= 1.0, b.abs() <= 1.0, c.abs() <= 1.0, d.abs() <= 1.0, 0.0 <= x <= 1.0
   claim (F64(Blend<F32>.cubic().mix([a, b, c, d], x)) - cubic_at(a, b, c, d, x)).abs() <= 1e-5
+}
+
+pub proof fn straight_follows_the_line(from: F64, to: F64, share: F64) {
+  require from.abs() <= 1.0, to.abs() <= 1.0, 0.0 <= share <= 1.0
+  claim (Mixer<F64>.straight().mix(from, to, share) - line_at(from, to, share)).abs() <= 1e-14
+}
+
+pub proof fn straight_follows_the_line_in_f32(from: F32, to: F32, share: F64) {
+  require from.abs() <= 1.0, to.abs() <= 1.0, 0.0 <= share <= 1.0
+  claim (F64(Mixer<F32>.straight().mix(from, to, share)) - line_at(from, to, share)).abs() <= 1e-6
 }
 
 spec fn line_at(a: F64, b: F64, x: F64) -> F64 { a * (1.0 - x) + b * x }

@@ -145,15 +145,18 @@ fn Tap.has_room(self, glide: Glide, now: Int, steps: Int) -> Bool {
 }
 
 pub fn Tap.reading(self, history: History<T>, step: Int) -> T {
-  claim identical(result, @value_at(history, step))
+  claim if @motion.has_begun(step) { identical(result, @value_at(history, step)) }
 
   // Fades have a function of their own, so that they don't slow the taps that have none.
   :gliding(glide) = @motion else return @reading_with_fades(history, step)
+
+  // This spares `reads_stay_in_history` a long search.
+  prove @motion.units_at(step) == glide.units_at(step)
   @reading_at(glide.delay_at(step), history, step)
 }
 
 fn Tap.reading_with_fades(self, history: History<T>, step: Int) -> T {
-  claim identical(result, @value_at(history, step))
+  claim if @motion.has_begun(step) { identical(result, @value_at(history, step)) }
 
   fade = @motion.fade_under_way(step) else return @reading_at(@motion.delay_at(step), history, step)
   from = @reading_at(fade.from, history, step)
@@ -177,7 +180,8 @@ inline fn Tap.reading_at(self, delay: Delay, history: History<T>, step: Int) -> 
 
 // Returns the readings at `count` steps in a row.
 pub fn Tap.readings(self, history: History<T>, first_step: Int, count: Size) -> List<T> {
-  claim result.size == count and @gives(result, history, first_step)
+  claim result.size == count
+  claim if @motion.has_begun(first_step) { @gives(result, history, first_step) }
 
   if count > 0 and first_step >= @motion.end() {
     @resting_readings(history, first_step, count)
@@ -189,7 +193,8 @@ pub fn Tap.readings(self, history: History<T>, first_step: Int, count: Size) -> 
 // This is faster than one `reading` for each step, since it only looks at the delay once.
 fn Tap.resting_readings(self, history: History<T>, first_step: Int, count: Size) -> List<T> {
   require count > 0 and first_step >= @motion.end()
-  claim result.size == count and @gives(result, history, first_step)
+  claim result.size == count
+  claim if @motion.has_begun(first_step) { @gives(result, history, first_step) }
 
   delay = @motion.destination()
   index = first_step - 1 - rounded_down(delay)
@@ -239,7 +244,7 @@ pub spec fn Tap.newest_read(self, step: Int) -> Int {
 }
 
 // The same for one delay, which is given in billionths.
-spec fn Tap.newest_at(self, units: Int, step: Int) -> Int {
+pub spec fn Tap.newest_at(self, units: Int, step: Int) -> Int {
   newer = if @blend is some(blend) and units % units_per_step != 0 { blend.newer } else { 1 }
   step - 2 - units.floor_div(units_per_step) + newer
 }
@@ -335,6 +340,7 @@ pub spec fn Tap.value_at(self, history: History<T>, step: Int) -> T {
 
 // The same for a tap that rests at a delay, which is given in billionths.
 pub spec fn Tap.resting_value(self, units: Int, history: History<T>, step: Int) -> T {
+  opaque
   index = step - 1 - units.floor_div(units_per_step)
   part = units.floor_mod(units_per_step)
   if @blend is some(blend) and part != 0 {

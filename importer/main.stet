@@ -1,6 +1,6 @@
 // A user's program, with claims of its own about its own samples and blends. test/importer.sh
 // proves it from outside the package.
-import delayline { Blend, Delay, DelayLine }
+import delayline { Blend, Delay, DelayLine, Mixer }
 
 data Order { customer: Text, quantities: List<Int> }
 
@@ -44,6 +44,19 @@ fn text_through_a_blend(a: Text, b: Text) -> Text {
   line.read("between")
 }
 
+fn new_text(_from: Text, to: Text, _share: F64) -> Text { to }
+
+fn text_through_a_mixer(a: Text, b: Text) -> Text {
+  claim succeeds and result == a
+
+  var line = DelayLine<Text>.new("", 1)
+  line.add_tap("fading", 0)
+  line.push(a)
+  line.fade("fading", to: 1, steps: 2, mixer: Mixer { mix: new_text })
+  line.push(b)
+  line.read("fading")
+}
+
 // Whatever is asked of another tap or of the history, and whether or not it's refused.
 fn level_after_changes(level: F32, delay: Delay, size: Size) -> F32 {
   claim succeeds and identical(result, level)
@@ -63,5 +76,6 @@ fn main() {
   Console.print("{first_in_a_block(order, [order, order])}")
   Console.print("{echo_of([1, 2])}")
   Console.print(text_through_a_blend("a", "b"))
+  Console.print(text_through_a_mixer("a", "b"))
   Console.print("{level_after_changes(0.5, 2, 4)}")
 }
