@@ -1,5 +1,5 @@
 // Times ten minutes of 48 kHz sound through one tap of about a second, in blocks of 256.
-import delayline { Blend, DelayLine }
+import delayline { Blend, DelayLine, Mixer }
 
 const sample_count = 48_000 * 600
 const block_size = 256
@@ -27,6 +27,9 @@ fn main() {
   time_process("whole", whole)
   time_process("linear", linear)
   time_process("cubic", cubic)
+  var fading = copy cubic
+  fading.fade("tap", to: 100.3, steps: sample_count, mixer: Mixer.equal_power())
+  time_process("cubic, fading", fading)
   cubic.glide("tap", to: 100, steps: sample_count)
   time_process("cubic, gliding", cubic)
   time_blocks("whole, singly", block => block.sum(sample => {

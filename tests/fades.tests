@@ -1,4 +1,5 @@
 import delayline { Blend, Delay, DelayLine, DelayRange, Mixer, Refusal }
+import math { tau }
 
 fn squares(first: Int, last: Int) -> List<F64> {
   List.filled_by(last - first + 1, i => F64((first + i) * (first + i)))
@@ -207,4 +208,22 @@ test "the longest delay and the slowest fades don't overflow" {
   expect line.glide("a", to: 3, steps: 1) fails Refusal { tap: "a", reason: :fading(steps) }
   expect line.allowed_fade("a").has(longest) and line.history_size() == 9_223_372_039
   expect line.process([1.0, 1.0])["a"] == [1.0, 1.0]
+}
+
+test "a half-second fade of a 440 Hz tone neither clicks nor bends its pitch" {
+  tone = List.filled_by(48_000, n => (tau * 440.0 * F64(n) / 48_000.0).sin())
+  var line = DelayLine.new(0.0, 20_000)
+  line.add_tap("a", 12_000)
+  line.push_block(tone[..24_000])
+  fade(edit line, to: 18_055, steps: 24_000)
+  output = [line.read("a")] + line.process(tone[24_000..])["a"]
+
+  // The tone itself moves by up to 0.0576 a step, and rises through 0 about 220 times.
+  var rises = 0
+  for at in 1..output.size {
+    expect (output[at] - output[at - 1]).abs() < 0.058
+    if output[at - 1] < 0.0 <= output[at] { rises += 1 }
+  }
+
+  expect 219 <= rises <= 221
 }

@@ -1,5 +1,5 @@
 // The claims count a line's samples. These tests look at the memory that it takes to hold them.
-import delayline { Blend, Delay, DelayLine }
+import delayline { Blend, Delay, DelayLine, Mixer }
 import random
 import sim
 import tasks
@@ -88,6 +88,20 @@ test "a long run of pushes, glides and changing taps stays within a fixed memory
   })
 
   expect last == sample
+}
+
+test "turning a knob at every push takes no more memory" {
+  var line = DelayLine.new(0.0, 100)
+  line.add_tap("echo", 50)
+  feed(edit line, [1.0], 300)
+  taken = sim.bytes_allocated(() => {
+    for turn in 0..10_000 {
+      line.fade("echo", to: Delay(turn % 100), steps: 64, mixer: Mixer.straight())
+      line.push(1.0)
+    }
+  })
+
+  expect taken == 0
 }
 
 test "resizing after every push doesn't copy the history each time" {
