@@ -96,6 +96,8 @@ pub fn History.resize(edit self, capacity: Size) {
 
 // Leaves room for just the samples that are kept, which may move them all.
 pub fn History.free_spare_room(edit self) {
+  // Shrinking a list copies it, even if it has nothing to spare.
+  if @room == @kept() and @buffer.size == @kept() { return }
   @buffer.remove_range(0, @buffer.size - @kept())
   @buffer.shrink_to_fit()
   @room = @kept()

@@ -197,3 +197,9 @@ test "a line that keeps nothing can have its room freed, and carry on" {
   line.add_tap("last", 0)
   expect line.read("last") == 2.0
 }
+
+test "freeing the spare room again doesn't move the samples" {
+  var line = line_with_spare_room()
+  line.free_spare_room()
+  expect sim.bytes_allocated(() => line.free_spare_room()) == 0
+}
