@@ -21,7 +21,7 @@ test "reading taps" {
 }
 ```
 
-demo/main.stet is a whole program, with an echo, a forecast and a pipe.
+demo/main.stet is a whole program, with an echo, an echo whose time is turned by a knob, a forecast and a pipe.
 
 ## Calls
 Each push is one step, and a delay of 0 is the sample that was pushed last. A `Delay` is an exact decimal with nine places. Write a literal, `Delay(n)` for a whole number, or `Delay.from_float(x, :half_even)`, which is none for a float that has no such value.
@@ -34,11 +34,15 @@ Each push is one step, and a delay of 0 is the sample that was pushed last. A `D
 | `has_tap(name)`, `remove_tap(name)` | Looks for a tap, or removes it |
 | `push(sample)`, `push_block(samples)` | Takes one step, or many |
 | `process(samples)` | Pushes a block of any size, and returns what each tap read after each sample |
-| `read(name)`, `delay(name)` | What a tap reads now, and its delay now |
+| `read(name)`, `delay(name)` | What a tap reads now, and its delay now. A fade changes the delay at its last push |
 | `read_next(name)`, `read_ahead(name, steps)` | What it will read after the next push, or after each of several |
 | `safe_block(at_most)` | The largest block for which every feedback tap can be read ahead. With no such tap it's `at_most`, which is 2^56 if left out |
-| `glide(name, to, steps)`, `jump(name, to)` | Changes a delay in equal parts over the next pushes, or at once |
-| `allowed(name, steps = 0)` | The range of delays that a tap could move to in that many steps. A tap with no blend can only have the whole ones, and is refused unless `steps` is 0 |
+| `glide(name, to, steps)`, `jump(name, to)` | Changes a delay in equal parts over the next pushes, or at once. A jump cancels the tap's fades |
+| `fade(name, to, steps, mixer)` | Changes a delay by mixing the old one's readings with the new one's over the next pushes |
+| `has_fade(name)` | Whether a tap has a fade that's under way or waiting |
+| `resting_delay(name)`, `steps_to_rest(name)` | The delay that a tap will have when its glide or all its fades end, and the steps until then |
+| `allowed(name, steps = 0)` | The range of delays that a tap could glide to in that many steps, or jump to. A tap with no blend can only have the whole ones. Unless `steps` is 0, that tap is refused, and so is one that has a fade |
+| `allowed_fade(name, steps = 1)` | The range of delays that a tap could fade to, which is the same for any `steps` but 0 |
 | `history_size()`, `history_needed()` | How many samples the line keeps, and the fewest that its taps need |
 | `resize(history)` | Keeps more samples or fewer, without changing any reading |
 | `free_spare_room()` | Leaves room for just the samples that are kept, without changing the history's size or any reading |
@@ -46,7 +50,7 @@ Each push is one step, and a delay of 0 is the sample that was pushed last. A `D
 A call that can't be done fails with a `Refusal`, and changes nothing. Its `reason` is a case to match on, and it prints as `tap "far" would need a discarded sample: delays from 0 to 5 are allowed`.
 
 ## Feedback
-Read the tap ahead, work out the block, and push it. Ask for the safe block each time, since a glide changes it.
+Read the tap ahead, work out the block, and push it. Ask for the safe block each time, since a glide or a fade changes it.
 
 ```stet
 test "an echo" {
@@ -87,34 +91,69 @@ test "a blend of your own" {
 }
 ```
 
+## Fades
+A jump clicks, and a glide bends the pitch. A fade does neither, since it reads both delays and mixes them. After push k of n, the new delay's share is k/n, and from push n the tap reads only the new delay. Fading between whole delays needs no blend.
+
+```stet
+import audio/delayline { DelayLine, Mixer }
+
+test "turning a knob" {
+  var line = DelayLine.new(0.0, history: 8)
+  line.add_tap("echo", 0)
+  line.push_block([1.0, 4.0, 9.0, 16.0, 25.0])
+  line.fade("echo", to: 4, steps: 4, mixer: Mixer.straight())
+  expect line.process([36.0, 49.0])["echo"] == [28.0, 29.0]
+
+  line.fade("echo", to: 2, steps: 2, mixer: Mixer.straight())  // This waits for the first.
+  expect line.resting_delay("echo") == 2 and line.steps_to_rest("echo") == 4
+  expect line.process([64.0, 81.0, 100.0, 121.0])["echo"] == [28.0, 25.0, 50.0, 81.0]
+}
+```
+
+You can call `fade` as often as a knob moves. A fade that has had its first push always finishes before the next starts, and a new fade replaces any that hasn't. One to the delay that it would start from starts nothing.
+
+A fade stops a glide where it is. While a tap has a fade, a glide is refused with `:fading(steps)`, which gives the steps until all its fades end. A jump cancels them, and so does a glide or a fade of 0 steps, which is a jump.
+
+| Mixer | Samples | Weight of the old reading | Weight of the new |
+|-|-|-|-|
+| `Mixer.straight()` | F32 or F64 | 1 - share | share |
+| `Mixer.equal_power()` | F32 or F64 | cos(share × 90°) | sin(share × 90°) |
+
+**`equal_power` can boost a feedback loop.** It keeps unrelated sounds equally loud, but makes two readings that are alike up to 1.41 times as large. So a loop with a gain above about 0.7 can grow for as long as it's fading. `straight` never leaves the range of two finite readings. With either, a reading that's infinite or NaN makes the mix infinite or NaN.
+
+For your own, for any type of sample, write `Mixer { mix: f }`. `f` is given the old reading, the new one and the share, as in `fn f(from: Text, to: Text, share: F64) -> Text`.
+
 ## History
-The history grows to fit each tap and glide, and shrinks only by `resize`. Until a sample has been discarded, no delay is too long. After that, a new tap or a jump can only reach what was kept, and a glide can go one sample further for each step that it takes. If you'll need a long delay suddenly, ask for the history in advance, in `new` or by `resize`.
+The history grows to fit each tap, glide and fade, and shrinks only by `resize`. Until a sample has been discarded, no delay is too long. After that, a new tap or a jump can only reach what was kept, and a glide can go one sample further for each step that it takes. A fade can go one further for each step until it first reads its new delay, however long it then takes. If you'll need a long delay suddenly, ask for the history in advance, in `new` or by `resize`.
 
 Memory is taken as samples arrive. Between calls the line holds at most twice its history. Its buffer also keeps room for the largest block, and grows by doubling, so it may have room for up to four times the history and twice that block. A `resize` leaves room for at most twice the new history. `free_spare_room` leaves room for just the samples that are kept. It may move them all, and so may the next push, so keep it for when the memory matters.
 
-A push takes constant time on average, however often you resize. But now and then a push or a resize moves all the samples, and block reads return new lists. So a line doesn't suit a thread that must never allocate. In bench/main.stet, a resting tap takes 1 to 2 ns a sample in blocks, and a gliding cubic one about 30 ns.
+A push takes constant time on average, however often you resize. But now and then a push or a resize moves all the samples, and block reads return new lists. So a line doesn't suit a thread that must never allocate. In bench/main.stet, a resting tap takes 1 to 2 ns a sample in blocks, a gliding cubic one about 30 ns, and a fading cubic one about 45 ns.
 
 ## What's proved
-- A whole delay reads exactly the sample from that many steps ago, or silence if there was none. A fractional one reads the blend of the right neighbors, at the right position.
-- Cutting a block in two changes no reading, and all three ways of pushing leave the line with the same samples and taps.
+- Outside a fade, a whole delay reads exactly the sample from that many steps ago, or silence if there was none. A fractional one reads the blend of the right neighbors, at the right position.
+- Cutting a block in two changes no reading, and all three ways of pushing leave the line with the same samples and taps. This, and what follows about reading ahead and the history, holds with fades under way or waiting.
 - No tap ever reads a future or a discarded sample. A delay is refused for that only if the tap's blend wouldn't fit there.
-- The range in a refusal, or from `allowed`, is exactly the delays that would be accepted. For a tap with no blend, that means the whole ones in it.
+- The range in a refusal, or from `allowed` or `allowed_fade`, is exactly the delays that would be accepted. For a tap with no blend, that means the whole ones in it.
 - Every feedback tap can be read ahead by the safe block, and unless that's `at_most`, one of them can't be read a step further. What's read ahead is what the tap then reads.
 - A glide starts from the tap's present delay, never turns back or overshoots, and arrives exactly and on time.
-- Adding, moving or removing a tap changes no other tap, and discards no sample. The history grows just enough for a tap that's added or moved, and only `resize` shrinks it.
-- Resizing changes no reading, and discards only the samples that no longer fit. It's refused only if a tap needs more.
-- A call that's refused changes nothing. Its refusal has the right tap and reason, with the exact range, block or size that would do.
+- A fade of one step or more changes no reading until any fade that's under way has ended. It then gives its mixer what resting taps would read at its two delays, with the right share, and from its last push it reads exactly the new delay. It replaces any fade that wasn't under way, and mixes nothing if its two delays are the same.
+- `has_fade`, `resting_delay` and `steps_to_rest` agree with the tap's glide or fades.
+- Adding, moving, fading or removing a tap changes no other tap, and discards no sample. The history grows just enough for a tap that's added, moved or faded, and only `resize` shrinks it.
+- Resizing changes no reading, and discards only the samples that no longer fit. It's refused only if a tap needs more. `free_spare_room` changes no reading, and discards no sample that was kept.
+- A call that's refused changes nothing. Its refusal has the right tap and reason, with the exact range, block, size or steps that would do.
 - Between calls, the line holds at most twice as many samples as its history.
-- `nearest` takes the closer sample. For samples from -1 to 1, `linear` is within 1e-14 of the straight line's formula and `cubic` within 1e-13 of the cubic's. In F32 those are 1e-6 and 1e-5.
+- `nearest` takes the closer sample. For samples from -1 to 1, `linear` is within 1e-14 of the straight line's formula and `cubic` within 1e-13 of the cubic's. In F32 those are 1e-6 and 1e-5. `straight` is as close to its formula as `linear` is.
 
-The proofs about the line are checked for F64, F32, Int and Text samples, each with the built-in blends that it can have, and the one about `nearest` for Text. They cover the calls that return. The laws that span several calls, and those about the blends, are in proved.stet.
+The proofs about the line are checked for F64, F32, Int and Text samples, each with the built-in blends and mixers that it can have (Int and Text have a simple mixer of their own), and the one about `nearest` for Text. They cover the calls that return. The laws that span several calls, and those about the blends and mixers, are in proved.stet.
 
-Your program can prove claims of its own about a line, with its own samples and blends. importer/main.stet does that for texts, lists and records.
+Your program can prove claims of its own about a line, with its own samples, blends and mixers. importer/main.stet does that for texts, lists and records.
 
 Only tested are:
-- The memory that the samples take: that it stops growing, that `resize` gives it back, and that frequent resizes don't keep allocating it again (tests/memory.tests).
+- The memory that the samples take: that it stops growing, that `resize` and `free_spare_room` give it back, and that frequent resizes don't keep allocating it again (tests/memory.tests).
 - That `linear` and `cubic` are within a few roundings of the largest sample at other scales too, that `linear` never leaves the range of its two samples, and that a constant comes out exactly (tests/arithmetic.tests).
-- Blends of your own. tests/model.tests compares random runs with a slow model, using those and the built-in ones.
+- That `straight` never leaves the range of two finite readings, and the weights of `equal_power` (tests/mixers.tests).
+- Blends and mixers of your own. tests/model.tests compares random runs with a slow model, using those and the built-in ones.
 - `has_tap`, that `process` returns no names but the taps', the wording of a refusal, and that calls return and don't panic.
 
 For every type of sample and blend, each read checks at run time that its samples are in the history. Indexes and sums that the compiler didn't prove are checked at run time too.
