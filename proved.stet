@@ -92,6 +92,7 @@ proof fn ignores_later_samples<T: Copy + Owned>(
 
   claim identical(tap.value_at(history, step), tap.value_at(later, step))
 
+  // It holds for the tap's delay, and for the one that's being faded in.
   delay_ignores_later_samples(tap, tap.motion.units_at(step), history, later, step)
   delay_ignores_later_samples(tap, tap.motion.incoming_units_at(step), history, later, step)
 }
