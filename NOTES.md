@@ -1,7 +1,7 @@
 # Notes
 
 ## Open questions
-- **Does a fade of 0 steps wait for the fade that's under way?** No. The ticket says both that it's a jump, and that no fade is cut short by another. It's taken as a jump in every way, as a glide of 0 steps is, so it cancels the tap's fades. A fade of 1 step waits, and then changes the delay with no mixing.
+- **What if a tap's new blend doesn't fit?** The change is refused. The ticket says that it takes effect at once, and names no refusal but an unknown name, but rule 3 comes first. This affects the quality switch: cubic reads one sample further back than linear, and a line keeps only what its taps need. So once such a line has discarded a sample, its longest tap can't go from linear to cubic. Asking for one more sample of history in advance avoids that, and so does declaring the tap as cubic and changing it to linear. Should the line keep a spare sample unasked? That would change rule 9.
 
 ## Rules that must always hold
 1. A whole-number delay gives me exactly the sample that I pushed that many steps ago. During a fade, that's what my mixer is given.
@@ -12,31 +12,40 @@
 6. Resizing or freeing the spare room never changes what my taps read, and a call that's refused changes nothing.
 7. However long the line runs, it holds no more than about twice its history.
 8. Its buffer never has room for more than about four times its history and twice its largest block, and a resize leaves room for at most twice the new history. When I ask for the spare room back, there's room for just the samples kept.
-9. Adding, moving, fading or removing a tap leaves my other taps alone. It never shrinks the history, or grows it more than that tap needs.
+9. Adding, moving, fading or removing a tap, or changing its blend, leaves my other taps alone. It never shrinks the history, or grows it more than that tap needs.
 10. A linear blend of two finite samples lies between them, and so does a straight mix of two finite readings.
 11. However often I resize, the work of moving samples stays in proportion to the samples that I push. Asking for the spare room back may move them all.
 12. A fade reads only its two delays, mixed at the right share, is never cut short by another fade, and ends on time with exactly the new delay's reading.
+13. Changing a blend never moves the tap, or changes where and when it comes to rest. My other taps are as fast as before.
 
 ## Other rules
-The owner has decided these six:
+The owner has decided these eight:
 - A tap reads the line's `silence` from before the first push. That's not counted as a discarded sample, so a long echo can be declared on a new line.
 - The history grows to fit each tap, glide and fade that's accepted, and shrinks only on request. Growing can't bring a sample back, so a tap that's added or lengthened late may be refused.
 - A tap with a blend may not sit at a whole delay where its blend wouldn't fit, such as a cubic tap at 0. That keeps the allowed delays one unbroken range.
 - "Twice its history" in rule 7 counts samples, and not memory. One huge block leaves its room behind until a resize, or until the spare room is asked for.
 - A range doesn't say that only its whole delays will do. For a tap with no blend, `range.has(2.5)` can be true, though 2.5 is refused for want of a blend.
 - `process` lists the taps in no promised order, so look readings up by name.
+- A fade of 0 steps is a jump in every way, so it cancels the tap's fades and doesn't wait. A fade of 1 step waits, and then changes the delay with no mixing.
+- A gliding tap comes to rest at its glide's last step, even if the glide is to the delay that it already has.
 
 For fades:
 - After push k of a fade of n steps, the tap mixes its old and new delays at share k/n. Before the first push it reads only the old one, and from push n only the new. Its delay is the old one until push n.
 - A fade is under way from its first push to its last. A new fade waits for that one, and replaces any other. A fade to the delay that it would start from replaces likewise, but starts nothing.
-- A fade stops a glide where it is, even if it starts nothing or is then replaced. A jump cancels all the tap's fades, and a fade of 0 steps is a jump.
+- A fade stops a glide where it is, even if it starts nothing or is then replaced. A jump cancels all the tap's fades.
 - While a tap has a fade, a glide of one step or more is refused, as is asking for its range, with the steps until all its fades end. Lacking a blend is reported first.
 - A fade is refused if its new delay is too short, would need a discarded sample when it's first read, or needs a blend, in that order. Fading between whole delays needs no blend.
 - The history needed, resizing, reading ahead and the safe block count each of a fade's delays for just the steps at which it's read.
 - The straight mixer weighs old and new by 1 - share and share, and the equal-power one by the cosine and sine of share times 90 degrees.
 
+For changing a blend:
+- Every way of reading uses the new blend at once, at both delays of a fade too. The tap keeps its delay, its glide or fades and their mixers, and a feedback tap stays one.
+- A tap with no blend can be given one, and can then glide and have fractional delays. A blend can't be taken away.
+- The new blend has to fit the tap's present delay and each one that it has yet to read, at the step when it's read. A delay that the tap has left doesn't count.
+- The refusal is for the first of these that doesn't fit: the present delay, and then where the glide or each fade goes. Its range is what the new blend would allow in that delay's place.
+- The history grows to fit a wider blend, and doesn't shrink for a narrower one.
+
 And for the rest:
-- A gliding tap comes to rest at its glide's last step, even if the glide is to the delay that it already has.
 - A delay along a glide is rounded to a billionth of a step, toward where the glide began.
 - A new glide or a jump replaces the glide that's under way. A glide of 0 steps is a jump.
 - A tap with no blend can't glide, even if every step would land on a whole delay. Its refusal says that it needs a blend, whatever the delay, and gives no range.
