@@ -168,6 +168,19 @@ pub fn DelayLine.fade(edit self, name: Str, to: Delay, steps: Size, take mixer: 
   @history.grow_to(tap.history_needed(now))
 }
 
+// Gives a tap a new blend at once, and grows the history to fit. Its glide or its fades carry on.
+// It's refused if the blend doesn't fit the tap's present delay, or one that it has yet to read.
+pub fn DelayLine.set_blend(edit self, name: Str, take blend: Blend<T>) fails Refusal {
+  edit tap = @taps.get(name) else fail unknown_tap(name)
+  changed = Tap { ..tap, blend }
+  if changed.objection_to_carrying_on(@history) is some(reason) {
+    fail Refusal { tap: name, reason }
+  }
+
+  tap = changed
+  @history.grow_to(tap.history_needed(@history.pushed))
+}
+
 pub fn DelayLine.push(edit self, take sample: T) {
   claim @advanced_from(old self, [old sample])
 

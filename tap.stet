@@ -55,6 +55,23 @@ pub fn Tap.objection(self, history: History<T>, delay: Delay, steps: Size) -> Re
   none
 }
 
+// Returns why the tap can't read its present delay, or one that it's on its way to, if it can't.
+pub fn Tap.objection_to_carrying_on(self, history: History<T>) -> Reason? {
+  now = history.pushed
+  if @objection(history, @motion.delay_at(now), 0) is some(reason) { return reason }
+  match @motion {
+    // A glide is a straight line, so if it fits now and at its end, it fits all the way.
+    :gliding(glide) => @objection(history, glide.to, max(@motion.end() - now, 0))
+    :fading(first, second) =>
+      @objection_to_finishing(first, history) else @objection_to_finishing(try second, history)
+  }
+}
+
+fn Tap.objection_to_finishing(self, fade: Fade<T>, history: History<T>) -> Reason? {
+  if history.pushed >= fade.end() { return none }
+  @objection(history, fade.to, max(fade.start + 1 - history.pushed, 0))
+}
+
 // The history that the tap needs from this step on.
 pub fn Tap.history_needed(self, step: Int) -> Int {
   claim if @motion.has_begun(step) { result == @greatest_depth(step) }
@@ -104,9 +121,10 @@ fn Tap.steps_ahead_in_fades(
   blocked - now - 1
 }
 
-// The first step after `start` at which a delay takes a sample that hasn't been pushed by `now`.
+// The first step after `start` and `now` at which a delay takes a sample that hasn't been pushed by
+// `now`. The delay may be one that the tap has left, and that's too short for its present blend.
 fn Tap.first_blocked(self, delay: Delay, start: Int, now: Int) -> Int {
-  max(start, now + @newest_age(delay)) + 1
+  max(start, now + max(@newest_age(delay), 0)) + 1
 }
 
 fn Tap.steps_ahead_in_glide(self, glide: Glide, now: Int, at_most: Size) -> Size {
@@ -120,7 +138,7 @@ fn Tap.steps_ahead_in_glide(self, glide: Glide, now: Int, at_most: Size) -> Size
 // How many of the steps after `now` leave room for all of the blend's newer samples. A glide is a
 // straight line, so once a step has no room, no later one has, and a binary search finds the last.
 fn Tap.steps_with_room(self, glide: Glide, now: Int, at_most: Size) -> Size {
-  require now >= glide.start and rounded_down(min(glide.from, glide.to)) >= @shortest()
+  require now >= glide.start and rounded_down(min(glide.delay_at(now), glide.to)) >= @shortest()
   claim result <= at_most
   claim every step in now + 1..=now + result { @newest_at(glide.units_at(step), step) < now }
 

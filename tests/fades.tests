@@ -1,9 +1,6 @@
 import delayline { Blend, Delay, DelayLine, DelayRange, Mixer, Refusal }
 import math { tau }
-
-fn squares(first: Int, last: Int) -> List<F64> {
-  List.filled_by(last - first + 1, i => F64((first + i) * (first + i)))
-}
+import ./helpers { squares }
 
 // A line whose tap "a" is at 0, and which has been given the squares of 1 to `last`.
 fn squares_line(last: Int, blend: Blend<F64>? = none, history: Size = 8) -> DelayLine<F64> {

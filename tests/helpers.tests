@@ -6,3 +6,7 @@ pub fn ramp_line(last: Size, history: Size) -> DelayLine<F64> {
   for n in 1..=last { line.push(F64(n)) }
   line
 }
+
+pub fn squares(first: Int, last: Int) -> List<F64> {
+  List.filled_by(last - first + 1, i => F64((first + i) * (first + i)))
+}

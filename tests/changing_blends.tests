@@ -1,0 +1,182 @@
+import delayline { Blend, Delay, DelayLine, DelayRange, Mixer, Refusal }
+import ./helpers { squares }
+
+// A line with a linear tap "a", which has been given the squares up to 25.
+fn linear_line(delay: Delay, history: Size = 16) -> DelayLine<F64> {
+  var line = DelayLine.new(0.0, history)
+  line.add_tap("a", delay, Blend.linear())
+  line.push_block(squares(1, 5))
+  line
+}
+
+fn needs_future(shortest: Int) -> Refusal {
+  Refusal { tap: "a", reason: :needs_future(DelayRange { shortest, longest: none }) }
+}
+
+fn needs_discarded(shortest: Int, longest: Int) -> Refusal {
+  Refusal { tap: "a", reason: :needs_discarded(DelayRange { shortest, longest }) }
+}
+
+test "a new blend is read at once, and only by its own tap" {
+  var line = DelayLine.new(0.0, 16)
+  for name in ["a", "b"] { line.add_tap(name, 1.5, Blend.linear()) }
+  line.push_block(squares(1, 5))
+  expect line.read("a") == 12.5 and line.read("b") == 12.5
+  line.set_blend("a", Blend.cubic())
+  expect line.read("a") == 12.25 and line.read("b") == 12.5
+  line.set_blend("a", Blend.nearest())
+  expect line.read("a") == 9.0
+  for _ in 0..2 { line.set_blend("a", Blend.cubic()) }
+  readings = line.process(squares(6, 7))
+  expect readings["a"] == [20.25, 30.25] and readings["b"] == [20.5, 30.5]
+}
+
+test "a tap that's given its first blend can glide" {
+  var line = DelayLine.new(0.0, 16)
+  line.add_tap("a", 2)
+  line.push_block(squares(1, 5))
+  expect line.glide("a", to: 3, steps: 2) fails Refusal { tap: "a", reason: :needs_blend }
+  line.set_blend("a", Blend.linear())
+  expect line.read("a") == 9.0
+  line.glide("a", to: 3, steps: 2)
+  expect line.process(squares(6, 7))["a"] == [12.5, 16.0]
+}
+
+test "a glide carries on with the new blend" {
+  var line = linear_line(2)
+  line.glide("a", to: 3, steps: 4)
+  line.push(36.0)
+  expect line.read("a") == 14.25
+  line.set_blend("a", Blend.cubic())
+  expect line.read("a") == 14.0625 and line.delay("a") == 2.25
+  expect line.resting_delay("a") == 3 and line.steps_to_rest("a") == 3
+  expect line.process(squares(7, 9))["a"] == [20.25, 27.5625, 36.0]
+}
+
+test "fades carry on, with the new blend at both delays" {
+  var line = linear_line(1.5)
+  line.fade("a", to: 2.5, steps: 2, mixer: Mixer.straight())
+  line.push(36.0)
+  line.fade("a", to: 4, steps: 2, mixer: Mixer.straight())
+  expect line.read("a") == 16.5
+  line.set_blend("a", Blend.cubic())
+  expect line.read("a") == 16.25
+  expect line.resting_delay("a") == 4 and line.steps_to_rest("a") == 3
+  expect line.process(squares(7, 9))["a"] == [20.25, 23.125, 25.0]
+}
+
+test "a feedback tap stays one, and is read ahead with the new blend" {
+  var line = DelayLine.new(0.0, 16)
+  line.add_feedback_tap("a", 3.5, Blend.cubic())
+  line.push_block(squares(1, 7))
+  expect line.read_next("a") == 20.25 and line.safe_block() == 2
+  line.set_blend("a", Blend.linear())
+  expect line.read_ahead("a", 2) == [20.5, 30.5] and line.safe_block() == 3
+}
+
+test "an unknown tap can't be given a blend" {
+  var line = DelayLine.new(0.0, 16)
+  expect line.set_blend("echo", Blend.cubic()) fails Refusal { tap: "echo", reason: :unknown_tap }
+  expect not line.has_tap("echo")
+}
+
+test "a blend that would need a future sample is refused, and nothing changes" {
+  var line = linear_line(each(Delay(0), 0.5, 0.999999999))
+  reading = line.read("a")
+  expect line.set_blend("a", Blend.cubic()) fails needs_future(shortest: 1)
+  expect line.read("a") == reading and line.allowed("a").shortest == 0
+}
+
+test "a feedback tap's new blend has to fit a step ahead" {
+  var line = DelayLine.new(0.0)
+  line.add_feedback_tap("a", 1.5, Blend.linear())
+  expect line.set_blend("a", Blend.cubic()) fails needs_future(shortest: 2)
+  line.jump("a", to: 2)
+  line.set_blend("a", Blend.cubic())
+}
+
+test "a blend that would need a discarded sample is refused until more history has been kept" {
+  var line = linear_line(1.5, history: 0)
+  expect line.set_blend("a", Blend.cubic()) fails needs_discarded(1, 1)
+  expect line.read("a") == 12.5 and line.history_size() == 3
+  line.resize(4)
+  expect line.set_blend("a", Blend.cubic()) fails needs_discarded(1, 1)
+  line.push(36.0)
+  line.set_blend("a", Blend.cubic())
+  expect line.read("a") == 20.25
+}
+
+test "the history grows for a wider blend, and stays for the next time" {
+  var line = DelayLine.new(0.0)
+  line.add_tap("a", 1.5, Blend.linear())
+  line.set_blend("a", Blend.cubic())
+  line.set_blend("a", Blend.linear())
+  expect line.history_size() == 4 and line.history_needed() == 3
+  line.push_block(squares(1, 5))
+  line.set_blend("a", Blend.cubic())
+  expect line.read("a") == 12.25
+}
+
+test "a new blend has to fit where a glide is going, by the time it gets there" {
+  var line = linear_line(3)
+  line.glide("a", to: 0.5, steps: 9)
+  expect line.set_blend("a", Blend.cubic()) fails needs_future(shortest: 1)
+
+  line = linear_line(1.5, history: 4)
+  line.glide("a", to: 4.000000001, steps: 2)
+  expect line.set_blend("a", Blend.cubic()) fails needs_discarded(1, 4)
+  line.glide("a", to: 4, steps: 2)
+  line.set_blend("a", Blend.cubic())
+  expect line.process(squares(6, 7))["a"] == [10.5625, 9.0]
+}
+
+test "a new blend has to fit each fade's delay, when that's first read" {
+  var line = linear_line(1.5, history: 4)
+  line.fade("a", to: 3.5, steps: 9, mixer: Mixer.straight())
+  expect line.set_blend("a", Blend.cubic()) fails needs_discarded(1, 3)
+
+  line.fade("a", to: 2.5, steps: 2, mixer: Mixer.straight())
+  line.push(36.0)
+  line.fade("a", to: 5.5, steps: 9, mixer: Mixer.straight())
+  expect line.set_blend("a", Blend.cubic()) fails needs_discarded(1, 5)
+  line.fade("a", to: 4.5, steps: 9, mixer: Mixer.straight())
+  line.set_blend("a", Blend.cubic())
+}
+
+test "the part of a glide that's over doesn't count, and the rest keeps its rounding" {
+  var line = linear_line(0)
+  line.glide("a", to: 4, steps: 7)
+  line.push(36.0)
+  expect line.set_blend("a", Blend.cubic()) fails needs_future(shortest: 1)
+  line.push(49.0)
+  var untouched = copy line
+  line.set_blend("a", Blend.cubic())
+  expect line.read_next("a") fails Refusal { tap: "a", reason: :block_too_large(0) }
+  for sample in squares(8, 12) {
+    line.push(sample)
+    untouched.push(sample)
+    expect line.delay("a") == untouched.delay("a")
+  }
+}
+
+test "the delay that a tap jumped from doesn't count" {
+  var line = linear_line(0)
+  line.jump("a", to: 2.5)
+  line.set_blend("a", Blend.cubic())
+  expect line.read_next("a") == 12.25
+}
+
+fn newest(near: [F64], _position: F64) -> F64 { near[near.size - 1] }
+
+test "the delays of fades that have ended don't count" {
+  var line = linear_line(0)
+  line.fade("a", to: 0.5, steps: 2, mixer: Mixer.straight())
+  line.push(36.0)
+  line.fade("a", to: 4.5, steps: 2, mixer: Mixer.straight())
+  line.push_block([49.0, 64.0])
+  wide = Blend { older: 1, newer: 3, mix: newest }
+  expect line.set_blend("a", wide) fails needs_future(shortest: 2)
+  line.push(81.0)
+  line.set_blend("a", wide)
+  expect line.read_ahead("a", 2) == [64.0, 81.0]
+}
