@@ -195,6 +195,35 @@ fn Model.place(edit self, name: Str, tap: ModelTap, to: Int, move: Move) -> Reas
   none
 }
 
+// The range for a delay that's first read this many steps from now.
+fn Model.allowed_in(self, tap: ModelTap, steps: Int) -> DelayRange {
+  later = Model { ..self, samples: @samples + List.filled(steps, 0) }
+  later.allowed(tap, :glide(0))
+}
+
+fn Model.set_blend(edit self, name: Str, kind: Kind) -> Reason? {
+  if not @taps.has(name) { return :unknown_tap }
+  tap = ModelTap { ..@taps[name], kind }
+  if @needs_future(tap) or @needs_discarded(tap) { return @first_misfit(tap) }
+  @history = max(@history, tap.history_needed())
+  @taps[name] = tap
+  none
+}
+
+// A refusal is never about the middle of a glide.
+fn Model.first_misfit(self, tap: ModelTap) -> Reason {
+  for step, stage in tap.stages {
+    if not tap.is_fading and 0 < step < tap.stages.size - 1 { continue }
+    range = @allowed_in(tap, step)
+    for delay in stage.delays() {
+      if delay < range.shortest * one { return :needs_future(range) }
+      if range.longest is some(longest) and delay > longest * one { return :needs_discarded(range) }
+    }
+  }
+
+  panic("a glide that fits at both ends fits all the way")
+}
+
 fn reason_refused(call: fn() fails Refusal) -> Reason? {
   call() catch refusal { return refusal.reason }
   none
@@ -273,6 +302,17 @@ fn Subject.fade<T: Copy + Owned>(
     }
 }
 
+fn Subject.set_blend<T: Copy + Owned>(
+  self,
+  edit line: DelayLine<T>,
+  edit model: Model,
+  name: Str,
+  edit rng: random.Rng,
+) {
+  kind = @kinds[rng.below(@kinds.size)]
+  expect reason_refused(() => line.set_blend(name, @blend(kind))) == model.set_blend(name, kind)
+}
+
 fn resize<T: Copy + Owned>(edit line: DelayLine<T>, edit model: Model, history: Size) {
   needed = model.taps.map((_, tap) => tap.history_needed()).max() else 0
   expect line.history_needed() == needed
@@ -320,7 +360,12 @@ fn Subject.advance<T: Copy + Owned + Equal>(
   }
 }
 
-fn Subject.check_run<T: Copy + Owned + Equal>(self, seed: u64, with_fades: Bool) {
+fn Subject.check_run<T: Copy + Owned + Equal>(
+  self,
+  seed: u64,
+  with_fades: Bool,
+  with_new_blends: Bool = false,
+) {
   var rng = random.new(seed), line = DelayLine<T>.new(@sample(silence)), model = Model {}
   for _ in 0..80 {
     name = ["a", "b", "c"][rng.below(3)]
@@ -338,6 +383,8 @@ fn Subject.check_run<T: Copy + Owned + Equal>(self, seed: u64, with_fades: Bool)
       18 => resize(edit line, edit model, line.history_needed())
       else => @advance(edit line, edit model, rng.below(4), edit rng)
     }
+
+    if with_new_blends and rng.below(2) == 0 { @set_blend(edit line, edit model, name, edit rng) }
 
     var safe_block = 99
     for tap_name, tap in model.taps {
@@ -424,6 +471,11 @@ test "any run with fades agrees with the model" (seed: u64) {
   texts().check_run(seed, with_fades: true)
 }
 
+test "any run with changes of blend agrees with the model" (seed: u64) {
+  texts().check_run(seed, with_fades: false, with_new_blends: true)
+  texts().check_run(seed, with_fades: true, with_new_blends: true)
+}
+
 fn float_sample<T: Float>(n: Int) -> T { T(n) }
 
 fn float_blend<T: Float>(kind: Kind) -> Blend<T> {
@@ -480,4 +532,9 @@ test "any run with the built-in blends agrees with the model" (seed: u64) {
 test "any run with the built-in mixers agrees with the model" (seed: u64) {
   floats<F64>().check_run(seed, with_fades: true)
   floats<F32>().check_run(seed, with_fades: true)
+}
+
+test "any run with changes between the built-in blends agrees with the model" (seed: u64) {
+  floats<F64>().check_run(seed, with_fades: true, with_new_blends: true)
+  floats<F32>().check_run(seed, with_fades: true, with_new_blends: true)
 }
