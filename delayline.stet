@@ -115,7 +115,7 @@ pub fn DelayLine.glide(edit self, name: Str, to: Delay, steps: Size) fails Refus
     if step >= now { @history.reaches(step - tap.depth(step)) }
   } by {
     if @history.discarded > 0 {
-      keeps_pace(path, @history.kept() - (tap.blend?.older else 1), step)
+      keeps_pace(path, @history.kept() - (tap.blend?.older else 1), now, step)
     }
   }
 
@@ -171,6 +171,14 @@ pub fn DelayLine.fade(edit self, name: Str, to: Delay, steps: Size, take mixer: 
 // Gives a tap a new blend at once, and grows the history to fit. Its glide or its fades carry on.
 // It's refused if the blend doesn't fit the tap's present delay, or one that it has yet to read.
 pub fn DelayLine.set_blend(edit self, name: Str, take blend: Blend<T>) fails Refusal {
+  claim succeeds == (old self).can_set_blend(name, old blend)
+  claim if fails Refusal(refusal) { @refuses_to_set_blend(name, old blend, refusal) }
+  claim if fails {
+    identical(self, old self)
+  } else {
+    @has_placed(name, Tap { ..(old @taps)[name], blend: old blend }, old self)
+  }
+
   edit tap = @taps.get(name) else fail unknown_tap(name)
   changed = Tap { ..tap, blend }
   if changed.objection_to_carrying_on(@history) is some(reason) {
@@ -452,6 +460,10 @@ spec fn DelayLine.can_fade(self, name: Str, to: Delay, steps: Int) -> Bool {
     and tap.accepts(@history, to, tap.motion.first_read(@history.pushed, steps))
 }
 
+spec fn DelayLine.can_set_blend(self, name: Str, blend: Blend<T>) -> Bool {
+  @taps.get(name) is some(tap) and Tap { ..tap, blend }.can_carry_on(@history)
+}
+
 // Whether this is the right refusal for a tap that can't be added.
 spec fn DelayLine.refuses_to_add(self, name: Str, tap: Tap<T>, refusal: Refusal) -> Bool {
   if refusal.tap != name { return false }
@@ -487,6 +499,13 @@ spec fn DelayLine.refuses_to_fade(
   if refusal.tap != name { return false }
   tap = @taps.get(name) else return refusal.reason is :unknown_tap
   tap.is_refused_for(refusal.reason, @history, to, tap.motion.first_read(@history.pushed, steps))
+}
+
+// Whether this is the right refusal for a blend that a tap can't be given.
+spec fn DelayLine.refuses_to_set_blend(self, name: Str, blend: Blend<T>, refusal: Refusal) -> Bool {
+  if refusal.tap != name { return false }
+  tap = @taps.get(name) else return refusal.reason is :unknown_tap
+  Tap { ..tap, blend }.is_stopped_for(refusal.reason, @history)
 }
 
 // Whether this is the line `before` with a tap under this name, and with a history that has grown

@@ -43,13 +43,24 @@ pub proof fn never_turns_back(glide: Glide, now: Int, later: Int) {
   claim glide.units_at(later) <= max(glide.units_at(now), glide.to.units)
 }
 
-// Take a limit that grows by one at each step. A glide that's within it at both ends always is.
-pub proof fn keeps_pace(glide: Glide, limit: Int, step: Int) {
-  require step >= glide.start
-  require glide.length == 0 or glide.from.units <= limit * units_per_step
-  require glide.to.units <= (limit + glide.length) * units_per_step
+// Take a limit that grows by one at each step. A glide that's within it now and at its end is
+// within it from now on.
+pub proof fn keeps_pace(glide: Glide, limit: Int, now: Int, step: Int) {
+  require glide.start <= now <= step
+  require glide.units_at(now) <= limit * units_per_step
+  require glide.to.units <= (limit + max(glide.start + glide.length - now, 0)) * units_per_step
 
-  claim glide.units_at(step) <= (limit + step - glide.start) * units_per_step
+  claim glide.units_at(step) <= (limit + step - now) * units_per_step
+
+  // A slow glide falls behind the limit after `now`, and a fast one nears it until its end.
+  distance = glide.to.units - glide.from.units
+  if step >= glide.start + glide.length or distance <= 0 {
+    never_turns_back(glide, now, step)
+  } else {
+    done = step - glide.start
+    shares_keep_pace(distance, glide.length, now - glide.start, done, units_per_step)
+    shares_keep_pace(distance, glide.length, done, glide.length, units_per_step)
+  }
 }
 
 // Take a floor that rises by one at each step. A glide that's above it at two steps is in between.

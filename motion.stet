@@ -114,21 +114,12 @@ spec fn Motion.first_step(self) -> Int {
   }
 }
 
-// Whether every delay that it reads is at least this many billionths.
-pub spec fn Motion.is_at_least(self, units: Int) -> Bool {
-  opaque
-
-  claim if result {
-    every step: Int {
+// Whether every delay that it reads from `now` on is at least this many billionths.
+pub spec fn Motion.is_at_least(self, units: Int, now: Int) -> Bool {
+  every step: Int {
+    if step >= now {
       @units_at(step) >= units and @incoming_units_at(step) >= units
     }
-  }
-
-  match self {
-    :gliding(glide) => glide.from.units >= units and glide.to.units >= units
-    :fading(first, second) => first.from.units >= units
-      and first.to.units >= units
-      and if second is some(next) { next.from.units >= units and next.to.units >= units }
   }
 }
 

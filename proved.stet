@@ -214,6 +214,63 @@ pub fn fading_makes_no_jump<T: Copy + Owned>(
   proof_only(identical(before, after))
 }
 
+// Whether or not a change of blend is refused, every tap is where it would have been after any
+// pushes, and comes to rest at the same delay and time.
+pub fn changing_a_blend_moves_no_tap<T: Copy + Owned>(
+  line: DelayLine<T>,
+  name: Str,
+  blend: Blend<T>,
+  watched: Str,
+  block: [T],
+) -> Bool {
+  require line.has_tap(watched)
+  claim succeeds and result
+
+  var untouched = copy line, changed = copy line
+  changed.set_blend(name, blend) catch _ {}
+  untouched.push_block(block)
+  changed.push_block(block)
+  changed.delay(watched) == untouched.delay(watched)
+    and changed.resting_delay(watched) == untouched.resting_delay(watched)
+    and changed.steps_to_rest(watched) == untouched.steps_to_rest(watched)
+}
+
+// A change of blend changes no reading of another tap, or of a tap that had that blend already.
+pub fn changing_a_blend_is_unseen<T: Copy + Owned>(
+  line: DelayLine<T>,
+  name: Str,
+  blend: Blend<T>,
+  watched: Str,
+  block: [T],
+) -> ProofOnly<Bool> {
+  require line.has_tap(watched)
+  claim succeeds
+    and if watched != name or identical(line.taps[watched].blend, some(blend)) { result }
+
+  var untouched = copy line, changed = copy line
+  changed.set_blend(name, blend) catch _ {}
+  untouched.push_block(block)
+  changed.push_block(block)
+  expected = untouched.read(watched)
+  reading = changed.read(watched)
+  proof_only(identical(reading, expected))
+}
+
+// A blend is never refused if it takes no more samples, on either side, than the tap's own.
+pub fn a_blend_no_wider_is_accepted<T: Copy + Owned>(
+  edit line: DelayLine<T>,
+  name: Str,
+  blend: Blend<T>,
+) {
+  claim if (old line).taps.get(name) is some(tap)
+      and blend.older <= (tap.blend?.older else 1)
+      and blend.newer <= (tap.blend?.newer else 1) {
+    succeeds
+  }
+
+  line.set_blend(name, blend)
+}
+
 // A generic function is only proved for the types that it's called with, and the blends and mixers
 // that the program stores. So this makes every call and uses every law, with each of these.
 pub fn prove_for_each_type(name: Str, delay: Delay, size: Size) {
@@ -251,7 +308,13 @@ fn use_everything<T: Copy + Owned>(
 ) {
   block = List.filled(size, sample)
   var line = DelayLine<T>.new(sample)
-  for blend in blends { line.add_tap(name, delay, blend) }
+  for blend in blends {
+    line.add_tap(name, delay, blend)
+    a_blend_no_wider_is_accepted(edit line, name, blend)
+    _ = changing_a_blend_moves_no_tap(line, name, blend, name, block)
+    _ = changing_a_blend_is_unseen(line, name, blend, name, block)
+  }
+
   line.remove_tap(name)
   line.add_feedback_tap(name, delay)
   line.glide(name, delay, size)

@@ -6,7 +6,7 @@ import ./delay {
   Delay, DelayRange, gap_to_whole, is_whole, rounded_down, rounded_up, units_per_step,
 }
 import ./fade { Fade }
-import ./glide { Glide, stays_above }
+import ./glide { Glide, keeps_pace, never_turns_back, stays_above }
 import ./history { History }
 import ./motion { Motion }
 import ./refusal { Reason }
@@ -57,11 +57,19 @@ pub fn Tap.objection(self, history: History<T>, delay: Delay, steps: Size) -> Re
 
 // Returns why the tap can't read its present delay, or one that it's on its way to, if it can't.
 pub fn Tap.objection_to_carrying_on(self, history: History<T>) -> Reason? {
+  claim if @blend is not none and @motion.has_begun(history.pushed) {
+    (result is none) == @can_carry_on(history)
+      and if result is some(reason) { @is_stopped_for(reason, history) }
+  }
+
   now = history.pushed
   if @objection(history, @motion.delay_at(now), 0) is some(reason) { return reason }
   match @motion {
     // A glide is a straight line, so if it fits now and at its end, it fits all the way.
-    :gliding(glide) => @objection(history, glide.to, max(@motion.end() - now, 0))
+    :gliding(glide) => {
+      proof fits_all_the_way(self, glide, history)
+      @objection(history, glide.to, max(@motion.end() - now, 0))
+    }
     :fading(first, second) =>
       @objection_to_finishing(first, history) else @objection_to_finishing(try second, history)
   }
@@ -69,7 +77,14 @@ pub fn Tap.objection_to_carrying_on(self, history: History<T>) -> Reason? {
 
 fn Tap.objection_to_finishing(self, fade: Fade<T>, history: History<T>) -> Reason? {
   if history.pushed >= fade.end() { return none }
-  @objection(history, fade.to, max(fade.start + 1 - history.pushed, 0))
+  first_read = max(fade.start + 1, history.pushed)
+
+  // This names the step at which a tap that's refused would have lacked a sample.
+  prove if @can_carry_on(history) and @motion.incoming_units_at(first_read) == fade.to.units {
+    @has_samples_for(history, fade.to, first_read - history.pushed)
+  }
+
+  @objection(history, fade.to, first_read - history.pushed)
 }
 
 // The history that the tap needs from this step on.
@@ -87,7 +102,7 @@ fn Tap.newest_age(self, delay: Delay) -> Int {
 // How many of the steps after `now` can be read from the samples that were pushed by then.
 pub fn Tap.steps_ahead(self, now: Int, at_most: Size) -> Size {
   claim result <= at_most
-  claim if @motion.has_begun(now) and @is_valid() {
+  claim if @motion.has_begun(now) and @is_valid(now) {
     every step in now + 1..=now + result { @newest_read(step) < now }
       and (result == at_most or @newest_read(now + result + 1) >= now)
       and if @feeds_back and at_most > 0 { result > 0 }
@@ -228,10 +243,11 @@ fn Tap.resting_readings(self, history: History<T>, first_step: Int, count: Size)
   })
 }
 
-// Whether the tap stays clear of the future, and only leaves whole delays if it has a blend.
-pub spec fn Tap.is_valid(self) -> Bool {
+// Whether the tap stays clear of the future from `now` on, and only leaves whole delays if it has a
+// blend. Its earlier delays may have been read with another blend, so they don't count.
+pub spec fn Tap.is_valid(self, now: Int) -> Bool {
   newer = if @blend is some(blend) { blend.newer } else { 1 }
-  @motion.is_at_least((newer - 1 + Int(@feeds_back)) * units_per_step)
+  @motion.is_at_least((newer - 1 + Int(@feeds_back)) * units_per_step, now)
     and if @blend is none { @motion.stays_whole() }
 }
 
@@ -268,7 +284,7 @@ pub spec fn Tap.newest_at(self, units: Int, step: Int) -> Int {
 }
 
 pub spec fn Tap.can_read(self, history: History<T>, step: Int) -> Bool {
-  @is_valid()
+  @is_valid(step)
     and @motion.has_begun(step)
     and @newest_read(step) < history.pushed
     and history.reaches(step - @depth(step))
@@ -276,11 +292,36 @@ pub spec fn Tap.can_read(self, history: History<T>, step: Int) -> Bool {
 
 // Whether the tap will find its samples at every step from now on.
 pub spec fn Tap.fits(self, history: History<T>) -> Bool {
-  @is_valid() and @motion.has_begun(history.pushed) and every step: Int {
+  @is_valid(history.pushed) and @motion.has_begun(history.pushed) and every step: Int {
     if step >= history.pushed {
       @depth(step) <= history.capacity and history.reaches(step - @depth(step))
     }
   }
+}
+
+// Whether the tap would never need a future or a discarded sample, if the history grew to fit it.
+pub spec fn Tap.can_carry_on(self, history: History<T>) -> Bool {
+  @is_valid(history.pushed) and every step: Int {
+    if step >= history.pushed { history.reaches(step - @depth(step)) }
+  }
+}
+
+// Whether this is the reason to give for a tap that can't carry on. It's about the first that
+// doesn't fit, of the tap's present delay and those that its glide or its fades go to.
+pub spec fn Tap.is_stopped_for(self, reason: Reason, history: History<T>) -> Bool {
+  now = history.pushed
+  present = Delay.units(@motion.units_at(now))
+  if not @accepts(history, present, 0) { return @is_refused_for(reason, history, present, 0) }
+  (to, first_read) = match @motion {
+    :gliding(glide) => (glide.to, glide.start + glide.length)
+    :fading(first, some(next))
+      if now >= next.start or @accepts(history, first.to, max(first.start + 1 - now, 0)) =>
+        (next.to, next.start + 1)
+    :fading(first, _) => (first.to, first.start + 1)
+  }
+
+  steps = max(first_read - now, 0)
+  not @accepts(history, to, steps) and @is_refused_for(reason, history, to, steps)
 }
 
 // Whether the blend would take a sample at this delay before it has been pushed.
@@ -372,4 +413,39 @@ pub spec fn Tap.resting_value(self, units: Int, history: History<T>, step: Int) 
 // Whether these are the values that the tap should read, at steps in a row.
 pub spec fn Tap.gives(self, values: [T], history: History<T>, first_step: Int) -> Bool {
   every i, value in values { identical(value, @value_at(history, first_step + i)) }
+}
+
+// A gliding tap that has its samples now has them at every step just if it has at the glide's end.
+proof fn fits_all_the_way<T: Copy + Owned>(tap: Tap<T>, path: Glide, history: History<T>) {
+  spec now = history.pushed
+  spec end = max(path.start + path.length, now)
+  spec fits_now = tap.motion is :gliding(own)
+    and own == path
+    and path.start <= now
+    and tap.blend is not none
+    and tap.has_samples_for(history, Delay.units(path.units_at(now)), 0)
+  spec fits_at_end = tap.has_samples_for(history, path.to, end - now)
+
+  claim if fits_now { tap.can_carry_on(history) == fits_at_end }
+
+  if fits_now and fits_at_end {
+    prove every step: Int {
+      if step >= now {
+        path.units_at(step) >= min(path.units_at(now), path.to.units)
+      }
+    } by {
+      never_turns_back(path, now, step)
+    }
+
+    prove every step: Int {
+      if step >= now { history.reaches(step - tap.depth(step)) }
+    } by {
+      if history.discarded > 0 {
+        keeps_pace(path, history.kept() - (tap.blend?.older else 1), now, step)
+      }
+    }
+  } else if fits_now {
+    prove tap.motion.units_at(end) == path.to.units
+    prove tap.needs_future(path.to) or not history.reaches(end - tap.depth(end))
+  }
 }
