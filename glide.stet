@@ -54,9 +54,7 @@ pub proof fn keeps_pace(glide: Glide, limit: Int, now: Int, step: Int) {
 
   // A slow glide falls behind the limit after `now`, and a fast one nears it until its end.
   distance = glide.to.units - glide.from.units
-  if step >= glide.start + glide.length or distance <= 0 {
-    never_turns_back(glide, now, step)
-  } else {
+  if step < glide.start + glide.length and distance > 0 {
     done = step - glide.start
     shares_keep_pace(distance, glide.length, now - glide.start, done, units_per_step)
     shares_keep_pace(distance, glide.length, done, glide.length, units_per_step)

@@ -415,7 +415,7 @@ pub spec fn Tap.gives(self, values: [T], history: History<T>, first_step: Int) -
   every i, value in values { identical(value, @value_at(history, first_step + i)) }
 }
 
-// A gliding tap that has its samples now has them at every step just if it has at the glide's end.
+// A gliding tap that fits now can carry on if, and only if, it will fit at the glide's end.
 proof fn fits_all_the_way<T: Copy + Owned>(tap: Tap<T>, path: Glide, history: History<T>) {
   spec now = history.pushed
   spec end = max(path.start + path.length, now)
@@ -430,14 +430,6 @@ proof fn fits_all_the_way<T: Copy + Owned>(tap: Tap<T>, path: Glide, history: Hi
 
   if fits_now and fits_at_end {
     prove every step: Int {
-      if step >= now {
-        path.units_at(step) >= min(path.units_at(now), path.to.units)
-      }
-    } by {
-      never_turns_back(path, now, step)
-    }
-
-    prove every step: Int {
       if step >= now { history.reaches(step - tap.depth(step)) }
     } by {
       if history.discarded > 0 {
@@ -445,7 +437,7 @@ proof fn fits_all_the_way<T: Copy + Owned>(tap: Tap<T>, path: Glide, history: Hi
       }
     }
   } else if fits_now {
+    // The end is a step at which it lacks a sample.
     prove tap.motion.units_at(end) == path.to.units
-    prove tap.needs_future(path.to) or not history.reaches(end - tap.depth(end))
   }
 }
