@@ -44,6 +44,17 @@ fn text_through_a_blend(a: Text, b: Text) -> Text {
   line.read("between")
 }
 
+fn text_through_a_new_blend(a: Text, b: Text) -> Text {
+  claim succeeds and result == a
+
+  var line = DelayLine<Text>.new("")
+  line.add_tap("between", 0.25, Blend.nearest())
+  line.push(a)
+  line.push(b)
+  line.set_blend("between", Blend { older: 1, newer: 1, mix: older_text })
+  line.read("between")
+}
+
 fn new_text(_from: Text, to: Text, _share: F64) -> Text { to }
 
 fn text_through_a_mixer(a: Text, b: Text) -> Text {
@@ -76,6 +87,7 @@ fn main() {
   Console.print("{first_in_a_block(order, [order, order])}")
   Console.print("{echo_of([1, 2])}")
   Console.print(text_through_a_blend("a", "b"))
+  Console.print(text_through_a_new_blend("a", "b"))
   Console.print(text_through_a_mixer("a", "b"))
   Console.print("{level_after_changes(0.5, 2, 4)}")
 }
