@@ -1,7 +1,7 @@
 # Notes
 
 ## Open questions
-- **What if a tap's new blend doesn't fit?** The change is refused. The ticket says that it takes effect at once, and names no refusal but an unknown name, but rule 3 comes first. This affects the quality switch: cubic reads one sample further back than linear, and a line keeps only what its taps need. So once such a line has discarded a sample, its longest tap can't go from linear to cubic. Asking for one more sample of history in advance avoids that, and so does declaring the tap as cubic and changing it to linear. Should the line keep a spare sample unasked? That would change rule 9.
+- **What if a tap's new blend doesn't fit?** The change is refused. The ticket says that it takes effect at once, and names no refusal but an unknown name, but rule 3 comes first. This affects the quality switch: cubic reads one sample further back than linear, and a line keeps only what its taps need. So once such a line has discarded a sample, its longest tap can't go from linear to cubic. Asking for one more sample of history in advance avoids that, and for a tap that stays put, so does declaring it as cubic and changing it to linear. Should the line keep a spare sample unasked? That would change rule 9.
 
 ## Rules that must always hold
 1. A whole-number delay gives me exactly the sample that I pushed that many steps ago. During a fade, that's what my mixer is given.

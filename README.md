@@ -39,6 +39,7 @@ Each push is one step, and a delay of 0 is the sample that was pushed last. A `D
 | `safe_block(at_most)` | The largest block for which every feedback tap can be read ahead. With no such tap it's `at_most`, which is 2^56 if left out |
 | `glide(name, to, steps)`, `jump(name, to)` | Changes a delay in equal parts over the next pushes, or at once. A jump cancels the tap's fades |
 | `fade(name, to, steps, mixer)` | Changes a delay by mixing the old one's readings with the new one's over the next pushes |
+| `set_blend(name, blend)` | Changes a tap's blend at once, or gives it its first. Its glide or its fades carry on |
 | `has_fade(name)` | Whether a tap has a fade that's under way or waiting |
 | `resting_delay(name)`, `steps_to_rest(name)` | The delay that a tap will have when its glide or all its fades end, and the steps until then |
 | `allowed(name, steps = 0)` | The range of delays that a tap could glide to in that many steps, or jump to. A tap with no blend can only have the whole ones. Unless `steps` is 0, that tap is refused, and so is one that has a fade |
@@ -50,7 +51,7 @@ Each push is one step, and a delay of 0 is the sample that was pushed last. A `D
 A call that can't be done fails with a `Refusal`, and changes nothing. Its `reason` is a case to match on, and it prints as `tap "far" would need a discarded sample: delays from 0 to 5 are allowed`.
 
 ## Feedback
-Read the tap ahead, work out the block, and push it. Ask for the safe block each time, since a glide or a fade changes it.
+Read the tap ahead, work out the block, and push it. Ask for the safe block each time, since a glide, a fade or a new blend changes it.
 
 ```stet
 test "an echo" {
@@ -91,6 +92,23 @@ test "a blend of your own" {
 }
 ```
 
+### Changing a blend
+`set_blend` takes effect at once, for every way of reading and at both delays of a fade. It never moves the tap, or changes where and when it comes to rest.
+
+```stet
+test "a quality switch" {
+  var line = DelayLine.new(0.0, history: 4)  // That's one more than the linear tap needs.
+  line.add_tap("echo", 1.5, Blend.linear())
+  line.push_block([1.0, 4.0, 9.0, 16.0, 25.0])
+  expect line.read("echo") == 12.5
+
+  line.set_blend("echo", Blend.cubic())
+  expect line.read("echo") == 12.25
+}
+```
+
+**A wider blend can be refused.** It has to fit the tap's present delay, and the rest of its glide or fades. So to be able to switch from `linear` to `cubic` at any time, keep the tap at `cubic`'s shortest delay or more, and ask in advance for one more sample of history than `linear` needs at the tap's longest delay. The refusal is about the first that doesn't fit, of the present delay and those that the glide or fades go to, and gives the range that the new blend would allow in its place. A blend that takes no more samples on either side is never refused.
+
 ## Fades
 A jump clicks, and a glide bends the pitch. A fade does neither, since it reads both delays and mixes them. After push k of n, the new delay's share is k/n, and from push n the tap reads only the new delay. Fading between whole delays needs no blend.
 
@@ -124,7 +142,7 @@ A fade stops a glide where it is. While a tap has a fade, a glide is refused wit
 For your own, for any type of sample, write `Mixer { mix: f }`. `f` is given the old reading, the new one and the share, as in `fn f(from: Text, to: Text, share: F64) -> Text`.
 
 ## History
-The history grows to fit each tap, glide and fade, and shrinks only by `resize`. Until a sample has been discarded, no delay is too long. After that, a new tap or a jump can only reach what was kept, and a glide can go one sample further for each step that it takes. A fade can go one further for each step until it first reads its new delay, however long it then takes. If you'll need a long delay suddenly, ask for the history in advance, in `new` or by `resize`.
+The history grows to fit each tap, glide, fade and new blend, and shrinks only by `resize`. Until a sample has been discarded, no delay is too long. After that, a new tap or a jump can only reach what was kept, and a glide can go one sample further for each step that it takes. A fade can go one further for each step until it first reads its new delay, however long it then takes. If you'll need a long delay suddenly, ask for the history in advance, in `new` or by `resize`.
 
 Memory is taken as samples arrive. Between calls the line holds at most twice its history. Its buffer also keeps room for the largest block, and grows by doubling, so it may have room for up to four times the history and twice that block. A `resize` leaves room for at most twice the new history. `free_spare_room` leaves room for just the samples that are kept. It may move them all, and so may the next push, so keep it for when the memory matters.
 
@@ -134,12 +152,13 @@ A push takes constant time on average, however often you resize. But now and the
 - Outside a fade, a whole delay reads exactly the sample from that many steps ago, or silence if there was none. A fractional one reads the blend of the right neighbors, at the right position.
 - Cutting a block in two changes no reading, and all three ways of pushing leave the line with the same samples and taps. This, and what follows about reading ahead and the history, holds with fades under way or waiting.
 - No tap ever reads a future or a discarded sample. A delay is refused for that only if the tap's blend wouldn't fit there.
-- The range in a refusal, or from `allowed` or `allowed_fade`, is exactly the delays that would be accepted. For a tap with no blend, that means the whole ones in it.
+- The range in a refusal, or from `allowed` or `allowed_fade`, is exactly the delays that would be accepted. For a tap with no blend, that means the whole ones in it. From `set_blend`, it's those that the new blend would fit in place of the one refused.
 - Every feedback tap can be read ahead by the safe block, and unless that's `at_most`, one of them can't be read a step further. What's read ahead is what the tap then reads.
 - A glide starts from the tap's present delay, never turns back or overshoots, and arrives exactly and on time.
 - A fade of one step or more changes no reading until any fade that's under way has ended. It then gives its mixer what resting taps would read at its two delays, with the right share, and from its last push it reads exactly the new delay. It replaces any fade that wasn't under way, and mixes nothing if its two delays are the same.
 - `has_fade`, `resting_delay` and `steps_to_rest` agree with the tap's glide or fades.
-- Adding, moving, fading or removing a tap changes no other tap, and discards no sample. The history grows just enough for a tap that's added, moved or faded, and only `resize` shrinks it.
+- `set_blend` changes nothing of a tap but its blend, so no tap moves, or comes to rest at another delay or time. It changes no reading of another tap, or of a tap that had that blend already. It's refused only if the tap doesn't exist or the blend wouldn't fit now or at a later step, and a blend that's no wider always fits.
+- Adding, moving, fading or removing a tap, or changing its blend, changes no other tap, and discards no sample. The history grows just enough for a tap that's added, moved, faded or given a blend, and only `resize` shrinks it.
 - Resizing changes no reading, and discards only the samples that no longer fit. It's refused only if a tap needs more. `free_spare_room` changes no reading, and discards no sample that was kept.
 - A call that's refused changes nothing. Its refusal has the right tap and reason, with the exact range, block, size or steps that would do.
 - Between calls, the line holds at most twice as many samples as its history.

@@ -258,7 +258,7 @@ pub fn DelayLine.read_ahead(self, name: Str, steps: Size) -> List<T> fails Refus
 }
 
 // Returns the largest block, up to `at_most`, for which every feedback tap can be read ahead. It's
-// 0 only if `at_most` is. A glide or a fade changes it, so ask again for each block.
+// 0 only if `at_most` is. A glide, a fade or a new blend changes it, so ask again for each block.
 pub fn DelayLine.safe_block(self, at_most: Size = 1 << 56) -> Size {
   claim result <= at_most and (result > 0 or at_most == 0)
   claim every name, tap in @taps {
