@@ -149,22 +149,38 @@ Memory is taken as samples arrive. Between calls the line holds at most twice it
 A push takes constant time on average, however often you resize. But now and then a push or a resize moves all the samples, and block reads return new lists. So a line doesn't suit a thread that must never allocate. In bench/main.stet, a resting tap takes 1 to 2 ns a sample in blocks, a gliding cubic one about 30 ns, and a fading cubic one about 45 ns.
 
 ## What's proved
+Reading:
 - Outside a fade, a whole delay reads exactly the sample from that many steps ago, or silence if there was none. A fractional one reads the blend of the right neighbors, at the right position.
-- Cutting a block in two changes no reading, and all three ways of pushing leave the line with the same samples and taps. This, and what follows about reading ahead and the history, holds with fades under way or waiting.
+- Cutting a block in two changes no reading. `push`, `push_block` and `process` all leave the line with the same samples and taps.
 - No tap ever reads a future or a discarded sample. A delay is refused for that only if the tap's blend wouldn't fit there.
-- The range in a refusal, or from `allowed` or `allowed_fade`, is exactly the delays that would be accepted. For a tap with no blend, that means the whole ones in it. From `set_blend`, it's those that the new blend would fit in place of the one refused.
-- Every feedback tap can be read ahead by the safe block, and unless that's `at_most`, one of them can't be read a step further. What's read ahead is what the tap then reads.
-- A glide starts from the tap's present delay, never turns back or overshoots, and arrives exactly and on time.
-- A fade of one step or more changes no reading until any fade that's under way has ended. It then gives its mixer what resting taps would read at its two delays, with the right share, and from its last push it reads exactly the new delay. It replaces any fade that wasn't under way, and mixes nothing if its two delays are the same.
-- `has_fade`, `resting_delay` and `steps_to_rest` agree with the tap's glide or fades.
-- `set_blend` changes nothing of a tap but its blend, so no tap moves, or comes to rest at another delay or time. It changes no reading of another tap, or of a tap that had that blend already. It's refused only if the tap doesn't exist or the blend wouldn't fit now or at a later step, and a blend that's no wider always fits.
-- Adding, moving, fading or removing a tap, or changing its blend, changes no other tap, and discards no sample. The history grows just enough for a tap that's added, moved, faded or given a blend, and only `resize` shrinks it.
-- Resizing changes no reading, and discards only the samples that no longer fit. It's refused only if a tap needs more. `free_spare_room` changes no reading, and discards no sample that was kept.
-- A call that's refused changes nothing. Its refusal has the right tap and reason, with the exact range, block, size or steps that would do.
-- Between calls, the line holds at most twice as many samples as its history.
-- `nearest` takes the closer sample. For samples from -1 to 1, `linear` is within 1e-14 of the straight line's formula and `cubic` within 1e-13 of the cubic's. In F32 those are 1e-6 and 1e-5. `straight` is as close to its formula as `linear` is.
+- Every feedback tap can be read ahead by the safe block. No larger block, up to `at_most`, would do for them all.
+- What's read ahead is what the tap then reads, unless you first move it, fade it or change its blend.
 
-The proofs about the line are checked for F64, F32, Int and Text samples, each with the built-in blends and mixers that it can have (Int and Text have a simple mixer of their own), and the one about `nearest` for Text. They cover the calls that return. The laws that span several calls, and those about the blends and mixers, are in proved.stet.
+Changing a tap:
+- A glide starts from the tap's present delay, never turns back or overshoots, and arrives exactly and on time.
+- A fade of one step or more waits for the fade that's under way, and replaces any other. It then mixes the readings at its two delays with the right share, and from its last push reads exactly the new delay. If the two are the same, it mixes nothing.
+- `has_fade`, `resting_delay` and `steps_to_rest` agree with the tap's glide or fades.
+- Changing a blend never moves the tap, or changes where and when it comes to rest. Giving a tap the blend that it already has changes no reading.
+- A change of blend is refused only if the tap doesn't exist, or the blend wouldn't fit now or at a later step. One that takes no more samples on either side always fits.
+- Adding, moving, fading or removing a tap, or changing its blend, changes no other tap, and discards no sample.
+
+The history:
+- It grows just enough for a tap that's added, moved, faded or given a blend, and only `resize` shrinks it.
+- Resizing changes no reading, and discards only the samples that no longer fit. It's refused only if a tap needs more. `free_spare_room` changes no reading, and discards no sample that was kept.
+- Between calls, the line holds at most twice as many samples as its history.
+
+Refusals:
+- A call that's refused changes nothing. Its refusal has the right tap and reason, with the exact range, block, size or steps that would do.
+- The range in a refusal, or from `allowed` or `allowed_fade`, is exactly the delays that would be accepted. For a tap with no blend, that means the whole ones in it.
+- The range from `set_blend` is for the first delay that doesn't fit. That may be one that the tap is gliding or fading to, so its present delay can be in the range.
+
+Blends and mixers:
+- `nearest` takes the closer sample.
+- For samples from -1 to 1, `linear` and `straight` are within 1e-14 of the straight line's formula, and `cubic` is within 1e-13 of the cubic's. In F32 those are 1e-6 and 1e-5.
+
+The rules about blocks, reading ahead and the history hold with fades under way or waiting too.
+
+The proofs cover the calls that return. Those about the line are checked for F64, F32, Int and Text samples, with the built-in blends and mixers that each can have. Int and Text are given a simple mixer for this, and `nearest`'s own rule is checked for Text. The laws that span several calls, and those about the blends and mixers, are in proved.stet.
 
 Your program can prove claims of its own about a line, with its own samples, blends and mixers. importer/main.stet does that for texts, lists and records.
 
