@@ -203,3 +203,17 @@ test "freeing the spare room again doesn't move the samples" {
   line.free_spare_room()
   expect sim.bytes_allocated(() => line.free_spare_room()) == 0
 }
+
+test "copies of a small line don't take room for the original's large block" {
+  tasks.isolated(limits: tasks.Limits { memory: 64 << 20 }, () => {
+    var line = DelayLine.new(0.0)
+    line.add_tap("lag", 7)
+    line.push_block(List.filled_by(1_000_000, n => F64(n + 1)))
+    var copies = List.filled_by(100, _ => copy line)
+    for edit scenario in copies { scenario.push(0.0) }
+    expect copies.all(scenario => scenario.read("lag") == 999_994.0)
+    for edit scenario in copies { scenario.push_block([0.0, 0.0, 0.0]) }
+    expect copies.all(scenario => scenario.read("lag") == 999_997.0)
+    expect line.read("lag") == 999_993.0
+  })
+}
