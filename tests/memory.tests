@@ -217,3 +217,74 @@ test "copies of a small line don't take room for the original's large block" {
     expect line.read("lag") == 999_993.0
   })
 }
+
+// Small sizes are as likely as large ones.
+fn any_size(edit rng: random.Rng, bits: Int) -> Size { rng.below(1 << rng.below(bits + 1)) }
+
+// A line with a tap "lag" at the end of its history, after blocks and histories of any size.
+fn line_with_a_past(edit rng: random.Rng) -> DelayLine<F64> {
+  history = 1 + any_size(edit rng, bits: 9)
+  var line = DelayLine.new(0.0)
+  line.add_tap("lag", Delay(history - 1))
+  for _ in 0..rng.below(8) {
+    match rng.below(6) {
+      0 => line.resize(history + any_size(edit rng, bits: 14))
+      1 => line.free_spare_room()
+      else => line.push_block(List.filled_by(any_size(edit rng, bits: 14), _ => rng.float()))
+    }
+  }
+
+  line
+}
+
+test "a copy reads as its original, and takes room only for its history and its blocks" (
+  seed: u64,
+) {
+  var rng = random.new(seed), original = line_with_a_past(edit rng)
+  var copied = copy original, largest_block = 0
+  for _ in 0..50 {
+    block = List.filled_by(any_size(edit rng, bits: 6), _ => rng.float())
+    largest_block = max(largest_block, block.size)
+    taken = sim.bytes_allocated(() => {
+      if block is [sample] { copied.push(sample) } else { copied.push_block(block) }
+    })
+
+    expect taken <= (4 * copied.history_size() + 2 * largest_block) * sample_bytes
+    original.push_block(block)
+    expect copied.read("lag") == original.read("lag")
+  }
+}
+
+test "a copy that's fed the same blocks stops taking memory, and a resize gives it back" (
+  seed: u64,
+) {
+  var rng = random.new(seed), original = line_with_a_past(edit rng)
+  var copied = copy original
+  history = copied.history_size()
+  block = List.filled(1 + any_size(edit rng, bits: 9), 1.0)
+  taken = sim.bytes_allocated(() => feed(edit copied, block, 3 * (history + block.size)))
+  expect taken <= 4 * (2 * history + block.size) * sample_bytes
+  expect sim.bytes_allocated(() => feed(edit copied, block, 3 * (history + block.size))) == 0
+
+  // A list never has room for fewer than four samples, so this is at least two.
+  resized = 2 + rng.below(2 * history)
+  copied.remove_tap("lag")
+  copied.resize(resized)
+
+  // With the samples that are kept, this is one too many, so the buffer has to grow.
+  too_many = List.filled(2 * resized - min(resized, history) + 1, 1.0)
+  expect sim.bytes_allocated(() => copied.push_block(too_many)) > 0
+}
+
+test "ever larger blocks don't move a copy's samples each time" {
+  history = 10_000
+  var original = DelayLine.new(0.0, history)
+  input = List.filled(50 * history, 1.0)
+  original.push_block(input)
+  var copied = copy original
+  taken = sim.bytes_allocated(() => {
+    for size in 1..=500 { copied.push_block(input[..size]) }
+  })
+
+  expect taken <= 4 * (2 * history + 500) * sample_bytes
+}
