@@ -17,6 +17,7 @@
 11. However often I resize, the work of moving samples stays in proportion to the samples that I push. Asking for the spare room back may move them all.
 12. A fade reads only its two delays, mixed at the right share, is never cut short by another fade, and ends on time with exactly the new delay's reading.
 13. Changing a blend never moves the tap, or changes where and when it comes to rest. My other taps are as fast as before.
+14. A copy reads as the original would, and takes room only in proportion to its history and its own blocks, within the bounds of rule 8.
 
 ## Other rules
 The owner has decided these eight:

@@ -146,6 +146,8 @@ The history grows to fit each tap, glide, fade and new blend, and shrinks only b
 
 Memory is taken as samples arrive. Between calls the line holds at most twice its history. Its buffer also keeps room for the largest block, and grows by doubling, so it may have room for up to four times the history and twice that block. A `resize` leaves room for at most twice the new history. `free_spare_room` leaves room for just the samples that are kept. It may move them all, and so may the next push, so keep it for when the memory matters.
 
+A copy of a line has none of the original's spare room. The same bounds hold for it, counting only the blocks that are pushed to it after the copying.
+
 A push takes constant time on average, however often you resize. But now and then a push or a resize moves all the samples, and block reads return new lists. So a line doesn't suit a thread that must never allocate. In bench/main.stet, a resting tap takes 1 to 2 ns a sample in blocks, a gliding cubic one about 30 ns, and a fading cubic one about 45 ns.
 
 ## What's proved
@@ -185,7 +187,7 @@ The proofs cover the calls that return. Those about the line are checked for F64
 Your program can prove claims of its own about a line, with its own samples, blends and mixers. importer/main.stet does that for texts, lists and records.
 
 Only tested are:
-- The memory that the samples take: that it stops growing, that `resize` and `free_spare_room` give it back, and that frequent resizes don't keep allocating it again (tests/memory.tests).
+- The memory that the samples take: that it stops growing, that `resize` and `free_spare_room` give it back, that frequent resizes don't keep allocating it again, and that a copy takes only its own (tests/memory.tests).
 - That `linear` and `cubic` are within a few roundings of the largest sample at other scales too, that `linear` never leaves the range of its two samples, and that a constant comes out exactly (tests/arithmetic.tests).
 - That `straight` never leaves the range of two finite readings, and the weights of `equal_power` (tests/mixers.tests).
 - Blends and mixers of your own. tests/model.tests compares random runs with a slow model, using those and the built-in ones.

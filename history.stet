@@ -19,7 +19,8 @@ pub type History<T: Copy + Owned> {
   pub readonly discarded: Int,
   pub readonly buffer: List<T>,
 
-  // How many samples the buffer may take memory for, which a list doesn't tell.
+  // The most samples that the buffer may have memory for, which a list doesn't tell. A copy of the
+  // history has this number too, but none of the spare memory.
   pub readonly room: Int,
   pub readonly stream: ProofOnly<List<Logged<T>>>,
 }
@@ -62,9 +63,27 @@ pub fn History.extend(edit self, samples: [T]) {
 fn History.make_room(edit self, more: Size) {
   claim identical(@buffer, old @buffer)
 
+  if more == 0 { return }
   needed = @buffer.size + more
   if needed > @room { @room = max(needed, 2 * @room) }
-  @buffer.reserve_exact(@room - @buffer.size)
+  @buffer.reserve_exact(halved_to_fit(@room, needed) - @buffer.size)
+}
+
+// Halves the room as often as it can be and still hold what's needed. So a copy takes only what its
+// own pushes call for, and still grows by doubling.
+fn halved_to_fit(room: Int, needed: Int) -> Int {
+  require 0 < needed <= room
+  claim needed <= result <= room and result < 2 * needed
+
+  // This runs at every push, so it counts the halvings without a loop.
+  halvings = room.bit_width() - needed.bit_width()
+  spec low = 1 << (needed.bit_width() - 1)
+  prove low <= needed < 2 * low
+  prove halvings >= 0
+  prove (low << halvings) <= room < 2 * (low << halvings)
+  prove low <= (room >> halvings) < 2 * low by { cases halvings }
+  prove if halvings > 0 { (room >> (halvings - 1)) / 2 == room >> halvings } by { cases halvings }
+  if (room >> halvings) >= needed { room >> halvings } else { room >> (halvings - 1) }
 }
 
 // Discards all but the newest `capacity` samples.
