@@ -180,3 +180,59 @@ test "the delays of fades that have ended don't count" {
   line.set_blend("a", wide)
   expect line.read_ahead("a", 2) == [64.0, 81.0]
 }
+
+// A line with a linear tap "echo" at 5, which has been given 1 to 8.
+fn echo_line() -> DelayLine<F64> {
+  var line = DelayLine.new(0.0, 16)
+  line.add_tap("echo", 5, Blend.linear())
+  line.push_block(List.filled_by(8, n => F64(n + 1)))
+  line
+}
+
+fn refusal_of(call: fn() fails Refusal) -> Refusal {
+  call() catch refusal { return refusal }
+  panic("the call wasn't refused")
+}
+
+test "a refusal names the delay that a glide is going to" {
+  var line = echo_line()
+  line.glide("echo", to: 0.5, steps: 9)
+  refusal = refusal_of(() => line.set_blend("echo", Blend.cubic()))
+  expect "{refusal}"
+    == `tap "echo" would need a future sample at delay 0.5: delays of 1 or more are allowed`
+  expect line.delay("echo") == 5
+  expect line.resting_delay("echo") == 0.5 and line.steps_to_rest("echo") == 9
+}
+
+test "a refusal names a delay that's between two fades" {
+  var line = echo_line()
+  line.fade("echo", to: 0.5, steps: 4, mixer: Mixer.straight())
+  line.push(9.0)
+  line.fade("echo", to: 3, steps: 4, mixer: Mixer.straight())
+  expect line.delay("echo") == 5 and line.resting_delay("echo") == 3
+  refusal = refusal_of(() => line.set_blend("echo", Blend.cubic()))
+  expect "{refusal}"
+    == `tap "echo" would need a future sample at delay 0.5: delays of 1 or more are allowed`
+}
+
+test "a resting tap's refusal names its delay, and one more sample of history mends it" {
+  var line = DelayLine.new(0.0)
+  line.add_feedback_tap("echo", 4800.5, Blend.linear())
+  line.push_block(List.filled(48_000, 1.0))
+  expect "{refusal_of(() => line.set_blend("echo", Blend.cubic()))}"
+    == `tap "echo" would need a discarded sample at delay 4800.5: delays from 2 to 4800 are allowed`
+  expect "{refusal_of(() => line.jump("echo", to: 5000))}"
+    == `tap "echo" would need a discarded sample: delays from 1 to 4801 are allowed`
+
+  expect line.history_size() == 4802
+  line.resize(4803)
+  line.push(1.0)
+  expect line.set_blend("echo", Blend.cubic()) succeeds
+}
+
+test "a refusal writes its delay exactly, with no needless zeros" {
+  text = each("0", "0.000000001", "10", "10.25")
+  var line = linear_line(Delay.read(text) else panic("it's a delay"))
+  expect "{refusal_of(() => line.set_blend("a", Blend { older: 1, newer: 12, mix: newest }))}"
+    == "tap \"a\" would need a future sample at delay {text}: delays of 11 or more are allowed"
+}
