@@ -90,7 +90,7 @@ pub fn DelayLine.has_tap(self, name: Str) -> Bool { @taps.has(name) }
 // Removes a tap. The history stays as long as it was.
 pub fn DelayLine.remove_tap(edit self, name: Str) fails Refusal {
   claim succeeds == (old @taps).has(name) and not @taps.has(name)
-  claim if fails Refusal { tap, reason } { tap == name and reason is :unknown_tap }
+  claim if fails Refusal(refusal) { is_unknown_tap(refusal, name) }
   claim if fails { identical(self, old self) }
   claim @changed_only(name, old self) and @history.capacity == old @history.capacity
 
@@ -173,6 +173,7 @@ pub fn DelayLine.fade(edit self, name: Str, to: Delay, steps: Size, take mixer: 
 pub fn DelayLine.set_blend(edit self, name: Str, take blend: Blend<T>) fails Refusal {
   claim succeeds == (old self).can_set_blend(name, old blend)
   claim if fails Refusal(refusal) { @refuses_to_set_blend(name, old blend, refusal) }
+  claim if fails Refusal(refusal) and @taps.has(name) { @is_explained_by(refusal) }
   claim if fails {
     identical(self, old self)
   } else {
@@ -226,7 +227,7 @@ pub fn DelayLine.process(edit self, samples: [T]) -> Map<Text, List<T>> {
 // Returns what a tap reads now.
 pub fn DelayLine.read(self, name: Str) -> T fails Refusal {
   claim succeeds == @taps.has(name)
-  claim if fails Refusal { tap, reason } { tap == name and reason is :unknown_tap }
+  claim if fails Refusal(refusal) { is_unknown_tap(refusal, name) }
   claim if succeeds {
     identical(result, @taps[name].value_at(@history, @history.pushed))
   }
@@ -279,7 +280,7 @@ pub fn DelayLine.safe_block(self, at_most: Size = 1 << 56) -> Size {
 // Returns the delay that a tap has now. A fade changes it at its last push.
 pub fn DelayLine.delay(self, name: Str) -> Delay fails Refusal {
   claim succeeds == @taps.has(name)
-  claim if fails Refusal { tap, reason } { tap == name and reason is :unknown_tap }
+  claim if fails Refusal(refusal) { is_unknown_tap(refusal, name) }
   claim if succeeds { result.units == @taps[name].motion.units_at(@history.pushed) }
 
   @tap(name).motion.delay_at(@history.pushed)
@@ -288,7 +289,7 @@ pub fn DelayLine.delay(self, name: Str) -> Delay fails Refusal {
 // Whether a tap has a fade that's under way or waiting.
 pub fn DelayLine.has_fade(self, name: Str) -> Bool fails Refusal {
   claim succeeds == @taps.has(name)
-  claim if fails Refusal { tap, reason } { tap == name and reason is :unknown_tap }
+  claim if fails Refusal(refusal) { is_unknown_tap(refusal, name) }
   claim if succeeds { result == @taps[name].motion.is_fading(@history.pushed) }
 
   @tap(name).motion.has_fade(@history.pushed)
@@ -297,7 +298,7 @@ pub fn DelayLine.has_fade(self, name: Str) -> Bool fails Refusal {
 // Returns the delay that a tap will have once its glide or all its fades have ended.
 pub fn DelayLine.resting_delay(self, name: Str) -> Delay fails Refusal {
   claim succeeds == @taps.has(name)
-  claim if fails Refusal { tap, reason } { tap == name and reason is :unknown_tap }
+  claim if fails Refusal(refusal) { is_unknown_tap(refusal, name) }
   claim if succeeds and @taps.get(name) is some(tap) {
     every step: Int {
       if step >= tap.motion.last_step() { tap.motion.units_at(step) == result.units }
@@ -310,7 +311,7 @@ pub fn DelayLine.resting_delay(self, name: Str) -> Delay fails Refusal {
 // Returns the steps until a tap's glide or all its fades end, which is 0 if it's at rest.
 pub fn DelayLine.steps_to_rest(self, name: Str) -> Int fails Refusal {
   claim succeeds == @taps.has(name)
-  claim if fails Refusal { tap, reason } { tap == name and reason is :unknown_tap }
+  claim if fails Refusal(refusal) { is_unknown_tap(refusal, name) }
   claim if succeeds {
     result == max(@taps[name].motion.last_step() - @history.pushed, 0)
   }
@@ -323,8 +324,9 @@ pub fn DelayLine.steps_to_rest(self, name: Str) -> Int fails Refusal {
 // it is while the tap has a fade.
 pub fn DelayLine.allowed(self, name: Str, steps: Size = 0) -> DelayRange fails Refusal {
   claim succeeds == (@taps.get(name) is some(tap) and tap.can_move_in(@history.pushed, steps))
-  claim if fails Refusal { tap, reason } {
+  claim if fails Refusal { tap, reason, delay } {
     tap == name
+      and delay is none
       and if @taps.has(name) {
         @taps[name].is_held_for(reason, @history.pushed)
       } else {
@@ -346,7 +348,7 @@ pub fn DelayLine.allowed(self, name: Str, steps: Size = 0) -> DelayRange fails R
 // tap with no blend can only have the whole ones.
 pub fn DelayLine.allowed_fade(self, name: Str, steps: Size = 1) -> DelayRange fails Refusal {
   claim succeeds == @taps.has(name)
-  claim if fails Refusal { tap, reason } { tap == name and reason is :unknown_tap }
+  claim if fails Refusal(refusal) { is_unknown_tap(refusal, name) }
   claim if succeeds and @taps.get(name) is some(tap) {
     tap.is_exact_range(result, @history, tap.motion.first_read(@history.pushed, steps))
   }
@@ -372,8 +374,9 @@ pub fn DelayLine.history_needed(self) -> Int {
 // samples are pushed, and one that's too short is refused in the name of the tap that needs most.
 pub fn DelayLine.resize(edit self, history: Size) fails Refusal {
   claim succeeds == every _, tap in @taps { tap.greatest_depth(@history.pushed) <= history }
-  claim if fails Refusal { tap: name, reason } {
+  claim if fails Refusal { tap: name, reason, delay } {
     reason is :needs_history(size)
+      and delay is none
       and size == @taps[name].greatest_depth(@history.pushed)
       and every _, tap in @taps { tap.greatest_depth(@history.pushed) <= size }
   }
@@ -429,6 +432,10 @@ fn DelayLine.tap_ready_for(self, name: Str, steps: Size) -> read Tap<T> fails Re
 
 fn unknown_tap(name: Str) -> Refusal { Refusal { tap: name, reason: :unknown_tap } }
 
+spec fn is_unknown_tap(refusal: Refusal, name: Str) -> Bool {
+  refusal.tap == name and refusal.reason is :unknown_tap and refusal.delay is none
+}
+
 // Whether a tap's next readings are made only from samples that have already been pushed.
 spec fn DelayLine.can_read_ahead(self, name: Str, steps: Int) -> Bool {
   now = @history.pushed
@@ -438,7 +445,7 @@ spec fn DelayLine.can_read_ahead(self, name: Str, steps: Int) -> Bool {
 
 // Whether this is the right refusal for a tap that can't be read as far ahead as was asked.
 spec fn DelayLine.refuses_to_read_ahead(self, name: Str, refusal: Refusal) -> Bool {
-  if refusal.tap != name { return false }
+  if refusal.tap != name or refusal.delay is not none { return false }
   if not @taps.has(name) { return refusal.reason is :unknown_tap }
   refusal.reason is :block_too_large(largest)
     and @can_read_ahead(name, largest)
@@ -466,7 +473,7 @@ spec fn DelayLine.can_set_blend(self, name: Str, blend: Blend<T>) -> Bool {
 
 // Whether this is the right refusal for a tap that can't be added.
 spec fn DelayLine.refuses_to_add(self, name: Str, tap: Tap<T>, refusal: Refusal) -> Bool {
-  if refusal.tap != name { return false }
+  if refusal.tap != name or refusal.delay is not none { return false }
   if @taps.has(name) { return refusal.reason is :name_in_use }
   tap.is_refused_for(refusal.reason, @history, tap.motion.destination(), 0)
 }
@@ -479,7 +486,7 @@ spec fn DelayLine.refuses_to_move(
   steps: Int,
   refusal: Refusal,
 ) -> Bool {
-  if refusal.tap != name { return false }
+  if refusal.tap != name or refusal.delay is not none { return false }
   tap = @taps.get(name) else return refusal.reason is :unknown_tap
   if not tap.can_move_in(@history.pushed, steps) {
     return tap.is_held_for(refusal.reason, @history.pushed)
@@ -496,7 +503,7 @@ spec fn DelayLine.refuses_to_fade(
   steps: Int,
   refusal: Refusal,
 ) -> Bool {
-  if refusal.tap != name { return false }
+  if refusal.tap != name or refusal.delay is not none { return false }
   tap = @taps.get(name) else return refusal.reason is :unknown_tap
   tap.is_refused_for(refusal.reason, @history, to, tap.motion.first_read(@history.pushed, steps))
 }
@@ -504,8 +511,19 @@ spec fn DelayLine.refuses_to_fade(
 // Whether this is the right refusal for a blend that a tap can't be given.
 spec fn DelayLine.refuses_to_set_blend(self, name: Str, blend: Blend<T>, refusal: Refusal) -> Bool {
   if refusal.tap != name { return false }
-  tap = @taps.get(name) else return refusal.reason is :unknown_tap
-  Tap { ..tap, blend }.is_stopped_for(refusal.reason, @history)
+  tap = @taps.get(name) else return is_unknown_tap(refusal, name)
+  refusal.delay is some(delay)
+    and Tap { ..tap, blend }.is_stopped_for(refusal.reason, delay, @history)
+}
+
+// Whether a refusal names a delay that its tap is at or going to, and that's outside its range.
+spec fn DelayLine.is_explained_by(self, refusal: Refusal) -> Bool {
+  tap = @taps.get(refusal.tap) else return false
+  delay = refusal.delay else return false
+  tap.motion.is_at_or_going_to(delay, @history.pushed) and match refusal.reason {
+    :needs_future(range) | :needs_discarded(range) => not range.spans(delay)
+    else => false
+  }
 }
 
 // Whether this is the line `before` with a tap under this name, and with a history that has grown

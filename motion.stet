@@ -189,6 +189,14 @@ pub spec fn Motion.is_fading(self, step: Int) -> Bool {
   self is :fading(_, _) and step < @last_step()
 }
 
+// Whether it has this delay now, or will have when its glide or one of its fades ends.
+pub spec fn Motion.is_at_or_going_to(self, delay: Delay, now: Int) -> Bool {
+  first_end = if self is :fading(first, _) { first.start + first.length } else { now }
+  delay.units == @units_at(now)
+    or delay.units == @units_at(max(now, first_end))
+    or delay.units == @units_at(max(now, @last_step()))
+}
+
 // The step just before the first push of a fade that's asked for now.
 pub spec fn Motion.next_start(self, now: Int) -> Int {
   if @mixing_at(now) is some(fade) { fade.start + fade.length } else { now }

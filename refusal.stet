@@ -1,7 +1,9 @@
 // Why a call was refused. A call that's refused changes nothing.
-import ./delay { DelayRange }
+import ./delay { Delay, DelayRange }
 
-pub data Refusal { tap: Text, reason: Reason }
+// When a new blend would need a future or a discarded sample, `delay` is the first of the tap's
+// delays that doesn't fit. Other refusals have none.
+pub data Refusal { tap: Text, reason: Reason, delay: Delay? = none }
 
 pub type Reason =
   | unknown_tap

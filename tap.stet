@@ -59,7 +59,9 @@ pub fn Tap.objection(self, history: History<T>, delay: Delay, steps: Size) -> Re
 pub fn Tap.objection_to_carrying_on(self, history: History<T>) -> Reason? {
   claim if @blend is not none and @motion.has_begun(history.pushed) {
     (result is none) == @can_carry_on(history)
-      and if result is some(reason) { @is_stopped_for(reason, history) }
+      and if result is some(reason) {
+        any delay: Delay { @is_stopped_for(reason, delay, history) }
+      }
   }
 
   now = history.pushed
@@ -306,12 +308,15 @@ pub spec fn Tap.can_carry_on(self, history: History<T>) -> Bool {
   }
 }
 
-// Whether this is the reason to give for a tap that can't carry on. It's about the first that
-// doesn't fit, of the tap's present delay and those that its glide or its fades go to.
-pub spec fn Tap.is_stopped_for(self, reason: Reason, history: History<T>) -> Bool {
+// Whether these are the reason and the delay to give for a tap that can't carry on. That's the
+// first that doesn't fit, of the tap's present delay and those that its glide or its fades go to.
+pub spec fn Tap.is_stopped_for(self, reason: Reason, delay: Delay, history: History<T>) -> Bool {
   now = history.pushed
   present = Delay.units(@motion.units_at(now))
-  if not @accepts(history, present, 0) { return @is_refused_for(reason, history, present, 0) }
+  if not @accepts(history, present, 0) {
+    return delay == present and @is_refused_for(reason, history, present, 0)
+  }
+
   (to, first_read) = match @motion {
     :gliding(glide) => (glide.to, glide.start + glide.length)
     :fading(first, some(next))
@@ -321,7 +326,7 @@ pub spec fn Tap.is_stopped_for(self, reason: Reason, history: History<T>) -> Boo
   }
 
   steps = max(first_read - now, 0)
-  not @accepts(history, to, steps) and @is_refused_for(reason, history, to, steps)
+  delay == to and not @accepts(history, to, steps) and @is_refused_for(reason, history, to, steps)
 }
 
 // Whether the blend would take a sample at this delay before it has been pushed.

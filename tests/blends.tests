@@ -61,11 +61,13 @@ test "a blend narrows the range at both ends" {
   expect line.add_tap("a", 0.999999999, Blend.cubic()) fails Refusal {
     tap: "a",
     reason: :needs_future(range),
+    delay: none,
   }
 
   expect line.add_tap("a", 6.000000001, Blend.cubic()) fails Refusal {
     tap: "a",
     reason: :needs_discarded(range),
+    delay: none,
   }
 
   delay = each(Delay(1), 1.000000001, 5.999999999, 6)

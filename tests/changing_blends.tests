@@ -1,5 +1,5 @@
 import delayline { Blend, Delay, DelayLine, DelayRange, Mixer, Refusal }
-import ./helpers { squares }
+import ./helpers { refusal_of, squares }
 
 // A line with a linear tap "a", which has been given the squares up to 25.
 fn linear_line(delay: Delay, history: Size = 16) -> DelayLine<F64> {
@@ -9,12 +9,12 @@ fn linear_line(delay: Delay, history: Size = 16) -> DelayLine<F64> {
   line
 }
 
-fn needs_future(shortest: Int) -> Refusal {
-  Refusal { tap: "a", reason: :needs_future(DelayRange { shortest, longest: none }) }
+fn needs_future(delay: Delay, shortest: Int) -> Refusal {
+  Refusal { tap: "a", reason: :needs_future(DelayRange { shortest, longest: none }), delay }
 }
 
-fn needs_discarded(shortest: Int, longest: Int) -> Refusal {
-  Refusal { tap: "a", reason: :needs_discarded(DelayRange { shortest, longest }) }
+fn needs_discarded(delay: Delay, shortest: Int, longest: Int) -> Refusal {
+  Refusal { tap: "a", reason: :needs_discarded(DelayRange { shortest, longest }), delay }
 }
 
 test "a new blend is read at once, and only by its own tap" {
@@ -35,7 +35,12 @@ test "a tap that's given its first blend can glide" {
   var line = DelayLine.new(0.0, 16)
   line.add_tap("a", 2)
   line.push_block(squares(1, 5))
-  expect line.glide("a", to: 3, steps: 2) fails Refusal { tap: "a", reason: :needs_blend }
+  expect line.glide("a", to: 3, steps: 2) fails Refusal {
+    tap: "a",
+    reason: :needs_blend,
+    delay: none,
+  }
+
   line.set_blend("a", Blend.linear())
   expect line.read("a") == 9.0
   line.glide("a", to: 3, steps: 2)
@@ -76,31 +81,37 @@ test "a feedback tap stays one, and is read ahead with the new blend" {
 
 test "an unknown tap can't be given a blend" {
   var line = DelayLine.new(0.0, 16)
-  expect line.set_blend("echo", Blend.cubic()) fails Refusal { tap: "echo", reason: :unknown_tap }
+  expect line.set_blend("echo", Blend.cubic()) fails Refusal {
+    tap: "echo",
+    reason: :unknown_tap,
+    delay: none,
+  }
+
   expect not line.has_tap("echo")
 }
 
 test "a blend that would need a future sample is refused, and nothing changes" {
-  var line = linear_line(each(Delay(0), 0.5, 0.999999999))
+  delay = each(Delay(0), 0.5, 0.999999999)
+  var line = linear_line(delay)
   reading = line.read("a")
-  expect line.set_blend("a", Blend.cubic()) fails needs_future(shortest: 1)
+  expect line.set_blend("a", Blend.cubic()) fails needs_future(delay, shortest: 1)
   expect line.read("a") == reading and line.allowed("a").shortest == 0
 }
 
 test "a feedback tap's new blend has to fit a step ahead" {
   var line = DelayLine.new(0.0)
   line.add_feedback_tap("a", 1.5, Blend.linear())
-  expect line.set_blend("a", Blend.cubic()) fails needs_future(shortest: 2)
+  expect line.set_blend("a", Blend.cubic()) fails needs_future(1.5, shortest: 2)
   line.jump("a", to: 2)
   line.set_blend("a", Blend.cubic())
 }
 
 test "a blend that would need a discarded sample is refused until more history has been kept" {
   var line = linear_line(1.5, history: 0)
-  expect line.set_blend("a", Blend.cubic()) fails needs_discarded(1, 1)
+  expect line.set_blend("a", Blend.cubic()) fails needs_discarded(1.5, 1, 1)
   expect line.read("a") == 12.5 and line.history_size() == 3
   line.resize(4)
-  expect line.set_blend("a", Blend.cubic()) fails needs_discarded(1, 1)
+  expect line.set_blend("a", Blend.cubic()) fails needs_discarded(1.5, 1, 1)
   line.push(36.0)
   line.set_blend("a", Blend.cubic())
   expect line.read("a") == 20.25
@@ -120,11 +131,11 @@ test "the history grows for a wider blend, and stays for the next time" {
 test "a new blend has to fit where a glide is going, by the time it gets there" {
   var line = linear_line(3)
   line.glide("a", to: 0.5, steps: 9)
-  expect line.set_blend("a", Blend.cubic()) fails needs_future(shortest: 1)
+  expect line.set_blend("a", Blend.cubic()) fails needs_future(0.5, shortest: 1)
 
   line = linear_line(1.5, history: 4)
   line.glide("a", to: 4.000000001, steps: 2)
-  expect line.set_blend("a", Blend.cubic()) fails needs_discarded(1, 4)
+  expect line.set_blend("a", Blend.cubic()) fails needs_discarded(4.000000001, 1, 4)
   line.glide("a", to: 4, steps: 2)
   line.set_blend("a", Blend.cubic())
   expect line.process(squares(6, 7))["a"] == [10.5625, 9.0]
@@ -133,12 +144,12 @@ test "a new blend has to fit where a glide is going, by the time it gets there" 
 test "a new blend has to fit each fade's delay, when that's first read" {
   var line = linear_line(1.5, history: 4)
   line.fade("a", to: 3.5, steps: 9, mixer: Mixer.straight())
-  expect line.set_blend("a", Blend.cubic()) fails needs_discarded(1, 3)
+  expect line.set_blend("a", Blend.cubic()) fails needs_discarded(3.5, 1, 3)
 
   line.fade("a", to: 2.5, steps: 2, mixer: Mixer.straight())
   line.push(36.0)
   line.fade("a", to: 5.5, steps: 9, mixer: Mixer.straight())
-  expect line.set_blend("a", Blend.cubic()) fails needs_discarded(1, 5)
+  expect line.set_blend("a", Blend.cubic()) fails needs_discarded(5.5, 1, 5)
   line.fade("a", to: 4.5, steps: 9, mixer: Mixer.straight())
   line.set_blend("a", Blend.cubic())
 }
@@ -147,11 +158,11 @@ test "the part of a glide that's over doesn't count, and the rest keeps its roun
   var line = linear_line(0)
   line.glide("a", to: 4, steps: 7)
   line.push(36.0)
-  expect line.set_blend("a", Blend.cubic()) fails needs_future(shortest: 1)
+  expect line.set_blend("a", Blend.cubic()) fails needs_future(0.571428571, shortest: 1)
   line.push(49.0)
   var untouched = copy line
   line.set_blend("a", Blend.cubic())
-  expect line.read_next("a") fails Refusal { tap: "a", reason: :block_too_large(0) }
+  expect line.read_next("a") fails Refusal { tap: "a", reason: :block_too_large(0), delay: none }
   for sample in squares(8, 12) {
     line.push(sample)
     untouched.push(sample)
@@ -175,7 +186,7 @@ test "the delays of fades that have ended don't count" {
   line.fade("a", to: 4.5, steps: 2, mixer: Mixer.straight())
   line.push_block([49.0, 64.0])
   wide = Blend { older: 1, newer: 3, mix: newest }
-  expect line.set_blend("a", wide) fails needs_future(shortest: 2)
+  expect line.set_blend("a", wide) fails needs_future(0.5, shortest: 2)
   line.push(81.0)
   line.set_blend("a", wide)
   expect line.read_ahead("a", 2) == [64.0, 81.0]
@@ -189,16 +200,16 @@ fn echo_line() -> DelayLine<F64> {
   line
 }
 
-fn refusal_of(call: fn() fails Refusal) -> Refusal {
-  call() catch refusal { return refusal }
-  panic("the call wasn't refused")
+fn text_refused(call: fn() fails Refusal) -> Text {
+  refusal = refusal_of(call) else return "accepted"
+  "{refusal}"
 }
 
 test "a refusal names the delay that a glide is going to" {
   var line = echo_line()
   line.glide("echo", to: 0.5, steps: 9)
-  refusal = refusal_of(() => line.set_blend("echo", Blend.cubic()))
-  expect "{refusal}"
+  expect refusal_of(() => line.set_blend("echo", Blend.cubic()))?.delay == 0.5
+  expect text_refused(() => line.set_blend("echo", Blend.cubic()))
     == `tap "echo" would need a future sample at delay 0.5: delays of 1 or more are allowed`
   expect line.delay("echo") == 5
   expect line.resting_delay("echo") == 0.5 and line.steps_to_rest("echo") == 9
@@ -210,8 +221,8 @@ test "a refusal names a delay that's between two fades" {
   line.push(9.0)
   line.fade("echo", to: 3, steps: 4, mixer: Mixer.straight())
   expect line.delay("echo") == 5 and line.resting_delay("echo") == 3
-  refusal = refusal_of(() => line.set_blend("echo", Blend.cubic()))
-  expect "{refusal}"
+  expect refusal_of(() => line.set_blend("echo", Blend.cubic()))?.delay == 0.5
+  expect text_refused(() => line.set_blend("echo", Blend.cubic()))
     == `tap "echo" would need a future sample at delay 0.5: delays of 1 or more are allowed`
 }
 
@@ -219,9 +230,9 @@ test "a resting tap's refusal names its delay, and one more sample of history me
   var line = DelayLine.new(0.0)
   line.add_feedback_tap("echo", 4800.5, Blend.linear())
   line.push_block(List.filled(48_000, 1.0))
-  expect "{refusal_of(() => line.set_blend("echo", Blend.cubic()))}"
+  expect text_refused(() => line.set_blend("echo", Blend.cubic()))
     == `tap "echo" would need a discarded sample at delay 4800.5: delays from 2 to 4800 are allowed`
-  expect "{refusal_of(() => line.jump("echo", to: 5000))}"
+  expect text_refused(() => line.jump("echo", to: 5000))
     == `tap "echo" would need a discarded sample: delays from 1 to 4801 are allowed`
 
   expect line.history_size() == 4802
@@ -233,6 +244,6 @@ test "a resting tap's refusal names its delay, and one more sample of history me
 test "a refusal writes its delay exactly, with no needless zeros" {
   text = each("0", "0.000000001", "10", "10.25")
   var line = linear_line(Delay.read(text) else panic("it's a delay"))
-  expect "{refusal_of(() => line.set_blend("a", Blend { older: 1, newer: 12, mix: newest }))}"
+  expect text_refused(() => line.set_blend("a", Blend { older: 1, newer: 12, mix: newest }))
     == "tap \"a\" would need a future sample at delay {text}: delays of 11 or more are allowed"
 }

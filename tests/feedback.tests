@@ -62,8 +62,18 @@ test "reading too far ahead is refused, with the largest block that isn't" {
   line.add_feedback_tap("echo", 3)
   line.add_tap("dry", 0)
   expect line.read_ahead("echo", 3) == [8.0, 9.0, 10.0]
-  expect line.read_ahead("echo", 4) fails Refusal { tap: "echo", reason: :block_too_large(3) }
-  expect line.read_next("dry") fails Refusal { tap: "dry", reason: :block_too_large(0) }
+  expect line.read_ahead("echo", 4) fails Refusal {
+    tap: "echo",
+    reason: :block_too_large(3),
+    delay: none,
+  }
+
+  expect line.read_next("dry") fails Refusal {
+    tap: "dry",
+    reason: :block_too_large(0),
+    delay: none,
+  }
+
   refusal = Refusal { tap: "echo", reason: :block_too_large(3) }
   expect "{refusal}" == `tap "echo" can be read at most 3 steps ahead`
 }
@@ -76,6 +86,7 @@ test "a feedback tap can't come so close that it would need the sample it's help
   expect line.glide("echo", to: 1.9, steps: 5) fails Refusal {
     tap: "echo",
     reason: :needs_future(range),
+    delay: none,
   }
 }
 

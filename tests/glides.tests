@@ -42,6 +42,7 @@ test "a glide can go past the history if it doesn't outrun the samples that arri
   expect line.glide("a", to: 5.000000001, steps: 3) fails Refusal {
     tap: "a",
     reason: :needs_discarded(range),
+    delay: none,
   }
 
   line.glide("a", to: 5, steps: 3)
@@ -59,8 +60,13 @@ test "a refused glide leaves the last one running" {
 test "a tap with no blend can jump, but can't glide" {
   var line = ramp_line(10, history: 5)
   line.add_tap("a", 1)
-  expect line.glide("a", to: 3, steps: 4) fails Refusal { tap: "a", reason: :needs_blend }
-  expect line.jump("a", to: 2.5) fails Refusal { tap: "a", reason: :needs_blend }
+  expect line.glide("a", to: 3, steps: 4) fails Refusal {
+    tap: "a",
+    reason: :needs_blend,
+    delay: none,
+  }
+
+  expect line.jump("a", to: 2.5) fails Refusal { tap: "a", reason: :needs_blend, delay: none }
   line.jump("a", to: 4)
   expect line.read("a") == 6.0
 }
@@ -71,9 +77,10 @@ test "a tap with no blend isn't offered a range to glide in" {
   expect line.glide("a", to: each(100, -1, 8), steps: 4) fails Refusal {
     tap: "a",
     reason: :needs_blend,
+    delay: none,
   }
 
-  expect line.allowed("a", steps: 4) fails Refusal { tap: "a", reason: :needs_blend }
+  expect line.allowed("a", steps: 4) fails Refusal { tap: "a", reason: :needs_blend, delay: none }
   expect line.allowed("a") == DelayRange { shortest: 0, longest: 4 }
 }
 

@@ -1,4 +1,4 @@
-import delayline { DelayLine }
+import delayline { DelayLine, Refusal }
 
 // A line that has been given 1, 2, 3 and so on, up to `last`.
 pub fn ramp_line(last: Size, history: Size) -> DelayLine<F64> {
@@ -9,4 +9,9 @@ pub fn ramp_line(last: Size, history: Size) -> DelayLine<F64> {
 
 pub fn squares(first: Int, last: Int) -> List<F64> {
   List.filled_by(last - first + 1, i => F64((first + i) * (first + i)))
+}
+
+pub fn refusal_of(call: fn() fails Refusal) -> Refusal? {
+  call() catch refusal { return refusal }
+  none
 }

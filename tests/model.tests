@@ -3,6 +3,7 @@
 import delayline { Blend, Delay, DelayLine, DelayRange, Mixer, Reason, Refusal }
 import random
 import ./exact { follows_polynomial, one, polynomial_at }
+import ./helpers { refusal_of }
 
 // The model's samples are integers, which are all different from each other and from this.
 const silence = 6000
@@ -201,32 +202,39 @@ fn Model.allowed_in(self, tap: ModelTap, steps: Int) -> DelayRange {
   later.allowed(tap, :glide(0))
 }
 
-fn Model.set_blend(edit self, name: Str, kind: Kind) -> Reason? {
-  if not @taps.has(name) { return :unknown_tap }
+fn Model.set_blend(edit self, name: Str, kind: Kind) -> Refusal? {
+  if not @taps.has(name) { return Refusal { tap: name, reason: :unknown_tap } }
   tap = ModelTap { ..@taps[name], kind }
-  if @needs_future(tap) or @needs_discarded(tap) { return @first_misfit(tap) }
+  if @needs_future(tap) or @needs_discarded(tap) { return @first_misfit(name, tap) }
   @history = max(@history, tap.history_needed())
   @taps[name] = tap
   none
 }
 
 // A refusal is never about the middle of a glide.
-fn Model.first_misfit(self, tap: ModelTap) -> Reason {
+fn Model.first_misfit(self, name: Str, tap: ModelTap) -> Refusal {
   for step, stage in tap.stages {
     if not tap.is_fading and 0 < step < tap.stages.size - 1 { continue }
     range = @allowed_in(tap, step)
     for delay in stage.delays() {
-      if delay < range.shortest * one { return :needs_future(range) }
-      if range.longest is some(longest) and delay > longest * one { return :needs_discarded(range) }
+      if delay < range.shortest * one {
+        return Refusal { tap: name, reason: :needs_future(range), delay: Delay.units(delay) }
+      }
+
+      if range.longest is some(longest) and delay > longest * one {
+        return Refusal { tap: name, reason: :needs_discarded(range), delay: Delay.units(delay) }
+      }
     }
   }
 
   panic("a glide that fits at both ends fits all the way")
 }
 
+// This is for the calls whose refusals name no delay.
 fn reason_refused(call: fn() fails Refusal) -> Reason? {
-  call() catch refusal { return refusal.reason }
-  none
+  refusal = try refusal_of(call)
+  expect refusal.delay is none
+  refusal.reason
 }
 
 // Most delays are whole or very nearly so, since that's where the rules change.
@@ -310,7 +318,7 @@ fn Subject.set_blend<T: Copy + Owned>(
   edit rng: random.Rng,
 ) {
   kind = @kinds[rng.below(@kinds.size)]
-  expect reason_refused(() => line.set_blend(name, @blend(kind))) == model.set_blend(name, kind)
+  expect refusal_of(() => line.set_blend(name, @blend(kind))) == model.set_blend(name, kind)
 }
 
 fn resize<T: Copy + Owned>(edit line: DelayLine<T>, edit model: Model, history: Size) {
@@ -345,6 +353,7 @@ fn Subject.advance<T: Copy + Owned + Equal>(
       expect line.read_ahead(name, size) fails Refusal {
         tap: name,
         reason: :block_too_large(limit),
+        delay: none,
       }
     }
   }
@@ -396,7 +405,7 @@ fn Subject.check_run<T: Copy + Owned + Equal>(
       expect line.allowed_fade(tap_name) == model.allowed(tap, :fade(3, true))
       expect line.allowed(tap_name) == model.allowed(tap, :glide(0))
       if tap.objection_to_gliding() is some(reason) {
-        expect line.allowed(tap_name, 3) fails Refusal { tap: tap_name, reason }
+        expect line.allowed(tap_name, 3) fails Refusal { tap: tap_name, reason, delay: none }
       } else {
         expect line.allowed(tap_name, 3) == model.allowed(tap, :glide(3))
       }
