@@ -18,6 +18,7 @@
 12. A fade reads only its two delays, mixed at the right share, is never cut short by another fade, and ends on time with exactly the new delay's reading.
 13. Changing a blend never moves the tap, or changes where and when it comes to rest. My other taps are as fast as before.
 14. A copy reads as the original would, and takes room only in proportion to its history and its own blocks, within the bounds of rule 8.
+15. The delay that a refusal names is one that the tap is at or going to, and lies outside the refusal's range.
 
 ## Other rules
 The owner has decided these eight:
@@ -43,7 +44,7 @@ For changing a blend:
 - Every way of reading uses the new blend at once, at both delays of a fade too. The tap keeps its delay, its glide or fades and their mixers, and a feedback tap stays one.
 - A tap with no blend can be given one, and can then glide and have fractional delays. A blend can't be taken away.
 - The new blend has to fit the tap's present delay and each one that it has yet to read, at the step when it's read. A delay that the tap has left doesn't count.
-- The refusal is for the first of these that doesn't fit: the present delay, and then where the glide or each fade goes. Its range is what the new blend would allow in that delay's place.
+- The refusal is for the first of these that doesn't fit: the present delay, and then where the glide or each fade goes. It names that delay, exactly and with no trailing zeros, and its range is what the new blend would allow in that delay's place. No other refusal names a delay.
 - The history grows to fit a wider blend, and doesn't shrink for a narrower one.
 
 And for the rest:

@@ -48,7 +48,7 @@ Each push is one step, and a delay of 0 is the sample that was pushed last. A `D
 | `resize(history)` | Keeps more samples or fewer, without changing any reading |
 | `free_spare_room()` | Leaves room for just the samples that are kept, without changing the history's size or any reading |
 
-A call that can't be done fails with a `Refusal`, and changes nothing. Its `reason` is a case to match on, and it prints as `tap "far" would need a discarded sample: delays from 0 to 5 are allowed`.
+A call that can't be done fails with a `Refusal`, and changes nothing. Its `reason` is a case to match on, and it prints as `tap "far" would need a discarded sample: delays from 0 to 5 are allowed`. It also has the `tap`'s name, and a `delay`, which is none unless a new blend doesn't fit.
 
 ## Feedback
 Read the tap ahead, work out the block, and push it. Ask for the safe block each time, since a glide, a fade or a new blend changes it.
@@ -107,7 +107,9 @@ test "a quality switch" {
 }
 ```
 
-**A wider blend can be refused.** It has to fit the tap's present delay, and the rest of its glide or fades. So to be able to switch from `linear` to `cubic` at any time, keep the tap at `cubic`'s shortest delay or more, and ask in advance for one more sample of history than `linear` needs at the tap's longest delay. The refusal is about the first that doesn't fit, of the present delay and those that the glide or fades go to, and gives the range that the new blend would allow in its place. A blend that takes no more samples on either side is never refused.
+**A wider blend can be refused.** It has to fit the tap's present delay, and the rest of its glide or fades. So to be able to switch from `linear` to `cubic` at any time, keep the tap at `cubic`'s shortest delay or more, and ask in advance for one more sample of history than `linear` needs at the tap's longest delay. A blend that takes no more samples on either side is never refused.
+
+The refusal's `delay` is the first that doesn't fit, of the present delay and those that the glide or fades go to. Its range is what the new blend would allow in that delay's place. It prints as `tap "echo" would need a future sample at delay 0.5: delays of 1 or more are allowed`.
 
 ## Fades
 A jump clicks, and a glide bends the pitch. A fade does neither, since it reads both delays and mixes them. After push k of n, the new delay's share is k/n, and from push n the tap reads only the new delay. Fading between whole delays needs no blend.
@@ -174,7 +176,7 @@ The history:
 Refusals:
 - A call that's refused changes nothing. Its refusal has the right tap and reason, with the exact range, block, size or steps that would do.
 - The range in a refusal, or from `allowed` or `allowed_fade`, is exactly the delays that would be accepted. For a tap with no blend, that means the whole ones in it.
-- The range from `set_blend` is for the first delay that doesn't fit. That may be one that the tap is gliding or fading to, so its present delay can be in the range.
+- When a new blend doesn't fit, the refusal names the first delay that doesn't, and gives the range for it. That delay is one that the tap is at or going to, and lies outside the range. No other refusal names a delay.
 
 Blends and mixers:
 - `nearest` takes the closer sample.

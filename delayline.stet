@@ -182,8 +182,8 @@ pub fn DelayLine.set_blend(edit self, name: Str, take blend: Blend<T>) fails Ref
 
   edit tap = @taps.get(name) else fail unknown_tap(name)
   changed = Tap { ..tap, blend }
-  if changed.objection_to_carrying_on(@history) is some(reason) {
-    fail Refusal { tap: name, reason }
+  if changed.first_misfit(@history) is some(misfit) {
+    fail Refusal { tap: name, reason: misfit.reason, delay: misfit.delay }
   }
 
   tap = changed

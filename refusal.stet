@@ -17,12 +17,18 @@ pub type Reason =
 
 Refusal is Shown {
   fn text(self) -> Text {
+    place = if @delay is some(delay) {
+      " at delay {delay.text().without_trailing_zeros()}"
+    } else {
+      ""
+    }
+
     problem = match @reason {
       :unknown_tap => "doesn't exist"
       :name_in_use => "already exists"
       :needs_blend => "needs a blend to read between samples"
-      :needs_future(range) => "would need a future sample: {range}"
-      :needs_discarded(range) => "would need a discarded sample: {range}"
+      :needs_future(range) => "would need a future sample{place}: {range}"
+      :needs_discarded(range) => "would need a discarded sample{place}: {range}"
       :block_too_large(largest) => "can be read at most {largest.with_noun("step", "steps")} ahead"
       :needs_history(size) => "needs a history of at least {size.with_noun("sample", "samples")}"
       :fading(steps) => "can't glide until its fades end, in {steps.with_noun("step", "steps")}"

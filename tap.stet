@@ -13,6 +13,9 @@ import ./refusal { Reason }
 
 pub data Tap<T: Copy + Owned> { motion: Motion<T>, blend: Blend<T>?, feeds_back: Bool }
 
+// One of a tap's delays that its blend doesn't fit, and why.
+pub data Misfit { delay: Delay, reason: Reason }
+
 // How many samples past the nearest one the blend needs, on each side of the reading point.
 fn Tap.extra_older(self) -> Int { (@blend?.older else 1) - 1 }
 fn Tap.extra_newer(self) -> Int { (@blend?.newer else 1) - 1 }
@@ -55,29 +58,27 @@ pub fn Tap.objection(self, history: History<T>, delay: Delay, steps: Size) -> Re
   none
 }
 
-// Returns why the tap can't read its present delay, or one that it's on its way to, if it can't.
-pub fn Tap.objection_to_carrying_on(self, history: History<T>) -> Reason? {
+// Returns the first delay that the tap can't read, of its present one and those that it's going to.
+pub fn Tap.first_misfit(self, history: History<T>) -> Misfit? {
   claim if @blend is not none and @motion.has_begun(history.pushed) {
     (result is none) == @can_carry_on(history)
-      and if result is some(reason) {
-        any delay: Delay { @is_stopped_for(reason, delay, history) }
-      }
+      and if result is some(misfit) { @is_stopped_for(misfit.reason, misfit.delay, history) }
   }
 
   now = history.pushed
-  if @objection(history, @motion.delay_at(now), 0) is some(reason) { return reason }
+  if @misfit(history, @motion.delay_at(now), 0) is some(misfit) { return misfit }
   match @motion {
     // A glide is a straight line, so if it fits now and at its end, it fits all the way.
     :gliding(glide) => {
       proof fits_all_the_way(self, glide, history)
-      @objection(history, glide.to, max(@motion.end() - now, 0))
+      @misfit(history, glide.to, max(@motion.end() - now, 0))
     }
     :fading(first, second) =>
-      @objection_to_finishing(first, history) else @objection_to_finishing(try second, history)
+      @misfit_in_fade(first, history) else @misfit_in_fade(try second, history)
   }
 }
 
-fn Tap.objection_to_finishing(self, fade: Fade<T>, history: History<T>) -> Reason? {
+fn Tap.misfit_in_fade(self, fade: Fade<T>, history: History<T>) -> Misfit? {
   if history.pushed >= fade.end() { return none }
   first_read = max(fade.start + 1, history.pushed)
 
@@ -86,7 +87,11 @@ fn Tap.objection_to_finishing(self, fade: Fade<T>, history: History<T>) -> Reaso
     @has_samples_for(history, fade.to, first_read - history.pushed)
   }
 
-  @objection(history, fade.to, first_read - history.pushed)
+  @misfit(history, fade.to, first_read - history.pushed)
+}
+
+fn Tap.misfit(self, history: History<T>, delay: Delay, steps: Size) -> Misfit? {
+  Misfit { delay, reason: try @objection(history, delay, steps) }
 }
 
 // The history that the tap needs from this step on.
