@@ -19,6 +19,7 @@
 13. Changing a blend never moves the tap, or changes where and when it comes to rest. My other taps are as fast as before.
 14. A copy reads as the original would, and takes room only in proportion to its history and its own blocks, within the bounds of rule 8.
 15. The delay that a refusal names is one that the tap is at or going to, and lies outside the refusal's range.
+16. The time that it takes to change a blend or ask for a fade doesn't depend on the size of the tap's mixers, apart from freeing one that's no longer needed.
 
 ## Other rules
 The owner has decided these eight:

@@ -143,6 +143,8 @@ A fade stops a glide where it is. While a tap has a fade, a glide is refused wit
 
 For your own, for any type of sample, write `Mixer { mix: f }`. `f` is given the old reading, the new one and the share, as in `fn f(from: Text, to: Text, share: F64) -> Text`.
 
+A mixer may hold a large table, as in `Mixer { mix: f(_, _, _, table) }`, and no call on the line copies it. But like any value, it's copied if you pass it to `fade` and keep it too, or if you copy the line. To share it instead, put the table in a `Frozen`.
+
 ## History
 The history grows to fit each tap, glide, fade and new blend, and shrinks only by `resize`. Until a sample has been discarded, no delay is too long. After that, a new tap or a jump can only reach what was kept, and a glide can go one sample further for each step that it takes. A fade can go one further for each step until it first reads its new delay, however long it then takes. If you'll need a long delay suddenly, ask for the history in advance, in `new` or by `resize`.
 
@@ -190,6 +192,7 @@ Your program can prove claims of its own about a line, with its own samples, ble
 
 Only tested are:
 - The memory that the samples take: that it stops growing, that `resize` and `free_spare_room` give it back, that frequent resizes don't keep allocating it again, and that a copy takes only its own (tests/memory.tests).
+- That no call copies what a tap's mixers or blend hold (tests/tables.tests).
 - That `linear` and `cubic` are within a few roundings of the largest sample at other scales too, that `linear` never leaves the range of its two samples, and that a constant comes out exactly (tests/arithmetic.tests).
 - That `straight` never leaves the range of two finite readings, and the weights of `equal_power` (tests/mixers.tests).
 - Blends and mixers of your own. tests/model.tests compares random runs with a slow model, using those and the built-in ones.

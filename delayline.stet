@@ -181,12 +181,14 @@ pub fn DelayLine.set_blend(edit self, name: Str, take blend: Blend<T>) fails Ref
   }
 
   edit tap = @taps.get(name) else fail unknown_tap(name)
-  changed = Tap { ..tap, blend }
-  if changed.first_misfit(@history) is some(misfit) {
+
+  // The blend is tried in place, since a copy of the tap would copy all that its mixers hold.
+  previous = replace(edit tap.blend, blend)
+  if tap.first_misfit(@history) is some(misfit) {
+    tap.blend = previous
     fail Refusal { tap: name, reason: misfit.reason, delay: misfit.delay }
   }
 
-  tap = changed
   @history.grow_to(tap.history_needed(@history.pushed))
 }
 

@@ -54,6 +54,17 @@ pub fn Motion.fade_under_way(self, step: Int) -> read Fade<T>? {
   }
 }
 
+// The same, but it moves the fade out, since a copy would copy all that its mixer holds.
+fn Motion.into_fade_under_way(take self, step: Int) -> Fade<T>? {
+  claim identical(result, (old self).mixing_at(step))
+
+  match take self {
+    :fading(first, _) if first.is_under_way(step) => first
+    :fading(_, some(second)) if second.is_under_way(step) => second
+    else => none
+  }
+}
+
 // The longest delay that's read at this step or a later one.
 pub fn Motion.longest_from(self, step: Int) -> Delay {
   longest = max(@delay_at(step), @destination())
@@ -73,20 +84,25 @@ pub fn Motion.steps_to_first_read(self, now: Int, steps: Size) -> Size {
 }
 
 // Returns the motion with a new fade, which follows the one that's under way and replaces all else.
-pub fn Motion.with_fade(self, now: Int, to: Delay, steps: Size, take mixer: Mixer<T>) -> Motion<T> {
-  claim if @has_begun(now) and steps > 0 { result.has_queued(self, now, to, steps, old mixer) }
-
-  if steps == 0 {
-    return :gliding(Glide { from: @delay_at(now), to, start: now, length: 0 })
+pub fn Motion.with_fade(
+  take self,
+  now: Int,
+  to: Delay,
+  steps: Size,
+  take mixer: Mixer<T>,
+) -> Motion<T> {
+  claim if (old self).has_begun(now) and steps > 0 {
+    result.has_queued(old self, now, to, steps, old mixer)
   }
 
-  if @fade_under_way(now) is some(current) {
+  from = @delay_at(now)
+  if steps == 0 { return :gliding(Glide { from, to, start: now, length: 0 }) }
+  if @into_fade_under_way(now) is some(current) {
     if to == current.to { return :fading(current, none) }
     next = Fade { from: current.to, to, start: current.end(), length: steps, mixer }
     return :fading(current, next)
   }
 
-  from = @delay_at(now)
   if to == from { return Motion.resting(to) }
   :fading(Fade { from, to, start: now, length: steps, mixer }, none)
 }
