@@ -1,5 +1,5 @@
 // The built-in blends' arithmetic, in both sizes of float.
-import delayline { Blend }
+import delayline { Blend, Delay, DelayLine }
 import random
 import ./exact { follows_polynomial, one }
 
@@ -79,6 +79,25 @@ fn check_far_apart<T: Float + Ordered>(large: T) {
 test "samples can be so far apart that their difference overflows" {
   check_far_apart(F64(2.0).powi(1023))
   check_far_apart(F32(2.0).powi(127))
+}
+
+fn cubic_reading<T: Float + Ordered>(delay: Delay, samples: [T]) -> T {
+  var line = DelayLine<T>.new(0.0)
+  line.add_tap("a", delay, Blend.cubic())
+  line.push_block(samples)
+  line.read("a")
+}
+
+fn check_at_the_limit<T: Float + Ordered>() {
+  largest = T.max_value()
+  expect cubic_reading<T>(1.000000001, [largest, 1.0, -largest, largest]) == -largest
+  expect cubic_reading<T>(1.5, [0.0, largest, largest, 0.0]) == largest
+  expect cubic_reading<T>(1.5, [0.0, -largest, -largest, 0.0]) == -largest
+  expect not cubic_reading<T>(1.5, [0.0, T.infinity(), largest, 0.0]).is_finite()
+}
+
+test "a cubic tap reads the largest float where its curve goes beyond that" {
+  if each(32, 64) == 32 { check_at_the_limit<F32>() } else { check_at_the_limit<F64>() }
 }
 
 test "a sample that isn't finite is never hidden" {
