@@ -372,6 +372,17 @@ pub proof fn cubic_follows_the_curve_in_f32(a: F32, b: F32, c: F32, d: F32, x: F
   claim (F64(Blend<F32>.cubic().mix([a, b, c, d], x)) - cubic_at(a, b, c, d, x)).abs() <= 1e-5
 }
 
+// That it's never NaN either is only tested, since the prover doesn't follow sums this large.
+pub proof fn cubic_never_overflows(a: F64, b: F64, c: F64, d: F64, x: F64) {
+  require a.is_finite(), b.is_finite(), c.is_finite(), d.is_finite(), 0.0 <= x <= 1.0
+  claim Blend<F64>.cubic().mix([a, b, c, d], x).abs() != F64.infinity()
+}
+
+pub proof fn cubic_never_overflows_in_f32(a: F32, b: F32, c: F32, d: F32, x: F64) {
+  require a.is_finite(), b.is_finite(), c.is_finite(), d.is_finite(), 0.0 <= x <= 1.0
+  claim Blend<F32>.cubic().mix([a, b, c, d], x).abs() != F32.infinity()
+}
+
 pub proof fn straight_follows_the_line(from: F64, to: F64, share: F64) {
   require from.abs() <= 1.0, to.abs() <= 1.0, 0.0 <= share <= 1.0
   claim (Mixer<F64>.straight().mix(from, to, share) - line_at(from, to, share)).abs() <= 1e-14

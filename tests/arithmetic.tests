@@ -100,6 +100,45 @@ test "a cubic tap reads the largest float where its curve goes beyond that" {
   if each(32, 64) == 32 { check_at_the_limit<F32>() } else { check_at_the_limit<F64>() }
 }
 
+fn any_large_sample<T: Float + Ordered>(edit rng: random.Rng) -> T {
+  size = match rng.below(4) {
+    0 => T.max_value()
+    1 => T.max_value() * (1.0 - T(rng.below(4)) * T.epsilon())
+    2 => T.max_value() * T(rng.float())
+    else => T(rng.below(2))
+  }
+
+  if rng.below(2) == 0 { size } else { -size }
+}
+
+// A quarter of the size is too small to overflow, and is rounded in just the same way.
+fn check_against_smaller<T: Float + Ordered>(seed: u64) {
+  var rng = random.new(seed)
+  near = List.filled_by(4, _ => any_large_sample<T>(edit rng))
+  edge = 1 + rng.below(1 << rng.below(10))
+  limit = T.max_value() / 4.0
+  for position in [edge, one / 2, one - edge, 1 + rng.below(one - 1)] {
+    smaller = mixed(near.map(sample => sample / 4.0), position)
+    expect mixed(near, position) == 4.0 * smaller.clamp(-limit, limit)
+  }
+}
+
+test "a cubic blend of large samples is that of smaller ones, scaled up and kept in range" (
+  seed: u64,
+) {
+  check_against_smaller<F64>(seed)
+  check_against_smaller<F32>(seed)
+}
+
+test "a cubic blend is finite if, and only if, all its samples are" (
+  wide: [F64; 4],
+  narrow: [F32; 4],
+  position: Position,
+) {
+  expect mixed(wide, position).is_finite() == wide.all(sample => sample.is_finite())
+  expect mixed(narrow, position).is_finite() == narrow.all(sample => sample.is_finite())
+}
+
 test "a sample that isn't finite is never hidden" {
   var near = List.filled(each(2, 4), 1.0)
   near[each(0..near.size)] = each(F64.nan(), F64.infinity(), -F64.infinity())
