@@ -1,6 +1,8 @@
 # Notes
 
 ## Open questions
+- **Must a cubic that only just passes the largest float read exactly that float?** It may read a rounding or so less. The ticket asks for the largest float wherever the true value is beyond the range, but also that finite readings don't change, and here they clash. After -1.197495348996719e308, 7.07742026133689e307, 1.7957458097959127e308 and -5.676505464568667e307, a tap at 1.107578361 has a true value that's 1e-16 of itself past the limit. It has always read the float just under the largest, and still does.
+- **Should `equal_power` stop at the largest float too?** It doesn't, since the ticket's rule is only for `cubic`. Two finite readings above about 0.7 times the largest float can mix to infinity.
 - **What if a tap's new blend doesn't fit?** The change is refused. The ticket says that it takes effect at once, and names no refusal but an unknown name, but rule 3 comes first. This affects the quality switch: cubic reads one sample further back than linear, and a line keeps only what its taps need. So once such a line has discarded a sample, its longest tap can't go from linear to cubic. Asking for one more sample of history in advance avoids that, and for a tap that stays put, so does declaring it as cubic and changing it to linear. Should the line keep a spare sample unasked? That would change rule 9.
 
 ## Rules that must always hold
@@ -20,6 +22,7 @@
 14. A copy reads as the original would, and takes room only in proportion to its history and its own blocks, within the bounds of rule 8.
 15. The delay that a refusal names is one that the tap is at or going to, and lies outside the refusal's range.
 16. The time that it takes to change a blend or ask for a fade doesn't depend on the size of the tap's mixers, apart from freeing one that's no longer needed.
+17. A cubic blend of finite samples is finite. Where it would overflow, it's the largest float of that sign. An infinite or NaN sample is never hidden.
 
 ## Other rules
 The owner has decided these eight:

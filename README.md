@@ -77,7 +77,7 @@ test "an echo" {
 | `Blend.linear()` | F32 or F64 | 0 | 1 |
 | `Blend.cubic()` | F32 or F64 | 1 | 2 |
 
-If a sample that `linear` or `cubic` mixes is infinite or NaN, the reading is infinite or NaN too.
+If a sample that `linear` or `cubic` mixes is infinite or NaN, the reading is infinite or NaN too. Otherwise it's finite. `cubic` can overshoot its samples, and **where that would take it beyond the largest float, it reads the largest float of that sign.** That's about 1.8e308 in F64, and 3.4e38 in F32. Like any reading it's rounded, so a curve that only just passes the limit may read a little under it.
 
 For your own, say how many samples it takes on each side of the reading point, and name a function. That's given the samples, oldest first, and the point's position between the two beside it, from 0 at the older to 1 at the newer. A whole delay never calls it.
 
@@ -183,6 +183,7 @@ Refusals:
 Blends and mixers:
 - `nearest` takes the closer sample.
 - For samples from -1 to 1, `linear` and `straight` are within 1e-14 of the straight line's formula, and `cubic` is within 1e-13 of the cubic's. In F32 those are 1e-6 and 1e-5.
+- `cubic` never gives an infinity for finite samples of any size.
 
 The rules about blocks, reading ahead and the history hold with fades under way or waiting too.
 
@@ -194,6 +195,7 @@ Only tested are:
 - The memory that the samples take: that it stops growing, that `resize` and `free_spare_room` give it back, that frequent resizes don't keep allocating it again, and that a copy takes only its own (tests/memory.tests).
 - That no call copies what a tap's mixers or blend hold (tests/tables.tests).
 - That `linear` and `cubic` are within a few roundings of the largest sample at other scales too, that `linear` never leaves the range of its two samples, and that a constant comes out exactly (tests/arithmetic.tests).
+- That `cubic` never gives NaN for finite samples, gives the largest float of the right sign in place of an infinity, and never hides an infinite or NaN sample (tests/arithmetic.tests).
 - That `straight` never leaves the range of two finite readings, and the weights of `equal_power` (tests/mixers.tests).
 - Blends and mixers of your own. tests/model.tests compares random runs with a slow model, using those and the built-in ones.
 - `has_tap`, that `process` returns no names but the taps', the wording of a refusal, and that calls return and don't panic.

@@ -52,5 +52,21 @@ fn mix_cubic<T: Float>(samples: [T], position: F64) -> T {
   weight_d = (t + 1.0) * t * (t - 1.0) / 6.0
   half =
     weight_a * (a / 2.0 - b / 2.0) + weight_c * (c / 2.0 - b / 2.0) + weight_d * (d / 2.0 - b / 2.0)
-  b + half + half
+  value = b + half + half
+  if is_infinite(value) and are_finite(a, b, c, d) { largest_toward(value) } else { value }
+}
+
+// These use only `==` and arithmetic, so that a block's readings are still worked out in vectors.
+fn is_infinite<T: Float>(value: T) -> Bool {
+  value == T(F64.infinity()) or value == T(-F64.infinity())
+}
+
+fn are_finite<T: Float>(a: T, b: T, c: T, d: T) -> Bool {
+  (a - a) + (b - b) + (c - c) + (d - d) == 0.0
+}
+
+// The largest float with an infinity's sign.
+fn largest_toward<T: Float>(infinity: T) -> T {
+  largest = if T.float_bits() == 32 { T(F32.max_value()) } else { T(F64.max_value()) }
+  if infinity == T(F64.infinity()) { largest } else { -largest }
 }

@@ -100,6 +100,13 @@ test "a cubic tap reads the largest float where its curve goes beyond that" {
   if each(32, 64) == 32 { check_at_the_limit<F32>() } else { check_at_the_limit<F64>() }
 }
 
+test "a cubic reading that rounds to just under the largest float stays there" {
+  near = [
+    -1.197495348996719e308, 7.07742026133689e307, 1.7957458097959127e308, -5.676505464568667e307,
+  ]
+  expect cubic_reading<F64>(1.107578361, near) == F64.max_value().nextafter(0.0)
+}
+
 fn any_large_sample<T: Float + Ordered>(edit rng: random.Rng) -> T {
   size = match rng.below(4) {
     0 => T.max_value()
