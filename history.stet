@@ -58,32 +58,16 @@ pub fn History.extend(edit self, samples: [T]) {
   @buffer.extend(samples)
 }
 
-// Doubles the room if it's too small for this many more samples. The list never grows by itself,
-// so it's never larger than `room` says.
+// Doubles the room if it's too small for this many more samples, and keeps the list within it.
 fn History.make_room(edit self, more: Size) {
   claim identical(@buffer, old @buffer)
 
-  if more == 0 { return }
   needed = @buffer.size + more
   if needed > @room { @room = max(needed, 2 * @room) }
-  @buffer.reserve_exact(halved_to_fit(@room, needed) - @buffer.size)
-}
 
-// Halves the room as often as it can be and still hold what's needed. So a copy takes only what its
-// own pushes call for, and still grows by doubling.
-fn halved_to_fit(room: Int, needed: Int) -> Int {
-  require 0 < needed <= room
-  claim needed <= result <= room and result < 2 * needed
-
-  // This runs at every push, so it counts the halvings without a loop.
-  halvings = room.bit_width() - needed.bit_width()
-  spec low = 1 << (needed.bit_width() - 1)
-  prove low <= needed < 2 * low
-  prove halvings >= 0
-  prove (low << halvings) <= room < 2 * (low << halvings)
-  prove low <= (room >> halvings) < 2 * low by { cases halvings }
-  prove if halvings > 0 { (room >> (halvings - 1)) / 2 == room >> halvings } by { cases halvings }
-  if (room >> halvings) >= needed { room >> halvings } else { room >> (halvings - 1) }
+  // A copy mustn't take a room that's far more than it needs. Its list is left to double by itself
+  // for as long as that can't take it past the room.
+  if @room < 2 * needed { @buffer.reserve_exact(@room - @buffer.size) }
 }
 
 // Discards all but the newest `capacity` samples.
