@@ -241,11 +241,13 @@ test "a copy reads as its original, and takes room only for its history and its 
   seed: u64,
 ) {
   var rng = random.new(seed), original = line_with_a_past(edit rng)
-  var copied = copy original, largest_block = 0
+  var copied = copy original, largest_block = 0, taken = 0
   for _ in 0..50 {
     block = List.filled_by(any_size(edit rng, bits: 6), _ => rng.float())
     largest_block = max(largest_block, block.size)
-    taken = sim.bytes_allocated(() => {
+
+    // A list that grows is only counted for what it gains, so this adds up to its new room.
+    taken += sim.bytes_allocated(() => {
       if block is [sample] { copied.push(sample) } else { copied.push_block(block) }
     })
 
@@ -263,7 +265,7 @@ test "a copy that's fed the same blocks stops taking memory, and a resize gives 
   history = copied.history_size()
   block = List.filled(1 + any_size(edit rng, bits: 9), 1.0)
   taken = sim.bytes_allocated(() => feed(edit copied, block, 3 * (history + block.size)))
-  expect taken <= 4 * (2 * history + block.size) * sample_bytes
+  expect taken <= (4 * history + 2 * block.size) * sample_bytes
   expect sim.bytes_allocated(() => feed(edit copied, block, 3 * (history + block.size))) == 0
 
   // A list never has room for fewer than four samples, so this is at least two.
@@ -281,10 +283,11 @@ test "ever larger blocks don't move a copy's samples each time" {
   var original = DelayLine.new(0.0, history)
   input = List.filled(50 * history, 1.0)
   original.push_block(input)
-  var copied = copy original
-  taken = sim.bytes_allocated(() => {
-    for size in 1..=500 { copied.push_block(input[..size]) }
-  })
+  var copied = copy original, moves = 0
+  for size in 1..=500 {
+    if sim.bytes_allocated(() => copied.push_block(input[..size])) > 0 { moves += 1 }
+  }
 
-  expect taken <= 4 * (2 * history + 500) * sample_bytes
+  // Two doublings make room for twice the history and any of these blocks.
+  expect moves <= 2
 }
