@@ -23,6 +23,7 @@
 15. The delay that a refusal names is one that the tap is at or going to, and lies outside the refusal's range.
 16. The time that it takes to change a blend or ask for a fade doesn't depend on the size of the tap's mixers, apart from freeing one that's no longer needed.
 17. A cubic blend of finite samples is finite. Where it would overflow, it's the largest float of that sign. An infinite or NaN sample is never hidden.
+18. The line never alters my samples, however tiny they are.
 
 ## Other rules
 The owner has decided these eight:

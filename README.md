@@ -152,7 +152,27 @@ Memory is taken as samples arrive. Between calls the line holds at most twice it
 
 A copy of a line has none of the original's spare room. The same bounds hold for it, counting only the blocks that are pushed to it after the copying.
 
-A push takes constant time on average, however often you resize. But now and then a push or a resize moves all the samples, and block reads return new lists. So a line doesn't suit a thread that must never allocate. In bench/main.stet, a resting tap takes 1 to 2 ns a sample in blocks, a gliding cubic one about 30 ns, and a fading cubic one about 45 ns.
+A push takes constant time on average, however often you resize. But now and then a push or a resize moves all the samples, and block reads return new lists. So a line doesn't suit a thread that must never allocate. In bench/main.stet, a resting tap takes 1 to 2 ns a sample in blocks, a gliding cubic one about 30 ns, and a fading cubic one about 60 ns.
+
+**An echo that has died away can be over 30 times slower.** Its samples may never reach 0, and stick at a few times the smallest float, where processors are slow. A cubic feedback tap in F32 with a gain of 0.9 ends up at 6e-45, and its loop goes from about 1 ns a sample to over 40. The line never alters your samples, so round tiny ones to 0 before you push them.
+
+```stet
+fn zero_if_tiny(sample: F32) -> F32 {
+  if sample.abs() < 1e-20 { 0.0 } else { sample }
+}
+
+test "an echo that dies away to 0" {
+  var line = DelayLine<F32>.new(0.0)
+  line.add_feedback_tap("echo", 480.5, Blend.cubic())
+  line.push_block(List.filled(500, F32(1.0)))
+  for _ in 0..1000 {
+    echoes = line.read_ahead("echo", line.safe_block())
+    line.push_block(echoes.map(echo => zero_if_tiny(0.9 * echo)))
+  }
+
+  expect line.read_ahead("echo", line.safe_block()).all(echo => echo == 0.0)
+}
+```
 
 ## What's proved
 Reading:

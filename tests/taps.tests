@@ -102,3 +102,16 @@ test "each other refusal's message says what's wrong" {
   expect message(:needs_future(DelayRange { shortest: 1, longest: 4 }))
     == `tap "a" would need a future sample: delays from 1 to 4 are allowed`
 }
+
+fn reads_back<T: Float>(sample: T) -> T {
+  var line = DelayLine<T>.new(0.0)
+  line.add_tap("a", 1)
+  line.push(sample)
+  line.push(0.0)
+  line.read("a")
+}
+
+test "even the smallest float isn't altered" {
+  expect reads_back(F64.from_bits(1)).bits() == 1
+  expect reads_back(F32.from_bits(1)).bits() == 1
+}
