@@ -3,7 +3,6 @@
 ## Open questions
 - **Must a cubic that only just passes the largest float read exactly that float?** It may read a rounding or so less. The ticket asks for the largest float wherever the true value is beyond the range, but also that finite readings don't change, and here they clash. After -1.197495348996719e308, 7.07742026133689e307, 1.7957458097959127e308 and -5.676505464568667e307, a tap at 1.107578361 has a true value that's 1e-16 of itself past the limit. It has always read the float just under the largest, and still does.
 - **Should `equal_power` stop at the largest float too?** It doesn't, since the ticket's rule is only for `cubic`. Two finite readings above about 0.7 times the largest float can mix to infinity.
-- **What if a tap's new blend doesn't fit?** The change is refused. The ticket says that it takes effect at once, and names no refusal but an unknown name, but rule 3 comes first. This affects the quality switch: cubic reads one sample further back than linear, and a line keeps only what its taps need. So once such a line has discarded a sample, its longest tap can't go from linear to cubic. Asking for one more sample of history in advance avoids that, and for a tap that stays put, so does declaring it as cubic and changing it to linear. Should the line keep a spare sample unasked? That would change rule 9.
 
 ## Rules that must always hold
 1. A whole-number delay gives me exactly the sample that I pushed that many steps ago. During a fade, that's what my mixer is given.
@@ -26,7 +25,7 @@
 18. The line never alters my samples, however tiny they are.
 
 ## Other rules
-The owner has decided these eight:
+The owner has decided these ten:
 - A tap reads the line's `silence` from before the first push. That's not counted as a discarded sample, so a long echo can be declared on a new line.
 - The history grows to fit each tap, glide and fade that's accepted, and shrinks only on request. Growing can't bring a sample back, so a tap that's added or lengthened late may be refused.
 - A tap with a blend may not sit at a whole delay where its blend wouldn't fit, such as a cubic tap at 0. That keeps the allowed delays one unbroken range.
@@ -35,6 +34,8 @@ The owner has decided these eight:
 - `process` lists the taps in no promised order, so look readings up by name.
 - A fade of 0 steps is a jump in every way, so it cancels the tap's fades and doesn't wait. A fade of 1 step waits, and then changes the delay with no mixing.
 - A gliding tap comes to rest at its glide's last step, even if the glide is to the delay that it already has.
+- A new blend that doesn't fit is refused, and the line keeps no spare sample unasked. So once a line has discarded a sample, its longest tap may need more history to go from linear to cubic.
+- An equal-power fade is allowed on a feedback tap, though it can make the loop grow. README.md warns of it.
 
 For fades:
 - After push k of a fade of n steps, the tap mixes its old and new delays at share k/n. Before the first push it reads only the old one, and from push n only the new. Its delay is the old one until push n.

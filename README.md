@@ -111,6 +111,23 @@ test "a quality switch" {
 
 The refusal's `delay` is the first that doesn't fit, of the present delay and those that the glide or fades go to. Its range is what the new blend would allow in that delay's place. It prints as `tap "echo" would need a future sample at delay 0.5: delays of 1 or more are allowed`.
 
+If a running line refuses `cubic` for a resting `linear` tap because of a discarded sample, ask for one more sample of history, and then push once. The line keeps no spare sample unless you ask.
+
+```stet
+import audio/delayline { Blend, DelayLine, Refusal }
+
+test "making room for a wider blend" {
+  var line = DelayLine.new(0.0)
+  line.add_feedback_tap("echo", 4800.5, Blend.linear())
+  line.push_block(List.filled(48_000, 1.0))
+  expect line.set_blend("echo", Blend.cubic()) fails Refusal { reason: :needs_discarded(_), .. }
+
+  line.resize(line.history_size() + 1)
+  line.push(1.0)
+  expect line.set_blend("echo", Blend.cubic()) succeeds
+}
+```
+
 ## Fades
 A jump clicks, and a glide bends the pitch. A fade does neither, since it reads both delays and mixes them. After push k of n, the new delay's share is k/n, and from push n the tap reads only the new delay. Fading between whole delays needs no blend.
 

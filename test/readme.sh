@@ -13,7 +13,7 @@ rm -f src/main.tests
 
 # The examples share one file, so one import stands for all of theirs.
 {
-  echo 'import audio/delayline { Blend, DelayLine, Mixer }'
+  echo 'import audio/delayline { Blend, DelayLine, Mixer, Refusal }'
   echo 'fn main() {}'
   sed -n '/^```stet$/,/^```$/p' "$package/README.md" | grep -v -e '^```' -e '^import '
 } > src/main.stet
