@@ -291,3 +291,18 @@ test "ever larger blocks don't move a copy's samples each time" {
   // Two doublings make room for twice the history and any of these blocks.
   expect moves <= 2
 }
+
+// The bytes taken by a copy of a line that has had some taps, of which only the first are left.
+fn bytes_to_copy(taps_added: Size, taps_left: Size) -> Int {
+  var line = DelayLine.new(0.0), copies = List<DelayLine<F64>>()
+  for n in 0..taps_added { line.add_tap("{n}", 1) }
+  for n in taps_left..taps_added { line.remove_tap("{n}") }
+  taken = sim.bytes_allocated(() => copies.push(copy line))
+  for n in 0..taps_left { expect copies[0].has_tap("{n}") }
+  taken
+}
+
+test "a copy takes no room for the many taps that the original once had" {
+  left = each(0, 1, 10, 500)
+  expect bytes_to_copy(each(1000, 20_000), left) <= 2 * bytes_to_copy(left, left)
+}
