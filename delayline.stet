@@ -24,6 +24,9 @@ pub type Reason = refusal.Reason
 pub type DelayLine<T: Copy + Owned> {
   internal readonly history: History<T>,
   internal readonly taps: Map<Text, Tap<T>>,
+
+  // The most taps that `remove_tap` has found in the map since it last shrank it.
+  most_taps: Int = 0,
 }
   // No tap will ever need a future or a discarded sample.
   claim every _, tap in @taps { tap.fits(@history) }
@@ -95,6 +98,13 @@ pub fn DelayLine.remove_tap(edit self, name: Str) fails Refusal {
   claim @changed_only(name, old self) and @history.capacity == old @history.capacity
 
   if @taps.swap_remove(name) is none { fail unknown_tap(name) }
+
+  // A map keeps the room of what's removed from it, and each copy of the line would take that too.
+  @most_taps = max(@most_taps, @taps.size + 1)
+  if @taps.size < @most_taps / 4 {
+    @taps.shrink_to_fit()
+    @most_taps = @taps.size
+  }
 }
 
 // Moves a tap to a new delay in equal parts, one at each of the next `steps` pushes, and grows the
