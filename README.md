@@ -158,6 +158,8 @@ A fade stops a glide where it is. While a tap has a fade, a glide is refused wit
 
 **`equal_power` can boost a feedback loop.** It keeps unrelated sounds equally loud, but makes two readings that are alike up to 1.41 times as large. So a loop with a gain above about 0.7 can grow for as long as it's fading. `straight` never leaves the range of two finite readings. With either, a reading that's infinite or NaN makes the mix infinite or NaN.
 
+`equal_power` doesn't stop at the largest float, as `cubic` does. Two finite readings above about 0.7 times the largest float can mix to infinity.
+
 For your own, for any type of sample, write `Mixer { mix: f }`. `f` is given the old reading, the new one and the share, as in `fn f(from: Text, to: Text, share: F64) -> Text`.
 
 A mixer may hold a large table, as in `Mixer { mix: f(_, _, _, table) }`, and no call on the line copies it. But like any value, it's copied if you pass it to `fade` and keep it too, or if you copy the line. To share it instead, put the table in a `Frozen`.
