@@ -1,5 +1,5 @@
 import delayline { Blend, Delay, DelayLine, DelayRange, Mixer, Refusal }
-import ./helpers { refusal_of, squares }
+import ./helpers { refusal_of, squares, text_refused }
 
 // A line with a linear tap "a", which has been given the squares up to 25.
 fn linear_line(delay: Delay, history: Size = 16) -> DelayLine<F64> {
@@ -198,11 +198,6 @@ fn echo_line() -> DelayLine<F64> {
   line.add_tap("echo", 5, Blend.linear())
   line.push_block(List.filled_by(8, n => F64(n + 1)))
   line
-}
-
-fn text_refused(call: fn() fails Refusal) -> Text {
-  refusal = refusal_of(call) else return "accepted"
-  "{refusal}"
 }
 
 test "a refusal names the delay that a glide is going to" {

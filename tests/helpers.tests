@@ -7,6 +7,10 @@ pub fn ramp_line(last: Size, history: Size) -> DelayLine<F64> {
   line
 }
 
+pub fn ramp(first: Int, last: Int) -> List<F64> {
+  List.filled_by(last - first + 1, i => F64(first + i))
+}
+
 pub fn squares(first: Int, last: Int) -> List<F64> {
   List.filled_by(last - first + 1, i => F64((first + i) * (first + i)))
 }
@@ -14,4 +18,9 @@ pub fn squares(first: Int, last: Int) -> List<F64> {
 pub fn refusal_of(call: fn() fails Refusal) -> Refusal? {
   call() catch refusal { return refusal }
   none
+}
+
+pub fn text_refused(call: fn() fails Refusal) -> Text {
+  refusal = refusal_of(call) else return "accepted"
+  "{refusal}"
 }
