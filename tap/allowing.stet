@@ -1,0 +1,193 @@
+// Which delays, glides and blends a tap may have, and why it's refused the others.
+part of tap
+
+// The delays that the tap could first read in this many steps. A later one can be further back,
+// since the history gains a sample at each step.
+pub fn Tap.allowed(self, history: History<T>, steps: Size) -> DelayRange {
+  claim @is_exact_range(result, history, steps)
+
+  DelayRange {
+    shortest: @shortest(),
+    longest: if history.discarded == 0 {
+      none
+    } else {
+      history.kept() + steps - 1 - @extra_older()
+    },
+  }
+}
+
+// Whether the tap would be accepted at just the delays in this range. With no blend, that's the
+// whole ones among them.
+pub spec fn Tap.is_exact_range(self, range: DelayRange, history: History<T>, steps: Int) -> Bool {
+  every delay: Delay {
+    range.spans(delay) == @has_samples_for(history, delay, steps)
+      and if @blend is not none or delay.units % units_per_step == 0 {
+        range.spans(delay) == @accepts(history, delay, steps)
+      }
+  }
+}
+
+// Returns why the tap can't first read a delay in this many steps, if it can't.
+pub fn Tap.objection(self, history: History<T>, delay: Delay, steps: Size) -> Reason? {
+  claim (result is none) == @accepts(history, delay, steps)
+  claim if result is some(reason) { @is_refused_for(reason, history, delay, steps) }
+
+  range = @allowed(history, steps)
+  if rounded_down(delay) < range.shortest { return :needs_future(range) }
+  if not range.has(delay) { return :needs_discarded(range) }
+  if @blend is none and not is_whole(delay) { return :needs_blend }
+  none
+}
+
+pub spec fn Tap.accepts(self, history: History<T>, delay: Delay, steps: Int) -> Bool {
+  @has_samples_for(history, delay, steps)
+    and (@blend is not none or delay.units % units_per_step == 0)
+}
+
+// Whether this is the reason to give for refusing a delay. If several apply, it's the first here.
+pub spec fn Tap.is_refused_for(
+  self,
+  reason: Reason,
+  history: History<T>,
+  delay: Delay,
+  steps: Int,
+) -> Bool {
+  if @needs_future(delay) {
+    reason is :needs_future(range) and @is_exact_range(range, history, steps)
+  } else if @needs_discarded(history, delay, steps) {
+    reason is :needs_discarded(range) and @is_exact_range(range, history, steps)
+  } else {
+    reason is :needs_blend
+  }
+}
+
+spec fn Tap.has_samples_for(self, history: History<T>, delay: Delay, steps: Int) -> Bool {
+  not @needs_future(delay) and not @needs_discarded(history, delay, steps)
+}
+
+// Whether the blend would take a sample at this delay before it has been pushed.
+spec fn Tap.needs_future(self, delay: Delay) -> Bool {
+  newer = if @blend is some(blend) { blend.newer } else { 1 }
+  newest_age = delay.units.floor_div(units_per_step) - (newer - 1)
+  if @feeds_back { newest_age <= 0 } else { newest_age < 0 }
+}
+
+// Whether the blend would take a discarded sample when the tap got to a delay in this many steps.
+spec fn Tap.needs_discarded(self, history: History<T>, delay: Delay, steps: Int) -> Bool {
+  older = if @blend is some(blend) { blend.older } else { 1 }
+  oldest_age = delay.units.ceil_div(units_per_step) + (older - 1)
+  not history.reaches(history.pushed + steps - 1 - oldest_age)
+}
+
+// Returns why the tap can't make any glide of this many steps, if it can't.
+pub fn Tap.objection_to_gliding(self, now: Int, steps: Size) -> Reason? {
+  if steps == 0 { return none }
+  if @blend is none { return :needs_blend }
+  if @motion.has_fade(now) { return :fading(@motion.end() - now) }
+  none
+}
+
+// Any tap can jump, but to glide it has to have a blend and no fade.
+pub spec fn Tap.can_move_in(self, now: Int, steps: Int) -> Bool {
+  steps == 0 or (@blend is not none and not @motion.is_fading(now))
+}
+
+// Whether this is the reason to give for a tap that can't glide.
+pub spec fn Tap.is_held_for(self, reason: Reason, now: Int) -> Bool {
+  if @blend is none { return reason is :needs_blend }
+  reason is :fading(steps) and now + steps == @motion.last_step()
+}
+
+// One of a tap's delays that its blend doesn't fit, and why.
+pub data Misfit { delay: Delay, reason: Reason }
+
+// Returns the first delay that the tap can't read, of its present one and those that it's going to.
+pub fn Tap.first_misfit(self, history: History<T>) -> Misfit? {
+  claim if @blend is not none and @motion.has_begun(history.pushed) {
+    (result is none) == @can_carry_on(history)
+      and if result is some(misfit) { @is_stopped_for(misfit.reason, misfit.delay, history) }
+  }
+
+  now = history.pushed
+  if @misfit(history, @motion.delay_at(now), 0) is some(misfit) { return misfit }
+  match @motion {
+    // A glide is a straight line, so if it fits now and at its end, it fits all the way.
+    :gliding(glide) => {
+      proof fits_all_the_way(self, glide, history)
+      @misfit(history, glide.to, max(@motion.end() - now, 0))
+    }
+    :fading(first, second) =>
+      @misfit_in_fade(first, history) else @misfit_in_fade(try second, history)
+  }
+}
+
+fn Tap.misfit_in_fade(self, fade: Fade<T>, history: History<T>) -> Misfit? {
+  if history.pushed >= fade.end() { return none }
+  first_read = max(fade.start + 1, history.pushed)
+
+  // This names the step at which a tap that's refused would have lacked a sample.
+  prove if @can_carry_on(history) and @motion.incoming_units_at(first_read) == fade.to.units {
+    @has_samples_for(history, fade.to, first_read - history.pushed)
+  }
+
+  @misfit(history, fade.to, first_read - history.pushed)
+}
+
+fn Tap.misfit(self, history: History<T>, delay: Delay, steps: Size) -> Misfit? {
+  Misfit { delay, reason: try @objection(history, delay, steps) }
+}
+
+// Whether the tap would never need a future or a discarded sample, if the history grew to fit it.
+pub spec fn Tap.can_carry_on(self, history: History<T>) -> Bool {
+  @is_valid(history.pushed) and every step: Int {
+    if step >= history.pushed { history.reaches(step - @depth(step)) }
+  }
+}
+
+// Whether these are the reason and the delay to give for a tap that can't carry on. That's the
+// first that doesn't fit, of the tap's present delay and those that its glide or its fades go to.
+pub spec fn Tap.is_stopped_for(self, reason: Reason, delay: Delay, history: History<T>) -> Bool {
+  now = history.pushed
+  present = Delay.units(@motion.units_at(now))
+  if not @accepts(history, present, 0) {
+    return delay == present and @is_refused_for(reason, history, present, 0)
+  }
+
+  (to, first_read) = match @motion {
+    :gliding(glide) => (glide.to, glide.start + glide.length)
+    :fading(first, some(next))
+      if now >= next.start or @accepts(history, first.to, max(first.start + 1 - now, 0)) =>
+        (next.to, next.start + 1)
+    :fading(first, _) => (first.to, first.start + 1)
+  }
+
+  steps = max(first_read - now, 0)
+  delay == to and not @accepts(history, to, steps) and @is_refused_for(reason, history, to, steps)
+}
+
+// A gliding tap that fits now can carry on if, and only if, it will fit at the glide's end.
+proof fn fits_all_the_way<T: Copy + Owned>(tap: Tap<T>, path: Glide, history: History<T>) {
+  spec now = history.pushed
+  spec end = max(path.start + path.length, now)
+  spec fits_now = tap.motion is :gliding(own)
+    and own == path
+    and path.start <= now
+    and tap.blend is not none
+    and tap.has_samples_for(history, Delay.units(path.units_at(now)), 0)
+  spec fits_at_end = tap.has_samples_for(history, path.to, end - now)
+
+  claim if fits_now { tap.can_carry_on(history) == fits_at_end }
+
+  if fits_now and fits_at_end {
+    prove every step: Int {
+      if step >= now { history.reaches(step - tap.depth(step)) }
+    } by {
+      if history.discarded > 0 {
+        keeps_pace(path, history.kept() - (tap.blend?.older else 1), now, step)
+      }
+    }
+  } else if fits_now {
+    // The end is a step at which it lacks a sample.
+    prove tap.motion.units_at(end) == path.to.units
+  }
+}
