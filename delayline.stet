@@ -124,9 +124,7 @@ pub fn DelayLine.glide(edit self, name: Str, to: Delay, steps: Size) fails Refus
   prove every step: Int {
     if step >= now { @history.reaches(step - tap.depth(step)) }
   } by {
-    if @history.discarded > 0 {
-      keeps_pace(path, @history.kept() - (tap.blend?.older else 1), now, step)
-    }
+    if @history.discarded > 0 { keeps_pace(path, @history.kept() - tap.older(), now, step) }
   }
 
   @history.grow_to(tap.history_needed(now))

@@ -263,8 +263,8 @@ pub fn a_blend_no_wider_is_accepted<T: Copy + Owned>(
   blend: Blend<T>,
 ) {
   claim if (old line).taps.get(name) is some(tap)
-      and blend.older <= (tap.blend?.older else 1)
-      and blend.newer <= (tap.blend?.newer else 1) {
+      and blend.older <= tap.older()
+      and blend.newer <= tap.newer() {
     succeeds
   }
 

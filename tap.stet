@@ -30,11 +30,19 @@ pub fn Tap.history_needed(self, step: Int) -> Int {
   rounded_up(@motion.longest_from(step)) + @extra_older() + 1
 }
 
+// How many samples the tap takes on each side of its reading point. No blend means one a side.
+pub spec fn Tap.older(self) -> Int {
+  if @blend is some(blend) { blend.older } else { 1 }
+}
+
+pub spec fn Tap.newer(self) -> Int {
+  if @blend is some(blend) { blend.newer } else { 1 }
+}
+
 // Whether the tap stays clear of the future from `now` on, and only leaves whole delays if it has a
 // blend. Its earlier delays may have been read with another blend, so they don't count.
 pub spec fn Tap.is_valid(self, now: Int) -> Bool {
-  newer = if @blend is some(blend) { blend.newer } else { 1 }
-  @motion.is_at_least((newer - 1 + Int(@feeds_back)) * units_per_step, now)
+  @motion.is_at_least((@newer() - 1 + Int(@feeds_back)) * units_per_step, now)
     and if @blend is none { @motion.stays_whole() }
 }
 
@@ -45,8 +53,7 @@ pub spec fn Tap.declared(delay: Delay, blend: Blend<T>?, feeds_back: Bool) -> Ta
 
 // How many of the latest samples have to be kept for the tap at a step.
 pub spec fn Tap.depth(self, step: Int) -> Int {
-  older = if @blend is some(blend) { blend.older } else { 1 }
-  max(@motion.units_at(step), @motion.incoming_units_at(step)).ceil_div(units_per_step) + older
+  max(@motion.units_at(step), @motion.incoming_units_at(step)).ceil_div(units_per_step) + @older()
 }
 
 // The most samples that have to be kept for the tap, at this step or any later one.

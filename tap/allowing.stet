@@ -67,15 +67,13 @@ spec fn Tap.has_samples_for(self, history: History<T>, delay: Delay, steps: Int)
 
 // Whether the blend would take a sample at this delay before it has been pushed.
 spec fn Tap.needs_future(self, delay: Delay) -> Bool {
-  newer = if @blend is some(blend) { blend.newer } else { 1 }
-  newest_age = delay.units.floor_div(units_per_step) - (newer - 1)
+  newest_age = delay.units.floor_div(units_per_step) - (@newer() - 1)
   if @feeds_back { newest_age <= 0 } else { newest_age < 0 }
 }
 
 // Whether the blend would take a discarded sample when the tap got to a delay in this many steps.
 spec fn Tap.needs_discarded(self, history: History<T>, delay: Delay, steps: Int) -> Bool {
-  older = if @blend is some(blend) { blend.older } else { 1 }
-  oldest_age = delay.units.ceil_div(units_per_step) + (older - 1)
+  oldest_age = delay.units.ceil_div(units_per_step) + (@older() - 1)
   not history.reaches(history.pushed + steps - 1 - oldest_age)
 }
 
@@ -182,9 +180,7 @@ proof fn fits_all_the_way<T: Copy + Owned>(tap: Tap<T>, path: Glide, history: Hi
     prove every step: Int {
       if step >= now { history.reaches(step - tap.depth(step)) }
     } by {
-      if history.discarded > 0 {
-        keeps_pace(path, history.kept() - (tap.blend?.older else 1), now, step)
-      }
+      if history.discarded > 0 { keeps_pace(path, history.kept() - tap.older(), now, step) }
     }
   } else if fits_now {
     // The end is a step at which it lacks a sample.

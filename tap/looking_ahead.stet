@@ -91,6 +91,6 @@ pub spec fn Tap.newest_read(self, step: Int) -> Int {
 
 // The same for one delay, which is given in billionths.
 pub spec fn Tap.newest_at(self, units: Int, step: Int) -> Int {
-  newer = if @blend is some(blend) and units % units_per_step != 0 { blend.newer } else { 1 }
+  newer = if units % units_per_step == 0 { 1 } else { @newer() }
   step - 2 - units.floor_div(units_per_step) + newer
 }
