@@ -80,7 +80,7 @@ fn DelayLine.add(edit self, name: Str, take tap: Tap<T>) fails Refusal {
   claim if fails { identical(self, old self) } else { @has_placed(name, old tap, old self) }
 
   if @taps.has(name) { fail Refusal { tap: name, reason: :name_in_use } }
-  if tap.objection(@history, tap.motion.destination(), 0) is some(reason) {
+  if tap.delay_refusal(@history, tap.motion.destination(), 0) is some(reason) {
     fail Refusal { tap: name, reason }
   }
 
@@ -117,8 +117,8 @@ pub fn DelayLine.glide(edit self, name: Str, to: Delay, steps: Size) fails Refus
 
   edit tap = @taps.get(name) else fail unknown_tap(name)
   now = @history.pushed
-  if tap.objection_to_gliding(now, steps) is some(reason) { fail Refusal { tap: name, reason } }
-  if tap.objection(@history, to, steps) is some(reason) { fail Refusal { tap: name, reason } }
+  if tap.glide_refusal(now, steps) is some(reason) { fail Refusal { tap: name, reason } }
+  if tap.delay_refusal(@history, to, steps) is some(reason) { fail Refusal { tap: name, reason } }
   path = Glide { from: tap.motion.delay_at(now), to, start: now, length: steps }
   tap.motion = :gliding(path)
   prove every step: Int {
@@ -159,7 +159,10 @@ pub fn DelayLine.fade(edit self, name: Str, to: Delay, steps: Size, take mixer: 
   edit tap = @taps.get(name) else fail unknown_tap(name)
   now = @history.pushed
   first_read = tap.motion.steps_to_first_read(now, steps)
-  if tap.objection(@history, to, first_read) is some(reason) { fail Refusal { tap: name, reason } }
+  if tap.delay_refusal(@history, to, first_read) is some(reason) {
+    fail Refusal { tap: name, reason }
+  }
+
   spec before = tap
   tap.motion = tap.motion.with_fade(now, to, steps, mixer)
   prove every step: Int {
@@ -192,9 +195,9 @@ pub fn DelayLine.set_blend(edit self, name: Str, take blend: Blend<T>) fails Ref
 
   // The blend is tried in place, since a copy of the tap would copy all that its mixers hold.
   previous = replace(edit tap.blend, blend)
-  if tap.first_misfit(@history) is some(misfit) {
+  if tap.blend_refusal(@history) is some(refused) {
     tap.blend = previous
-    fail Refusal { tap: name, reason: misfit.reason, delay: misfit.delay }
+    fail Refusal { tap: name, reason: refused.reason, delay: refused.delay }
   }
 
   @history.grow_to(tap.history_needed(@history.pushed))
@@ -333,12 +336,12 @@ pub fn DelayLine.steps_to_rest(self, name: Str) -> Int fails Refusal {
 // with no blend can only jump, and only to the whole ones, so asking about a glide is refused. So
 // it is while the tap has a fade.
 pub fn DelayLine.allowed(self, name: Str, steps: Size = 0) -> DelayRange fails Refusal {
-  claim succeeds == (@taps.get(name) is some(tap) and tap.can_move_in(@history.pushed, steps))
+  claim succeeds == (@taps.get(name) is some(tap) and tap.accepts_glide(@history.pushed, steps))
   claim if fails Refusal { tap, reason, delay } {
     tap == name
       and delay is none
       and if @taps.has(name) {
-        @taps[name].is_held_for(reason, @history.pushed)
+        @taps[name].is_glide_refusal(reason, @history.pushed)
       } else {
         reason is :unknown_tap
       }
@@ -347,7 +350,7 @@ pub fn DelayLine.allowed(self, name: Str, steps: Size = 0) -> DelayRange fails R
   claim if succeeds { @taps[name].is_exact_range(result, @history, steps) }
 
   tap = @tap(name)
-  if tap.objection_to_gliding(@history.pushed, steps) is some(reason) {
+  if tap.glide_refusal(@history.pushed, steps) is some(reason) {
     fail Refusal { tap: name, reason }
   }
 
@@ -463,18 +466,18 @@ spec fn DelayLine.refuses_to_read_ahead(self, name: Str, refusal: Refusal) -> Bo
 }
 
 spec fn DelayLine.can_add(self, name: Str, tap: Tap<T>) -> Bool {
-  not @taps.has(name) and tap.accepts(@history, tap.motion.destination(), 0)
+  not @taps.has(name) and tap.accepts_delay(@history, tap.motion.destination(), 0)
 }
 
 spec fn DelayLine.can_move(self, name: Str, to: Delay, steps: Int) -> Bool {
   @taps.get(name) is some(tap)
-    and tap.can_move_in(@history.pushed, steps)
-    and tap.accepts(@history, to, steps)
+    and tap.accepts_glide(@history.pushed, steps)
+    and tap.accepts_delay(@history, to, steps)
 }
 
 spec fn DelayLine.can_fade(self, name: Str, to: Delay, steps: Int) -> Bool {
   @taps.get(name) is some(tap)
-    and tap.accepts(@history, to, tap.motion.first_read(@history.pushed, steps))
+    and tap.accepts_delay(@history, to, tap.motion.first_read(@history.pushed, steps))
 }
 
 spec fn DelayLine.can_set_blend(self, name: Str, blend: Blend<T>) -> Bool {
@@ -485,7 +488,7 @@ spec fn DelayLine.can_set_blend(self, name: Str, blend: Blend<T>) -> Bool {
 spec fn DelayLine.refuses_to_add(self, name: Str, tap: Tap<T>, refusal: Refusal) -> Bool {
   if refusal.tap != name or refusal.delay is not none { return false }
   if @taps.has(name) { return refusal.reason is :name_in_use }
-  tap.is_refused_for(refusal.reason, @history, tap.motion.destination(), 0)
+  tap.is_delay_refusal(refusal.reason, @history, tap.motion.destination(), 0)
 }
 
 // Whether this is the right refusal for a glide or a jump that can't be made.
@@ -498,11 +501,11 @@ spec fn DelayLine.refuses_to_move(
 ) -> Bool {
   if refusal.tap != name or refusal.delay is not none { return false }
   tap = @taps.get(name) else return refusal.reason is :unknown_tap
-  if not tap.can_move_in(@history.pushed, steps) {
-    return tap.is_held_for(refusal.reason, @history.pushed)
+  if not tap.accepts_glide(@history.pushed, steps) {
+    return tap.is_glide_refusal(refusal.reason, @history.pushed)
   }
 
-  tap.is_refused_for(refusal.reason, @history, to, steps)
+  tap.is_delay_refusal(refusal.reason, @history, to, steps)
 }
 
 // Whether this is the right refusal for a fade that can't be made.
@@ -515,7 +518,7 @@ spec fn DelayLine.refuses_to_fade(
 ) -> Bool {
   if refusal.tap != name or refusal.delay is not none { return false }
   tap = @taps.get(name) else return refusal.reason is :unknown_tap
-  tap.is_refused_for(refusal.reason, @history, to, tap.motion.first_read(@history.pushed, steps))
+  tap.is_delay_refusal(refusal.reason, @history, to, tap.motion.first_read(@history.pushed, steps))
 }
 
 // Whether this is the right refusal for a blend that a tap can't be given.
@@ -523,7 +526,7 @@ spec fn DelayLine.refuses_to_set_blend(self, name: Str, blend: Blend<T>, refusal
   if refusal.tap != name { return false }
   tap = @taps.get(name) else return is_unknown_tap(refusal, name)
   refusal.delay is some(delay)
-    and Tap { ..tap, blend }.is_stopped_for(refusal.reason, delay, @history)
+    and Tap { ..tap, blend }.is_blend_refusal(refusal.reason, delay, @history)
 }
 
 // Whether a refusal names a delay that its tap is at or going to, and that's outside its range.

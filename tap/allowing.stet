@@ -1,4 +1,12 @@
 // Which delays, glides and blends a tap may have, and why it's refused the others.
+//
+// There are three questions. For each, the code finds the refusal if there is one, and two spec
+// functions say whether there should be one, and what it should be.
+//
+//   Asked by                    Code           Whether        What
+//   adding, moving or fading    delay_refusal  accepts_delay  is_delay_refusal
+//   `glide` and `allowed`       glide_refusal  accepts_glide  is_glide_refusal
+//   `set_blend`                 blend_refusal  can_carry_on   is_blend_refusal
 part of tap
 
 // The delays that the tap could first read in this many steps. A later one can be further back,
@@ -22,15 +30,15 @@ pub spec fn Tap.is_exact_range(self, range: DelayRange, history: History<T>, ste
   every delay: Delay {
     range.spans(delay) == @has_samples_for(history, delay, steps)
       and if @blend is not none or delay.units % units_per_step == 0 {
-        range.spans(delay) == @accepts(history, delay, steps)
+        range.spans(delay) == @accepts_delay(history, delay, steps)
       }
   }
 }
 
 // Returns why the tap can't first read a delay in this many steps, if it can't.
-pub fn Tap.objection(self, history: History<T>, delay: Delay, steps: Size) -> Reason? {
-  claim (result is none) == @accepts(history, delay, steps)
-  claim if result is some(reason) { @is_refused_for(reason, history, delay, steps) }
+pub fn Tap.delay_refusal(self, history: History<T>, delay: Delay, steps: Size) -> Reason? {
+  claim (result is none) == @accepts_delay(history, delay, steps)
+  claim if result is some(reason) { @is_delay_refusal(reason, history, delay, steps) }
 
   range = @allowed(history, steps)
   if rounded_down(delay) < range.shortest { return :needs_future(range) }
@@ -39,13 +47,13 @@ pub fn Tap.objection(self, history: History<T>, delay: Delay, steps: Size) -> Re
   none
 }
 
-pub spec fn Tap.accepts(self, history: History<T>, delay: Delay, steps: Int) -> Bool {
+pub spec fn Tap.accepts_delay(self, history: History<T>, delay: Delay, steps: Int) -> Bool {
   @has_samples_for(history, delay, steps)
     and (@blend is not none or delay.units % units_per_step == 0)
 }
 
 // Whether this is the reason to give for refusing a delay. If several apply, it's the first here.
-pub spec fn Tap.is_refused_for(
+pub spec fn Tap.is_delay_refusal(
   self,
   reason: Reason,
   history: History<T>,
@@ -78,7 +86,7 @@ spec fn Tap.needs_discarded(self, history: History<T>, delay: Delay, steps: Int)
 }
 
 // Returns why the tap can't make any glide of this many steps, if it can't.
-pub fn Tap.objection_to_gliding(self, now: Int, steps: Size) -> Reason? {
+pub fn Tap.glide_refusal(self, now: Int, steps: Size) -> Reason? {
   if steps == 0 { return none }
   if @blend is none { return :needs_blend }
   if @motion.has_fade(now) { return :fading(@motion.end() - now) }
@@ -86,40 +94,41 @@ pub fn Tap.objection_to_gliding(self, now: Int, steps: Size) -> Reason? {
 }
 
 // Any tap can jump, but to glide it has to have a blend and no fade.
-pub spec fn Tap.can_move_in(self, now: Int, steps: Int) -> Bool {
+pub spec fn Tap.accepts_glide(self, now: Int, steps: Int) -> Bool {
   steps == 0 or (@blend is not none and not @motion.is_fading(now))
 }
 
 // Whether this is the reason to give for a tap that can't glide.
-pub spec fn Tap.is_held_for(self, reason: Reason, now: Int) -> Bool {
+pub spec fn Tap.is_glide_refusal(self, reason: Reason, now: Int) -> Bool {
   if @blend is none { return reason is :needs_blend }
   reason is :fading(steps) and now + steps == @motion.last_step()
 }
 
 // One of a tap's delays that its blend doesn't fit, and why.
-pub data Misfit { delay: Delay, reason: Reason }
+pub data BlendRefusal { delay: Delay, reason: Reason }
 
-// Returns the first delay that the tap can't read, of its present one and those that it's going to.
-pub fn Tap.first_misfit(self, history: History<T>) -> Misfit? {
+// Returns why the tap can't keep the blend that it has just been given, if it can't. That's for the
+// first delay that it can't read, of its present one and those that it's going to.
+pub fn Tap.blend_refusal(self, history: History<T>) -> BlendRefusal? {
   claim if @blend is not none and @motion.has_begun(history.pushed) {
     (result is none) == @can_carry_on(history)
-      and if result is some(misfit) { @is_stopped_for(misfit.reason, misfit.delay, history) }
+      and if result is some(refusal) { @is_blend_refusal(refusal.reason, refusal.delay, history) }
   }
 
   now = history.pushed
-  if @misfit(history, @motion.delay_at(now), 0) is some(misfit) { return misfit }
+  if @blend_refusal_at(history, @motion.delay_at(now), 0) is some(refusal) { return refusal }
   match @motion {
     // A glide is a straight line, so if it fits now and at its end, it fits all the way.
     :gliding(glide) => {
       proof fits_all_the_way(self, glide, history)
-      @misfit(history, glide.to, max(@motion.end() - now, 0))
+      @blend_refusal_at(history, glide.to, max(@motion.end() - now, 0))
     }
     :fading(first, second) =>
-      @misfit_in_fade(first, history) else @misfit_in_fade(try second, history)
+      @blend_refusal_in_fade(first, history) else @blend_refusal_in_fade(try second, history)
   }
 }
 
-fn Tap.misfit_in_fade(self, fade: Fade<T>, history: History<T>) -> Misfit? {
+fn Tap.blend_refusal_in_fade(self, fade: Fade<T>, history: History<T>) -> BlendRefusal? {
   if history.pushed >= fade.end() { return none }
   first_read = max(fade.start + 1, history.pushed)
 
@@ -128,11 +137,11 @@ fn Tap.misfit_in_fade(self, fade: Fade<T>, history: History<T>) -> Misfit? {
     @has_samples_for(history, fade.to, first_read - history.pushed)
   }
 
-  @misfit(history, fade.to, first_read - history.pushed)
+  @blend_refusal_at(history, fade.to, first_read - history.pushed)
 }
 
-fn Tap.misfit(self, history: History<T>, delay: Delay, steps: Size) -> Misfit? {
-  Misfit { delay, reason: try @objection(history, delay, steps) }
+fn Tap.blend_refusal_at(self, history: History<T>, delay: Delay, steps: Size) -> BlendRefusal? {
+  BlendRefusal { delay, reason: try @delay_refusal(history, delay, steps) }
 }
 
 // Whether the tap would never need a future or a discarded sample, if the history grew to fit it.
@@ -144,23 +153,25 @@ pub spec fn Tap.can_carry_on(self, history: History<T>) -> Bool {
 
 // Whether these are the reason and the delay to give for a tap that can't carry on. That's the
 // first that doesn't fit, of the tap's present delay and those that its glide or its fades go to.
-pub spec fn Tap.is_stopped_for(self, reason: Reason, delay: Delay, history: History<T>) -> Bool {
+pub spec fn Tap.is_blend_refusal(self, reason: Reason, delay: Delay, history: History<T>) -> Bool {
   now = history.pushed
   present = Delay.units(@motion.units_at(now))
-  if not @accepts(history, present, 0) {
-    return delay == present and @is_refused_for(reason, history, present, 0)
+  if not @accepts_delay(history, present, 0) {
+    return delay == present and @is_delay_refusal(reason, history, present, 0)
   }
 
   (to, first_read) = match @motion {
     :gliding(glide) => (glide.to, glide.start + glide.length)
     :fading(first, some(next))
-      if now >= next.start or @accepts(history, first.to, max(first.start + 1 - now, 0)) =>
+      if now >= next.start or @accepts_delay(history, first.to, max(first.start + 1 - now, 0)) =>
         (next.to, next.start + 1)
     :fading(first, _) => (first.to, first.start + 1)
   }
 
   steps = max(first_read - now, 0)
-  delay == to and not @accepts(history, to, steps) and @is_refused_for(reason, history, to, steps)
+  delay == to
+    and not @accepts_delay(history, to, steps)
+    and @is_delay_refusal(reason, history, to, steps)
 }
 
 // A gliding tap that fits now can carry on if, and only if, it will fit at the glide's end.

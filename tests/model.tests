@@ -170,7 +170,7 @@ fn ModelTap.moved(self, to: Int, move: Move) -> ModelTap {
   }
 }
 
-fn ModelTap.objection_to_gliding(self) -> Reason? {
+fn ModelTap.glide_refusal(self) -> Reason? {
   if @kind is none { return :needs_blend }
   if @has_fade() { :fading(@stages.size - 1) } else { none }
 }
@@ -183,9 +183,7 @@ fn Model.allowed(self, tap: ModelTap, move: Move) -> DelayRange {
 }
 
 fn Model.place(edit self, name: Str, tap: ModelTap, to: Int, move: Move) -> Reason? {
-  if move is :glide(steps) and steps > 0 and tap.objection_to_gliding() is some(reason) {
-    return reason
-  }
+  if move is :glide(steps) and steps > 0 and tap.glide_refusal() is some(reason) { return reason }
 
   moved = tap.moved(to, move)
   if @needs_future(moved) { return :needs_future(@allowed(tap, move)) }
@@ -205,14 +203,14 @@ fn Model.allowed_in(self, tap: ModelTap, steps: Int) -> DelayRange {
 fn Model.set_blend(edit self, name: Str, kind: Kind) -> Refusal? {
   if not @taps.has(name) { return Refusal { tap: name, reason: :unknown_tap } }
   tap = ModelTap { ..@taps[name], kind }
-  if @needs_future(tap) or @needs_discarded(tap) { return @first_misfit(name, tap) }
+  if @needs_future(tap) or @needs_discarded(tap) { return @blend_refusal(name, tap) }
   @history = max(@history, tap.history_needed())
   @taps[name] = tap
   none
 }
 
 // A refusal is never about the middle of a glide.
-fn Model.first_misfit(self, name: Str, tap: ModelTap) -> Refusal {
+fn Model.blend_refusal(self, name: Str, tap: ModelTap) -> Refusal {
   for step, stage in tap.stages {
     if not tap.is_fading and 0 < step < tap.stages.size - 1 { continue }
     range = @allowed_in(tap, step)
@@ -404,7 +402,7 @@ fn Subject.check_run<T: Copy + Owned + Equal>(
       expect line.resting_delay(tap_name).units == tap.stages[tap.stages.size - 1].delay
       expect line.allowed_fade(tap_name) == model.allowed(tap, :fade(3, true))
       expect line.allowed(tap_name) == model.allowed(tap, :glide(0))
-      if tap.objection_to_gliding() is some(reason) {
+      if tap.glide_refusal() is some(reason) {
         expect line.allowed(tap_name, 3) fails Refusal { tap: tap_name, reason, delay: none }
       } else {
         expect line.allowed(tap_name, 3) == model.allowed(tap, :glide(3))
