@@ -158,10 +158,8 @@ pub fn DelayLine.fade(edit self, name: Str, to: Delay, steps: Size, take mixer: 
 
   edit tap = @taps.get(name) else fail unknown_tap(name)
   now = @history.pushed
-  first_read = tap.motion.steps_to_first_read(now, steps)
-  if tap.delay_refusal(@history, to, first_read) is some(reason) {
-    fail Refusal { tap: name, reason }
-  }
+  pushes = tap.motion.steps_to_first_read(now, steps)
+  if tap.delay_refusal(@history, to, pushes) is some(reason) { fail Refusal { tap: name, reason } }
 
   spec before = tap
   tap.motion = tap.motion.with_fade(now, to, steps, mixer)
@@ -363,7 +361,7 @@ pub fn DelayLine.allowed_fade(self, name: Str, steps: Size = 1) -> DelayRange fa
   claim succeeds == @taps.has(name)
   claim if fails Refusal(refusal) { is_unknown_tap(refusal, name) }
   claim if succeeds and @taps.get(name) is some(tap) {
-    tap.is_exact_range(result, @history, tap.motion.first_read(@history.pushed, steps))
+    tap.is_exact_range(result, @history, tap.motion.pushes_to_first_read(@history.pushed, steps))
   }
 
   tap = @tap(name)
@@ -477,7 +475,7 @@ spec fn DelayLine.can_move(self, name: Str, to: Delay, steps: Int) -> Bool {
 
 spec fn DelayLine.can_fade(self, name: Str, to: Delay, steps: Int) -> Bool {
   @taps.get(name) is some(tap)
-    and tap.accepts_delay(@history, to, tap.motion.first_read(@history.pushed, steps))
+    and tap.accepts_delay(@history, to, tap.motion.pushes_to_first_read(@history.pushed, steps))
 }
 
 spec fn DelayLine.can_set_blend(self, name: Str, blend: Blend<T>) -> Bool {
@@ -518,7 +516,12 @@ spec fn DelayLine.refuses_to_fade(
 ) -> Bool {
   if refusal.tap != name or refusal.delay is not none { return false }
   tap = @taps.get(name) else return refusal.reason is :unknown_tap
-  tap.is_delay_refusal(refusal.reason, @history, to, tap.motion.first_read(@history.pushed, steps))
+  tap.is_delay_refusal(
+    refusal.reason,
+    @history,
+    to,
+    tap.motion.pushes_to_first_read(@history.pushed, steps),
+  )
 }
 
 // Whether this is the right refusal for a blend that a tap can't be given.

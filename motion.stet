@@ -35,7 +35,7 @@ pub fn Motion.has_fade(self, step: Int) -> Bool { self is :fading(_, _) and step
 
 // During a fade, this is the old delay.
 pub fn Motion.delay_at(self, step: Int) -> Delay {
-  claim if @has_begun(step) { result.units == @units_at(step) }
+  claim if @is_defined_at(step) { result.units == @units_at(step) }
 
   match self {
     :gliding(glide) => glide.delay_at(step)
@@ -77,7 +77,7 @@ pub fn Motion.longest_from(self, step: Int) -> Delay {
 
 // How many pushes it would take for a new fade of this many steps to read its new delay.
 pub fn Motion.steps_to_first_read(self, now: Int, steps: Size) -> Size {
-  claim result == @first_read(now, steps)
+  claim result == @pushes_to_first_read(now, steps)
 
   if steps == 0 { return 0 }
   if @fade_under_way(now) is some(fade) { fade.end() - now + 1 } else { 1 }
@@ -91,7 +91,7 @@ pub fn Motion.with_fade(
   steps: Size,
   take mixer: Mixer<T>,
 ) -> Motion<T> {
-  claim if (old self).has_begun(now) and steps > 0 {
+  claim if (old self).is_defined_at(now) and steps > 0 {
     result.has_queued(old self, now, to, steps, old mixer)
   }
 
@@ -107,8 +107,9 @@ pub fn Motion.with_fade(
   :fading(Fade { from, to, start: now, length: steps, mixer }, none)
 }
 
-// Whether it's well formed, and began by this step.
-pub spec fn Motion.has_begun(self, step: Int) -> Bool {
+// Whether it gives a delay for this step and every later one. For that it has to be well formed,
+// and to have begun.
+pub spec fn Motion.is_defined_at(self, step: Int) -> Bool {
   @is_well_formed() and 0 <= @first_step() <= step
 }
 
@@ -219,7 +220,7 @@ pub spec fn Motion.next_start(self, now: Int) -> Int {
 }
 
 // How many pushes from now a new fade first reads its new delay.
-pub spec fn Motion.first_read(self, now: Int, steps: Int) -> Int {
+pub spec fn Motion.pushes_to_first_read(self, now: Int, steps: Int) -> Int {
   if steps == 0 { 0 } else { @next_start(now) + 1 - now }
 }
 
@@ -260,12 +261,12 @@ pub proof fn reads_as_queued<T: Copy + Owned>(
   mixer: Mixer<T>,
   step: Int,
 ) {
-  require before.has_begun(now) and motion.has_queued(before, now, to, steps, mixer)
+  require before.is_defined_at(now) and motion.has_queued(before, now, to, steps, mixer)
   require steps > 0 and step >= now
 
   spec start = before.next_start(now)
   spec from = before.units_at(start)
-  claim start >= now and motion.has_begun(now)
+  claim start >= now and motion.is_defined_at(now)
   claim if step <= start {
     identical(motion.mixing_at(step), before.mixing_at(step))
       and motion.units_at(step) == before.units_at(step)

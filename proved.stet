@@ -84,7 +84,7 @@ proof fn ignores_later_samples<T: Copy + Owned>(
   later: History<T>,
   step: Int,
 ) {
-  require tap.motion.has_begun(step) and tap.newest_read(step) < history.pushed <= later.pushed
+  require tap.motion.is_defined_at(step) and tap.newest_read(step) < history.pushed <= later.pushed
   require identical(history.silence, later.silence)
   require every i in 0..history.pushed {
     identical(history.stream[i].sample, later.stream[i].sample)

@@ -25,7 +25,7 @@ fn Tap.shortest(self) -> Int { @extra_newer() + Int(@feeds_back) }
 
 // The history that the tap needs from this step on.
 pub fn Tap.history_needed(self, step: Int) -> Int {
-  claim if @motion.has_begun(step) { result == @greatest_depth(step) }
+  claim if @motion.is_defined_at(step) { result == @greatest_depth(step) }
 
   rounded_up(@motion.longest_from(step)) + @extra_older() + 1
 }
@@ -59,7 +59,7 @@ pub spec fn Tap.depth(self, step: Int) -> Int {
 // The most samples that have to be kept for the tap, at this step or any later one.
 pub spec fn Tap.greatest_depth(self, step: Int) -> Int {
   claim every later: Int {
-    if later >= step and @motion.has_begun(step) { @depth(later) <= result }
+    if later >= step and @motion.is_defined_at(step) { @depth(later) <= result }
   }
 
   between_fades = if @motion is :fading(first, _) { first.start + first.length } else { step }
@@ -68,7 +68,7 @@ pub spec fn Tap.greatest_depth(self, step: Int) -> Int {
 
 // Whether the tap will find its samples at every step from now on.
 pub spec fn Tap.fits(self, history: History<T>) -> Bool {
-  @is_valid(history.pushed) and @motion.has_begun(history.pushed) and every step: Int {
+  @is_valid(history.pushed) and @motion.is_defined_at(history.pushed) and every step: Int {
     if step >= history.pushed {
       @depth(step) <= history.capacity and history.reaches(step - @depth(step))
     }

@@ -110,7 +110,7 @@ pub data BlendRefusal { delay: Delay, reason: Reason }
 // Returns why the tap can't keep the blend that it has just been given, if it can't. That's for the
 // first delay that it can't read, of its present one and those that it's going to.
 pub fn Tap.blend_refusal(self, history: History<T>) -> BlendRefusal? {
-  claim if @blend is not none and @motion.has_begun(history.pushed) {
+  claim if @blend is not none and @motion.is_defined_at(history.pushed) {
     (result is none) == @can_carry_on(history)
       and if result is some(refusal) { @is_blend_refusal(refusal.reason, refusal.delay, history) }
   }
@@ -130,14 +130,14 @@ pub fn Tap.blend_refusal(self, history: History<T>) -> BlendRefusal? {
 
 fn Tap.blend_refusal_in_fade(self, fade: Fade<T>, history: History<T>) -> BlendRefusal? {
   if history.pushed >= fade.end() { return none }
-  first_read = max(fade.start + 1, history.pushed)
+  read_step = max(fade.start + 1, history.pushed)
 
   // This names the step at which a tap that's refused would have lacked a sample.
-  prove if @can_carry_on(history) and @motion.incoming_units_at(first_read) == fade.to.units {
-    @has_samples_for(history, fade.to, first_read - history.pushed)
+  prove if @can_carry_on(history) and @motion.incoming_units_at(read_step) == fade.to.units {
+    @has_samples_for(history, fade.to, read_step - history.pushed)
   }
 
-  @blend_refusal_at(history, fade.to, first_read - history.pushed)
+  @blend_refusal_at(history, fade.to, read_step - history.pushed)
 }
 
 fn Tap.blend_refusal_at(self, history: History<T>, delay: Delay, steps: Size) -> BlendRefusal? {
@@ -160,7 +160,7 @@ pub spec fn Tap.is_blend_refusal(self, reason: Reason, delay: Delay, history: Hi
     return delay == present and @is_delay_refusal(reason, history, present, 0)
   }
 
-  (to, first_read) = match @motion {
+  (to, read_step) = match @motion {
     :gliding(glide) => (glide.to, glide.start + glide.length)
     :fading(first, some(next))
       if now >= next.start or @accepts_delay(history, first.to, max(first.start + 1 - now, 0)) =>
@@ -168,7 +168,7 @@ pub spec fn Tap.is_blend_refusal(self, reason: Reason, delay: Delay, history: Hi
     :fading(first, _) => (first.to, first.start + 1)
   }
 
-  steps = max(first_read - now, 0)
+  steps = max(read_step - now, 0)
   delay == to
     and not @accepts_delay(history, to, steps)
     and @is_delay_refusal(reason, history, to, steps)

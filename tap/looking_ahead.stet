@@ -4,7 +4,7 @@ part of tap
 // How many of the steps after `now` can be read from the samples that were pushed by then.
 pub fn Tap.steps_ahead(self, now: Int, at_most: Size) -> Size {
   claim result <= at_most
-  claim if @motion.has_begun(now) and @is_valid(now) {
+  claim if @motion.is_defined_at(now) and @is_valid(now) {
     every step in now + 1..=now + result { @newest_read(step) < now }
       and (result == at_most or @newest_read(now + result + 1) >= now)
       and if @feeds_back and at_most > 0 { result > 0 }
@@ -46,26 +46,26 @@ fn Tap.first_blocked(self, delay: Delay, start: Int, now: Int) -> Int {
 
 fn Tap.steps_ahead_in_glide(self, glide: Glide, now: Int, at_most: Size) -> Size {
   // A whole delay skips the blend, so it may be readable a little past where the blend fits.
-  var steps = @steps_with_room(glide, now, at_most)
+  var steps = @steps_to_blend_ahead(glide, now, at_most)
   while steps < at_most and @newest_age(glide.delay_at(now + steps + 1)) > steps { steps += 1 }
 
   steps
 }
 
-// How many of the steps after `now` leave room for all of the blend's newer samples. A glide is a
-// straight line, so once a step has no room, no later one has, and a binary search finds the last.
-fn Tap.steps_with_room(self, glide: Glide, now: Int, at_most: Size) -> Size {
+// How many of the steps after `now` already have all of the blend's newer samples. A glide is a
+// straight line, so once a step lacks one, so do all later steps, and a binary search will do.
+fn Tap.steps_to_blend_ahead(self, glide: Glide, now: Int, at_most: Size) -> Size {
   require now >= glide.start and rounded_down(min(glide.delay_at(now), glide.to)) >= @shortest()
   claim result <= at_most
   claim every step in now + 1..=now + result { @newest_at(glide.units_at(step), step) < now }
 
-  var low = if @has_room(glide, now, at_most) { at_most } else { 0 }, high = at_most
+  var low = if @can_blend_ahead(glide, now, at_most) { at_most } else { 0 }, high = at_most
   while high - low > 1 {
-    invariant 0 <= low <= high <= at_most and @has_room(glide, now, low)
+    invariant 0 <= low <= high <= at_most and @can_blend_ahead(glide, now, low)
     decreases high - low
 
     middle = low + (high - low) / 2
-    if @has_room(glide, now, middle) { low = middle } else { high = middle }
+    if @can_blend_ahead(glide, now, middle) { low = middle } else { high = middle }
   }
 
   prove every step in now + 1..=now + low { @newest_at(glide.units_at(step), step) < now } by {
@@ -75,7 +75,8 @@ fn Tap.steps_with_room(self, glide: Glide, now: Int, at_most: Size) -> Size {
   low
 }
 
-fn Tap.has_room(self, glide: Glide, now: Int, steps: Int) -> Bool {
+// Whether all of the blend's newer samples, this many steps after `now`, have been pushed by `now`.
+fn Tap.can_blend_ahead(self, glide: Glide, now: Int, steps: Int) -> Bool {
   rounded_down(glide.delay_at(now + steps)) - @extra_newer() >= steps
 }
 

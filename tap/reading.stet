@@ -2,7 +2,7 @@
 part of tap
 
 pub fn Tap.reading(self, history: History<T>, step: Int) -> T {
-  claim if @motion.has_begun(step) { identical(result, @value_at(history, step)) }
+  claim if @motion.is_defined_at(step) { identical(result, @value_at(history, step)) }
 
   // Fades have a function of their own, so that they don't slow the taps that have none.
   :gliding(glide) = @motion else return @reading_with_fades(history, step)
@@ -13,7 +13,7 @@ pub fn Tap.reading(self, history: History<T>, step: Int) -> T {
 }
 
 fn Tap.reading_with_fades(self, history: History<T>, step: Int) -> T {
-  claim if @motion.has_begun(step) { identical(result, @value_at(history, step)) }
+  claim if @motion.is_defined_at(step) { identical(result, @value_at(history, step)) }
 
   fade = @motion.fade_under_way(step) else return @reading_at(@motion.delay_at(step), history, step)
   from = @reading_at(fade.from, history, step)
@@ -38,7 +38,7 @@ inline fn Tap.reading_at(self, delay: Delay, history: History<T>, step: Int) -> 
 // Returns the readings at `count` steps in a row.
 pub fn Tap.readings(self, history: History<T>, first_step: Int, count: Size) -> List<T> {
   claim result.size == count
-  claim if @motion.has_begun(first_step) { @gives(result, history, first_step) }
+  claim if @motion.is_defined_at(first_step) { @gives(result, history, first_step) }
 
   if count > 0 and first_step >= @motion.end() {
     @resting_readings(history, first_step, count)
@@ -51,7 +51,7 @@ pub fn Tap.readings(self, history: History<T>, first_step: Int, count: Size) -> 
 fn Tap.resting_readings(self, history: History<T>, first_step: Int, count: Size) -> List<T> {
   require count > 0 and first_step >= @motion.end()
   claim result.size == count
-  claim if @motion.has_begun(first_step) { @gives(result, history, first_step) }
+  claim if @motion.is_defined_at(first_step) { @gives(result, history, first_step) }
 
   delay = @motion.destination()
   index = first_step - 1 - rounded_down(delay)
@@ -69,7 +69,7 @@ fn Tap.resting_readings(self, history: History<T>, first_step: Int, count: Size)
 
 pub spec fn Tap.can_read(self, history: History<T>, step: Int) -> Bool {
   @is_valid(step)
-    and @motion.has_begun(step)
+    and @motion.is_defined_at(step)
     and @newest_read(step) < history.pushed
     and history.reaches(step - @depth(step))
 }
