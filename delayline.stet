@@ -7,7 +7,7 @@ pub module
 import ./blend
 import ./delay
 import ./glide { Glide, keeps_pace }
-import ./history { History, logged }
+import ./store { Store, logged }
 import ./mixer
 import ./motion { Motion, reads_as_queued }
 import ./refusal
@@ -22,30 +22,30 @@ pub type Refusal = refusal.Refusal
 pub type Reason = refusal.Reason
 
 pub type DelayLine<T: Copy + Owned> {
-  internal readonly history: History<T>,
+  internal readonly store: Store<T>,
   internal readonly taps: Map<Text, Tap<T>>,
 
   // The most taps that `remove_tap` has found in the map since it last shrank it.
   most_taps: Int = 0,
 }
   // No tap will ever need a future or a discarded sample.
-  claim every _, tap in @taps { tap.fits(@history) }
+  claim every _, tap in @taps { tap.fits(@store) }
 
   // This follows from that, but the proof about a block's first reading needs it spelled out.
   claim every _, tap in @taps {
-    @history.reaches(@history.pushed + 1 - tap.depth(@history.pushed + 1))
+    @store.reaches(@store.pushed + 1 - tap.depth(@store.pushed + 1))
   }
 
-  claim @history.kept() <= @history.capacity and @history.buffer.size <= 2 * @history.capacity
+  claim @store.kept() <= @store.history and @store.buffer.size <= 2 * @store.history
 
 // Makes a line with no taps. A tap reads `silence` where it reaches back past the first push.
 // The history grows to fit the taps, so `history` only matters for those that will be added or
 // lengthened once the line is running.
 pub fn DelayLine.new(take silence: T, history: Size = 0) -> DelayLine<T> {
-  claim result.taps.is_empty() and result.history.pushed == 0
-  claim result.history.capacity == history and identical(result.history.silence, old silence)
+  claim result.taps.is_empty() and result.store.pushed == 0
+  claim result.store.history == history and identical(result.store.silence, old silence)
 
-  DelayLine { history: History.new(silence, history), taps: Map() }
+  DelayLine { store: Store.new(silence, history), taps: Map() }
 }
 
 // Declares a tap, and grows the history to fit it. Without a blend, it can only have whole delays.
@@ -80,11 +80,11 @@ fn DelayLine.add(edit self, name: Str, take tap: Tap<T>) fails Refusal {
   claim if fails { identical(self, old self) } else { @has_placed(name, old tap, old self) }
 
   if @taps.has(name) { fail Refusal { tap: name, reason: :name_in_use } }
-  if tap.delay_refusal(@history, tap.motion.destination(), 0) is some(reason) {
+  if tap.delay_refusal(@store, tap.motion.destination(), 0) is some(reason) {
     fail Refusal { tap: name, reason }
   }
 
-  @history.grow_to(tap.history_needed(@history.pushed))
+  @store.grow_to(tap.history_needed(@store.pushed))
   @taps[name] = tap
 }
 
@@ -95,7 +95,7 @@ pub fn DelayLine.remove_tap(edit self, name: Str) fails Refusal {
   claim succeeds == (old @taps).has(name) and not @taps.has(name)
   claim if fails Refusal(refusal) { is_unknown_tap(refusal, name) }
   claim if fails { identical(self, old self) }
-  claim @changed_only(name, old self) and @history.capacity == old @history.capacity
+  claim @changed_only(name, old self) and @store.history == old @store.history
 
   if @taps.swap_remove(name) is none { fail unknown_tap(name) }
 
@@ -116,18 +116,18 @@ pub fn DelayLine.glide(edit self, name: Str, to: Delay, steps: Size) fails Refus
   claim if fails { identical(self, old self) } else { @has_moved(name, to, steps, old self) }
 
   edit tap = @taps.get(name) else fail unknown_tap(name)
-  now = @history.pushed
+  now = @store.pushed
   if tap.glide_refusal(now, steps) is some(reason) { fail Refusal { tap: name, reason } }
-  if tap.delay_refusal(@history, to, steps) is some(reason) { fail Refusal { tap: name, reason } }
+  if tap.delay_refusal(@store, to, steps) is some(reason) { fail Refusal { tap: name, reason } }
   path = Glide { from: tap.motion.delay_at(now), to, start: now, length: steps }
   tap.motion = :gliding(path)
   prove every step: Int {
-    if step >= now { @history.reaches(step - tap.depth(step)) }
+    if step >= now { @store.reaches(step - tap.depth(step)) }
   } by {
-    if @history.discarded > 0 { keeps_pace(path, @history.kept() - tap.older(), now, step) }
+    if @store.discarded > 0 { keeps_pace(path, @store.kept() - tap.older(), now, step) }
   }
 
-  @history.grow_to(tap.history_needed(now))
+  @store.grow_to(tap.history_needed(now))
 }
 
 // Moves a tap to a new delay at once, and cancels its fades. Unlike a glide, this needs no blend.
@@ -135,7 +135,7 @@ pub fn DelayLine.jump(edit self, name: Str, to: Delay) fails Refusal {
   claim succeeds == (old self).can_move(name, to, 0)
   claim if fails Refusal(refusal) { @refuses_to_move(name, to, 0, refusal) }
   claim if fails { identical(self, old self) } else { @has_moved(name, to, 0, old self) }
-  claim if succeeds { @taps[name].motion.units_at(@history.pushed) == to.units }
+  claim if succeeds { @taps[name].motion.units_at(@store.pushed) == to.units }
 
   @glide(name, to, 0)
 }
@@ -157,24 +157,24 @@ pub fn DelayLine.fade(edit self, name: Str, to: Delay, steps: Size, take mixer: 
   }
 
   edit tap = @taps.get(name) else fail unknown_tap(name)
-  now = @history.pushed
+  now = @store.pushed
   pushes = tap.motion.steps_to_first_read(now, steps)
-  if tap.delay_refusal(@history, to, pushes) is some(reason) { fail Refusal { tap: name, reason } }
+  if tap.delay_refusal(@store, to, pushes) is some(reason) { fail Refusal { tap: name, reason } }
 
   spec before = tap
   tap.motion = tap.motion.with_fade(now, to, steps, mixer)
   prove every step: Int {
-    if step >= now { @history.reaches(step - tap.depth(step)) }
+    if step >= now { @store.reaches(step - tap.depth(step)) }
   } by {
     // Until the fade starts, the tap reads what it would have. Its old delay then stays put.
     if steps > 0 {
       reads_as_queued(tap.motion, before.motion, now, to, steps, old mixer, step)
       unchanged = min(step, before.motion.next_start(now))
-      prove @history.reaches(unchanged - before.depth(unchanged))
+      prove @store.reaches(unchanged - before.depth(unchanged))
     }
   }
 
-  @history.grow_to(tap.history_needed(now))
+  @store.grow_to(tap.history_needed(now))
 }
 
 // Gives a tap a new blend at once, and grows the history to fit. Its glide or its fades carry on.
@@ -193,26 +193,26 @@ pub fn DelayLine.set_blend(edit self, name: Str, take blend: Blend<T>) fails Ref
 
   // The blend is tried in place, since a copy of the tap would copy all that its mixers hold.
   previous = replace(edit tap.blend, blend)
-  if tap.blend_refusal(@history) is some(refused) {
+  if tap.blend_refusal(@store) is some(refused) {
     tap.blend = previous
     fail Refusal { tap: name, reason: refused.reason, delay: refused.delay }
   }
 
-  @history.grow_to(tap.history_needed(@history.pushed))
+  @store.grow_to(tap.history_needed(@store.pushed))
 }
 
 pub fn DelayLine.push(edit self, take sample: T) {
   claim @advanced_from(old self, [old sample])
 
-  @history.push(sample)
-  @history.trim()
+  @store.push(sample)
+  @store.trim()
 }
 
 pub fn DelayLine.push_block(edit self, samples: [T]) {
   claim @advanced_from(old self, samples)
 
-  @history.extend(samples)
-  @history.trim()
+  @store.extend(samples)
+  @store.trim()
 }
 
 // Pushes a block of any size. Returns, by each tap's name, what it read after each of the samples.
@@ -221,17 +221,17 @@ pub fn DelayLine.process(edit self, samples: [T]) -> Map<Text, List<T>> {
   claim every name, tap in @taps {
     result.get(name) is some(values)
       and values.size == samples.size
-      and tap.gives(values, @history, old @history.pushed + 1)
+      and tap.gives(values, @store, old @store.pushed + 1)
   }
 
-  first_step = @history.pushed + 1
-  @history.extend(samples)
+  first_step = @store.pushed + 1
+  @store.extend(samples)
   var readings = Map<Text, List<T>>()
   for name, tap in @taps {
-    readings[name] = tap.readings(@history, first_step, samples.size)
+    readings[name] = tap.readings(@store, first_step, samples.size)
   }
 
-  @history.trim()
+  @store.trim()
   readings
 }
 
@@ -240,10 +240,10 @@ pub fn DelayLine.read(self, name: Str) -> T fails Refusal {
   claim succeeds == @taps.has(name)
   claim if fails Refusal(refusal) { is_unknown_tap(refusal, name) }
   claim if succeeds {
-    identical(result, @taps[name].value_at(@history, @history.pushed))
+    identical(result, @taps[name].value_at(@store, @store.pushed))
   }
 
-  @tap(name).reading(@history, @history.pushed)
+  @tap(name).reading(@store, @store.pushed)
 }
 
 // Returns what a tap will read after the next push. This is never refused for a feedback tap.
@@ -252,10 +252,10 @@ pub fn DelayLine.read_next(self, name: Str) -> T fails Refusal {
   claim if fails Refusal(refusal) { @refuses_to_read_ahead(name, refusal) }
   claim if @taps.get(name) is some(tap) and tap.feeds_back { succeeds }
   claim if succeeds {
-    identical(result, @taps[name].value_at(@history, @history.pushed + 1))
+    identical(result, @taps[name].value_at(@store, @store.pushed + 1))
   }
 
-  @tap_ready_for(name, 1).reading(@history, @history.pushed + 1)
+  @tap_ready_for(name, 1).reading(@store, @store.pushed + 1)
 }
 
 // Returns what a tap will read after each of the next `steps` pushes.
@@ -263,10 +263,10 @@ pub fn DelayLine.read_ahead(self, name: Str, steps: Size) -> List<T> fails Refus
   claim succeeds == @can_read_ahead(name, steps)
   claim if fails Refusal(refusal) { @refuses_to_read_ahead(name, refusal) }
   claim if succeeds {
-    result.size == steps and @taps[name].gives(result, @history, @history.pushed + 1)
+    result.size == steps and @taps[name].gives(result, @store, @store.pushed + 1)
   }
 
-  @tap_ready_for(name, steps).readings(@history, @history.pushed + 1, steps)
+  @tap_ready_for(name, steps).readings(@store, @store.pushed + 1, steps)
 }
 
 // Returns the largest block, up to `at_most`, for which every feedback tap can be read ahead. It's
@@ -282,7 +282,7 @@ pub fn DelayLine.safe_block(self, at_most: Size = 1 << 56) -> Size {
 
   var largest = at_most
   for _, tap in @taps {
-    if tap.feeds_back { largest = tap.steps_ahead(@history.pushed, largest) }
+    if tap.feeds_back { largest = tap.steps_ahead(@store.pushed, largest) }
   }
 
   largest
@@ -292,18 +292,18 @@ pub fn DelayLine.safe_block(self, at_most: Size = 1 << 56) -> Size {
 pub fn DelayLine.delay(self, name: Str) -> Delay fails Refusal {
   claim succeeds == @taps.has(name)
   claim if fails Refusal(refusal) { is_unknown_tap(refusal, name) }
-  claim if succeeds { result.units == @taps[name].motion.units_at(@history.pushed) }
+  claim if succeeds { result.units == @taps[name].motion.units_at(@store.pushed) }
 
-  @tap(name).motion.delay_at(@history.pushed)
+  @tap(name).motion.delay_at(@store.pushed)
 }
 
 // Whether a tap has a fade that's under way or waiting.
 pub fn DelayLine.has_fade(self, name: Str) -> Bool fails Refusal {
   claim succeeds == @taps.has(name)
   claim if fails Refusal(refusal) { is_unknown_tap(refusal, name) }
-  claim if succeeds { result == @taps[name].motion.is_fading(@history.pushed) }
+  claim if succeeds { result == @taps[name].motion.is_fading(@store.pushed) }
 
-  @tap(name).motion.has_fade(@history.pushed)
+  @tap(name).motion.has_fade(@store.pushed)
 }
 
 // Returns the delay that a tap will have once its glide or all its fades have ended.
@@ -324,35 +324,33 @@ pub fn DelayLine.steps_to_rest(self, name: Str) -> Int fails Refusal {
   claim succeeds == @taps.has(name)
   claim if fails Refusal(refusal) { is_unknown_tap(refusal, name) }
   claim if succeeds {
-    result == max(@taps[name].motion.last_step() - @history.pushed, 0)
+    result == max(@taps[name].motion.last_step() - @store.pushed, 0)
   }
 
-  max(@tap(name).motion.end() - @history.pushed, 0)
+  max(@tap(name).motion.end() - @store.pushed, 0)
 }
 
 // Returns the delays that a tap could jump to, or could reach by a glide of this many steps. A tap
 // with no blend can only jump, and only to the whole ones, so asking about a glide is refused. So
 // it is while the tap has a fade.
 pub fn DelayLine.allowed(self, name: Str, steps: Size = 0) -> DelayRange fails Refusal {
-  claim succeeds == (@taps.get(name) is some(tap) and tap.accepts_glide(@history.pushed, steps))
+  claim succeeds == (@taps.get(name) is some(tap) and tap.accepts_glide(@store.pushed, steps))
   claim if fails Refusal { tap, reason, delay } {
     tap == name
       and delay is none
       and if @taps.has(name) {
-        @taps[name].is_glide_refusal(reason, @history.pushed)
+        @taps[name].is_glide_refusal(reason, @store.pushed)
       } else {
         reason is :unknown_tap
       }
   }
 
-  claim if succeeds { @taps[name].is_exact_range(result, @history, steps) }
+  claim if succeeds { @taps[name].is_exact_range(result, @store, steps) }
 
   tap = @tap(name)
-  if tap.glide_refusal(@history.pushed, steps) is some(reason) {
-    fail Refusal { tap: name, reason }
-  }
+  if tap.glide_refusal(@store.pushed, steps) is some(reason) { fail Refusal { tap: name, reason } }
 
-  tap.allowed(@history, steps)
+  tap.allowed(@store, steps)
 }
 
 // Returns the delays that a tap could fade to, which are the same for any number of steps but 0. A
@@ -361,60 +359,60 @@ pub fn DelayLine.allowed_fade(self, name: Str, steps: Size = 1) -> DelayRange fa
   claim succeeds == @taps.has(name)
   claim if fails Refusal(refusal) { is_unknown_tap(refusal, name) }
   claim if succeeds and @taps.get(name) is some(tap) {
-    tap.is_exact_range(result, @history, tap.motion.pushes_to_first_read(@history.pushed, steps))
+    tap.is_exact_range(result, @store, tap.motion.pushes_to_first_read(@store.pushed, steps))
   }
 
   tap = @tap(name)
-  tap.allowed(@history, tap.motion.steps_to_first_read(@history.pushed, steps))
+  tap.allowed(@store, tap.motion.steps_to_first_read(@store.pushed, steps))
 }
 
 // How many samples the line keeps.
-pub fn DelayLine.history_size(self) -> Int { @history.capacity }
+pub fn DelayLine.history_size(self) -> Int { @store.history }
 
 // The smallest history that fits every tap, for the rest of its glide or fades and after.
 pub fn DelayLine.history_needed(self) -> Int {
-  claim every _, tap in @taps { tap.greatest_depth(@history.pushed) <= result }
-  claim result == 0 or any _, tap in @taps { tap.greatest_depth(@history.pushed) == result }
+  claim every _, tap in @taps { tap.greatest_depth(@store.pushed) <= result }
+  claim result == 0 or any _, tap in @taps { tap.greatest_depth(@store.pushed) == result }
 
   var needed = 0
-  for _, tap in @taps { needed = max(needed, tap.history_needed(@history.pushed)) }
+  for _, tap in @taps { needed = max(needed, tap.history_needed(@store.pushed)) }
   needed
 }
 
 // Sets how many samples the line keeps. No tap's readings change. A longer history fills up as
 // samples are pushed, and one that's too short is refused in the name of the tap that needs most.
 pub fn DelayLine.resize(edit self, history: Size) fails Refusal {
-  claim succeeds == every _, tap in @taps { tap.greatest_depth(@history.pushed) <= history }
+  claim succeeds == every _, tap in @taps { tap.greatest_depth(@store.pushed) <= history }
   claim if fails Refusal { tap: name, reason, delay } {
     reason is :needs_history(size)
       and delay is none
-      and size == @taps[name].greatest_depth(@history.pushed)
-      and every _, tap in @taps { tap.greatest_depth(@history.pushed) <= size }
+      and size == @taps[name].greatest_depth(@store.pushed)
+      and every _, tap in @taps { tap.greatest_depth(@store.pushed) <= size }
   }
 
-  claim if fails { identical(self, old self) } else { @history.capacity == history }
-  claim identical(@taps, old @taps) and @history.has_same_input(old @history)
+  claim if fails { identical(self, old self) } else { @store.history == history }
+  claim identical(@taps, old @taps) and @store.has_same_input(old @store)
 
   // It discards only what no longer fits.
-  claim @history.kept() == min((old @history).kept(), @history.capacity)
+  claim @store.kept() == min((old @store).kept(), @store.history)
 
   needed = @history_needed()
   for name, tap in @taps {
-    if history < needed and tap.history_needed(@history.pushed) == needed {
+    if history < needed and tap.history_needed(@store.pushed) == needed {
       fail Refusal { tap: name, reason: :needs_history(needed) }
     }
   }
 
-  @history.resize(history)
+  @store.resize(history)
 }
 
 // Leaves room for just the samples that are kept. The history's size and the taps' readings don't
 // change. This may move every sample, and so may the next push, so it isn't for frequent use.
 pub fn DelayLine.free_spare_room(edit self) {
   claim @advanced_from(old self, [])
-  claim @history.room == @history.kept() and @history.buffer.size == @history.kept()
+  claim @store.room == @store.kept() and @store.buffer.size == @store.kept()
 
-  @history.free_spare_room()
+  @store.free_spare_room()
 }
 
 fn DelayLine.tap(self, name: Str) -> read Tap<T> fails Refusal {
@@ -426,14 +424,13 @@ fn DelayLine.tap_ready_for(self, name: Str, steps: Size) -> read Tap<T> fails Re
   claim succeeds == @can_read_ahead(name, steps)
   claim if fails Refusal(refusal) { @refuses_to_read_ahead(name, refusal) }
   claim if succeeds {
-    identical(result, @taps[name])
-      and every step in @history.pushed + 1..@history.pushed + 1 + steps {
-        result.can_read(@history, step)
-      }
+    identical(result, @taps[name]) and every step in @store.pushed + 1..@store.pushed + 1 + steps {
+      result.can_read(@store, step)
+    }
   }
 
   tap = @tap(name)
-  largest = tap.steps_ahead(@history.pushed, steps)
+  largest = tap.steps_ahead(@store.pushed, steps)
   if largest < steps {
     fail Refusal { tap: name, reason: :block_too_large(largest) }
   }
@@ -449,7 +446,7 @@ spec fn is_unknown_tap(refusal: Refusal, name: Str) -> Bool {
 
 // Whether a tap's next readings are made only from samples that have already been pushed.
 spec fn DelayLine.can_read_ahead(self, name: Str, steps: Int) -> Bool {
-  now = @history.pushed
+  now = @store.pushed
   @taps.get(name) is some(tap)
     and every step in now + 1..=now + steps { tap.newest_read(step) < now }
 }
@@ -464,29 +461,29 @@ spec fn DelayLine.refuses_to_read_ahead(self, name: Str, refusal: Refusal) -> Bo
 }
 
 spec fn DelayLine.can_add(self, name: Str, tap: Tap<T>) -> Bool {
-  not @taps.has(name) and tap.accepts_delay(@history, tap.motion.destination(), 0)
+  not @taps.has(name) and tap.accepts_delay(@store, tap.motion.destination(), 0)
 }
 
 spec fn DelayLine.can_move(self, name: Str, to: Delay, steps: Int) -> Bool {
   @taps.get(name) is some(tap)
-    and tap.accepts_glide(@history.pushed, steps)
-    and tap.accepts_delay(@history, to, steps)
+    and tap.accepts_glide(@store.pushed, steps)
+    and tap.accepts_delay(@store, to, steps)
 }
 
 spec fn DelayLine.can_fade(self, name: Str, to: Delay, steps: Int) -> Bool {
   @taps.get(name) is some(tap)
-    and tap.accepts_delay(@history, to, tap.motion.pushes_to_first_read(@history.pushed, steps))
+    and tap.accepts_delay(@store, to, tap.motion.pushes_to_first_read(@store.pushed, steps))
 }
 
 spec fn DelayLine.can_set_blend(self, name: Str, blend: Blend<T>) -> Bool {
-  @taps.get(name) is some(tap) and Tap { ..tap, blend }.can_carry_on(@history)
+  @taps.get(name) is some(tap) and Tap { ..tap, blend }.can_carry_on(@store)
 }
 
 // Whether this is the right refusal for a tap that can't be added.
 spec fn DelayLine.refuses_to_add(self, name: Str, tap: Tap<T>, refusal: Refusal) -> Bool {
   if refusal.tap != name or refusal.delay is not none { return false }
   if @taps.has(name) { return refusal.reason is :name_in_use }
-  tap.is_delay_refusal(refusal.reason, @history, tap.motion.destination(), 0)
+  tap.is_delay_refusal(refusal.reason, @store, tap.motion.destination(), 0)
 }
 
 // Whether this is the right refusal for a glide or a jump that can't be made.
@@ -499,11 +496,11 @@ spec fn DelayLine.refuses_to_move(
 ) -> Bool {
   if refusal.tap != name or refusal.delay is not none { return false }
   tap = @taps.get(name) else return refusal.reason is :unknown_tap
-  if not tap.accepts_glide(@history.pushed, steps) {
-    return tap.is_glide_refusal(refusal.reason, @history.pushed)
+  if not tap.accepts_glide(@store.pushed, steps) {
+    return tap.is_glide_refusal(refusal.reason, @store.pushed)
   }
 
-  tap.is_delay_refusal(refusal.reason, @history, to, steps)
+  tap.is_delay_refusal(refusal.reason, @store, to, steps)
 }
 
 // Whether this is the right refusal for a fade that can't be made.
@@ -518,9 +515,9 @@ spec fn DelayLine.refuses_to_fade(
   tap = @taps.get(name) else return refusal.reason is :unknown_tap
   tap.is_delay_refusal(
     refusal.reason,
-    @history,
+    @store,
     to,
-    tap.motion.pushes_to_first_read(@history.pushed, steps),
+    tap.motion.pushes_to_first_read(@store.pushed, steps),
   )
 }
 
@@ -529,14 +526,14 @@ spec fn DelayLine.refuses_to_set_blend(self, name: Str, blend: Blend<T>, refusal
   if refusal.tap != name { return false }
   tap = @taps.get(name) else return is_unknown_tap(refusal, name)
   refusal.delay is some(delay)
-    and Tap { ..tap, blend }.is_blend_refusal(refusal.reason, delay, @history)
+    and Tap { ..tap, blend }.is_blend_refusal(refusal.reason, delay, @store)
 }
 
 // Whether a refusal names a delay that its tap is at or going to, and that's outside its range.
 spec fn DelayLine.is_explained_by(self, refusal: Refusal) -> Bool {
   tap = @taps.get(refusal.tap) else return false
   delay = refusal.delay else return false
-  tap.motion.is_at_or_going_to(delay, @history.pushed) and match refusal.reason {
+  tap.motion.is_at_or_going_to(delay, @store.pushed) and match refusal.reason {
     :needs_future(range) | :needs_discarded(range) => not range.spans(delay)
     else => false
   }
@@ -547,7 +544,7 @@ spec fn DelayLine.is_explained_by(self, refusal: Refusal) -> Bool {
 spec fn DelayLine.has_placed(self, name: Str, tap: Tap<T>, before: DelayLine<T>) -> Bool {
   identical(@taps.get(name), some(tap))
     and @changed_only(name, before)
-    and @history.capacity == max(before.history.capacity, tap.greatest_depth(@history.pushed))
+    and @store.history == max(before.store.history, tap.greatest_depth(@store.pushed))
 }
 
 // Whether this is the line `before` with one tap on its way from where it was to a new delay.
@@ -556,9 +553,9 @@ spec fn DelayLine.has_moved(self, name: Str, to: Delay, steps: Int, before: Dela
   motion = @taps.get(name)?.motion else return false
   @has_placed(name, Tap { ..tap, motion }, before)
     and motion is :gliding(path)
-    and path.from.units == tap.motion.units_at(@history.pushed)
+    and path.from.units == tap.motion.units_at(@store.pushed)
     and path.to == to
-    and path.start == @history.pushed
+    and path.start == @store.pushed
     and path.length == steps
 }
 
@@ -574,13 +571,13 @@ spec fn DelayLine.has_faded(
   tap = before.taps.get(name) else return false
   motion = @taps.get(name)?.motion else return false
   @has_placed(name, Tap { ..tap, motion }, before)
-    and motion.has_queued(tap.motion, @history.pushed, to, steps, mixer)
+    and motion.has_queued(tap.motion, @store.pushed, to, steps, mixer)
 }
 
 // Whether the other taps, and all that they read from, are as they were.
 spec fn DelayLine.changed_only(self, name: Str, before: DelayLine<T>) -> Bool {
-  @history.has_same_input(before.history)
-    and @history.discarded == before.history.discarded
+  @store.has_same_input(before.store)
+    and @store.discarded == before.store.discarded
     and every other: Text {
       other == name or identical(@taps.get(other), before.taps.get(other))
     }
@@ -589,9 +586,9 @@ spec fn DelayLine.changed_only(self, name: Str, before: DelayLine<T>) -> Bool {
 // Whether this is the line `before` after some more samples. Every way of pushing claims it, and it
 // fixes all that a caller can see.
 spec fn DelayLine.advanced_from(self, before: DelayLine<T>, samples: [T]) -> Bool {
-  identical(@history.stream, before.history.stream + logged(samples))
-    and identical(@history.silence, before.history.silence)
+  identical(@store.stream, before.store.stream + logged(samples))
+    and identical(@store.silence, before.store.silence)
     and identical(@taps, before.taps)
-    and @history.capacity == before.history.capacity
-    and @history.discarded == max(before.history.discarded, @history.pushed - @history.capacity)
+    and @store.history == before.store.history
+    and @store.discarded == max(before.store.discarded, @store.pushed - @store.history)
 }

@@ -1,7 +1,7 @@
 // Laws about several calls, and about the built-in blends and mixers. This file is only here for
 // its proofs. Each function makes the calls, and claims that the law held.
 import ./delayline { Blend, Delay, DelayLine, Mixer }
-import ./history { History }
+import ./store { Store }
 import ./motion { reads_as_queued }
 import ./tap { Tap }
 
@@ -27,23 +27,21 @@ pub fn history_after_a_tap(history: Size, steps: u32) -> Int {
   line.history_size()
 }
 
-// No way of reading asks the history for a future or a discarded sample.
+// No way of reading asks the store for a future or a discarded sample.
 pub fn reads_stay_in_history<T: Copy + Owned>(
   edit line: DelayLine<T>,
   name: Str,
   steps: Size,
   block: [T],
 ) {
-  claim before History<T>.sample(history, index) {
-    index < history.pushed and history.reaches(index)
+  claim before Store<T>.sample(store, index) { index < store.pushed and store.reaches(index) }
+
+  claim before Store<T>.with_samples<T>(store, start, end, _) {
+    end <= store.pushed and store.reaches(start)
   }
 
-  claim before History<T>.with_samples<T>(history, start, end, _) {
-    end <= history.pushed and history.reaches(start)
-  }
-
-  claim before History<T>.with_samples<List<T>>(history, start, end, _) {
-    end <= history.pushed and history.reaches(start)
+  claim before Store<T>.with_samples<List<T>>(store, start, end, _) {
+    end <= store.pushed and store.reaches(start)
   }
 
   _ = line.read(name) catch _ {}
@@ -66,51 +64,47 @@ pub fn blocks_can_be_cut<T: Copy + Owned>(
   var whole = copy line, parts = copy line
   together = whole.process(block)
   first = parts.process(block[..cut])
-  spec halfway = parts.history
+  spec halfway = parts.store
   second = parts.process(block[cut..])
 
   // A reading in the first part is made before the second is pushed, which it doesn't depend on.
-  spec history = if at < cut { halfway } else { parts.history }
-  proof ignores_later_samples(line.taps[name], history, whole.history, line.history.pushed + 1 + at)
+  spec store = if at < cut { halfway } else { parts.store }
+  proof ignores_later_samples(line.taps[name], store, whole.store, line.store.pushed + 1 + at)
   proof_only(
     identical(together[name][at], if at < cut { first[name][at] } else { second[name][at - cut] })
   )
 }
 
-// A reading that's made from one history's samples is the same in one that has those and more.
+// A reading that's made from one store's samples is the same in one that has those and more.
 proof fn ignores_later_samples<T: Copy + Owned>(
   tap: Tap<T>,
-  history: History<T>,
-  later: History<T>,
+  store: Store<T>,
+  later: Store<T>,
   step: Int,
 ) {
-  require tap.motion.is_defined_at(step) and tap.newest_read(step) < history.pushed <= later.pushed
-  require identical(history.silence, later.silence)
-  require every i in 0..history.pushed {
-    identical(history.stream[i].sample, later.stream[i].sample)
-  }
+  require tap.motion.is_defined_at(step) and tap.newest_read(step) < store.pushed <= later.pushed
+  require identical(store.silence, later.silence)
+  require every i in 0..store.pushed { identical(store.stream[i].sample, later.stream[i].sample) }
 
-  claim identical(tap.value_at(history, step), tap.value_at(later, step))
+  claim identical(tap.value_at(store, step), tap.value_at(later, step))
 
   // It holds for the tap's delay, and for the one that's being faded in.
-  delay_ignores_later_samples(tap, tap.motion.units_at(step), history, later, step)
-  delay_ignores_later_samples(tap, tap.motion.incoming_units_at(step), history, later, step)
+  delay_ignores_later_samples(tap, tap.motion.units_at(step), store, later, step)
+  delay_ignores_later_samples(tap, tap.motion.incoming_units_at(step), store, later, step)
 }
 
 proof fn delay_ignores_later_samples<T: Copy + Owned>(
   tap: Tap<T>,
   units: Int,
-  history: History<T>,
-  later: History<T>,
+  store: Store<T>,
+  later: Store<T>,
   step: Int,
 ) {
-  require tap.newest_at(units, step) < history.pushed <= later.pushed
-  require identical(history.silence, later.silence)
-  require every i in 0..history.pushed {
-    identical(history.stream[i].sample, later.stream[i].sample)
-  }
+  require tap.newest_at(units, step) < store.pushed <= later.pushed
+  require identical(store.silence, later.silence)
+  require every i in 0..store.pushed { identical(store.stream[i].sample, later.stream[i].sample) }
 
-  claim identical(tap.resting_value(units, history, step), tap.resting_value(units, later, step))
+  claim identical(tap.resting_value(units, store, step), tap.resting_value(units, later, step))
 }
 
 // What's read ahead is what the tap then reads, whatever is pushed.
@@ -123,10 +117,10 @@ pub fn reading_ahead_is_right<T: Copy + Owned>(
   require at < block.size
   claim result
 
-  spec before = line.history
+  spec before = line.store
   ahead = line.read_ahead(name, block.size) catch _ { return proof_only(true) }
   readings = line.process(block)
-  proof ignores_later_samples(line.taps[name], before, line.history, before.pushed + 1 + at)
+  proof ignores_later_samples(line.taps[name], before, line.store, before.pushed + 1 + at)
   proof_only(identical(ahead[at], readings[name][at]))
 }
 
@@ -168,20 +162,20 @@ pub fn fades_keep_to_time<T: Copy + Owned>(
   readings = faded.process(block)
 
   spec tap = line.taps[name]
-  spec start = tap.motion.next_start(line.history.pushed)
+  spec start = tap.motion.next_start(line.store.pushed)
   spec from = tap.motion.units_at(start)
-  spec step = line.history.pushed + 1 + at
+  spec step = line.store.pushed + 1 + at
   proof reads_as_queued(
     faded.taps[name].motion,
     tap.motion,
-    line.history.pushed,
+    line.store.pushed,
     to,
     steps,
     mixer,
     step,
   )
-  spec old_reading = tap.resting_value(from, faded.history, step)
-  spec new_reading = tap.resting_value(to.units, faded.history, step)
+  spec old_reading = tap.resting_value(from, faded.store, step)
+  spec new_reading = tap.resting_value(to.units, faded.store, step)
   proof_only(
     identical(
       readings[name][at],

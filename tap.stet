@@ -8,7 +8,7 @@ import ./delay {
 }
 import ./fade { Fade }
 import ./glide { Glide, keeps_pace, stays_above }
-import ./history { History }
+import ./store { Store }
 import ./motion { Motion }
 import ./refusal { Reason }
 
@@ -67,10 +67,10 @@ pub spec fn Tap.greatest_depth(self, step: Int) -> Int {
 }
 
 // Whether the tap will find its samples at every step from now on.
-pub spec fn Tap.fits(self, history: History<T>) -> Bool {
-  @is_valid(history.pushed) and @motion.is_defined_at(history.pushed) and every step: Int {
-    if step >= history.pushed {
-      @depth(step) <= history.capacity and history.reaches(step - @depth(step))
+pub spec fn Tap.fits(self, store: Store<T>) -> Bool {
+  @is_valid(store.pushed) and @motion.is_defined_at(store.pushed) and every step: Int {
+    if step >= store.pushed {
+      @depth(step) <= store.history and store.reaches(step - @depth(step))
     }
   }
 }

@@ -11,44 +11,40 @@ part of tap
 
 // The delays that the tap could first read in this many steps. A later one can be further back,
 // since the history gains a sample at each step.
-pub fn Tap.allowed(self, history: History<T>, steps: Size) -> DelayRange {
-  claim @is_exact_range(result, history, steps)
+pub fn Tap.allowed(self, store: Store<T>, steps: Size) -> DelayRange {
+  claim @is_exact_range(result, store, steps)
 
   DelayRange {
     shortest: @shortest(),
-    longest: if history.discarded == 0 {
-      none
-    } else {
-      history.kept() + steps - 1 - @extra_older()
-    },
+    longest: if store.discarded == 0 { none } else { store.kept() + steps - 1 - @extra_older() },
   }
 }
 
 // Whether the tap would be accepted at just the delays in this range. With no blend, that's the
 // whole ones among them.
-pub spec fn Tap.is_exact_range(self, range: DelayRange, history: History<T>, steps: Int) -> Bool {
+pub spec fn Tap.is_exact_range(self, range: DelayRange, store: Store<T>, steps: Int) -> Bool {
   every delay: Delay {
-    range.spans(delay) == @has_samples_for(history, delay, steps)
+    range.spans(delay) == @has_samples_for(store, delay, steps)
       and if @blend is not none or delay.units % units_per_step == 0 {
-        range.spans(delay) == @accepts_delay(history, delay, steps)
+        range.spans(delay) == @accepts_delay(store, delay, steps)
       }
   }
 }
 
 // Returns why the tap can't first read a delay in this many steps, if it can't.
-pub fn Tap.delay_refusal(self, history: History<T>, delay: Delay, steps: Size) -> Reason? {
-  claim (result is none) == @accepts_delay(history, delay, steps)
-  claim if result is some(reason) { @is_delay_refusal(reason, history, delay, steps) }
+pub fn Tap.delay_refusal(self, store: Store<T>, delay: Delay, steps: Size) -> Reason? {
+  claim (result is none) == @accepts_delay(store, delay, steps)
+  claim if result is some(reason) { @is_delay_refusal(reason, store, delay, steps) }
 
-  range = @allowed(history, steps)
+  range = @allowed(store, steps)
   if rounded_down(delay) < range.shortest { return :needs_future(range) }
   if not range.has(delay) { return :needs_discarded(range) }
   if @blend is none and not is_whole(delay) { return :needs_blend }
   none
 }
 
-pub spec fn Tap.accepts_delay(self, history: History<T>, delay: Delay, steps: Int) -> Bool {
-  @has_samples_for(history, delay, steps)
+pub spec fn Tap.accepts_delay(self, store: Store<T>, delay: Delay, steps: Int) -> Bool {
+  @has_samples_for(store, delay, steps)
     and (@blend is not none or delay.units % units_per_step == 0)
 }
 
@@ -56,21 +52,21 @@ pub spec fn Tap.accepts_delay(self, history: History<T>, delay: Delay, steps: In
 pub spec fn Tap.is_delay_refusal(
   self,
   reason: Reason,
-  history: History<T>,
+  store: Store<T>,
   delay: Delay,
   steps: Int,
 ) -> Bool {
   if @needs_future(delay) {
-    reason is :needs_future(range) and @is_exact_range(range, history, steps)
-  } else if @needs_discarded(history, delay, steps) {
-    reason is :needs_discarded(range) and @is_exact_range(range, history, steps)
+    reason is :needs_future(range) and @is_exact_range(range, store, steps)
+  } else if @needs_discarded(store, delay, steps) {
+    reason is :needs_discarded(range) and @is_exact_range(range, store, steps)
   } else {
     reason is :needs_blend
   }
 }
 
-spec fn Tap.has_samples_for(self, history: History<T>, delay: Delay, steps: Int) -> Bool {
-  not @needs_future(delay) and not @needs_discarded(history, delay, steps)
+spec fn Tap.has_samples_for(self, store: Store<T>, delay: Delay, steps: Int) -> Bool {
+  not @needs_future(delay) and not @needs_discarded(store, delay, steps)
 }
 
 // Whether the blend would take a sample at this delay before it has been pushed.
@@ -80,9 +76,9 @@ spec fn Tap.needs_future(self, delay: Delay) -> Bool {
 }
 
 // Whether the blend would take a discarded sample when the tap got to a delay in this many steps.
-spec fn Tap.needs_discarded(self, history: History<T>, delay: Delay, steps: Int) -> Bool {
+spec fn Tap.needs_discarded(self, store: Store<T>, delay: Delay, steps: Int) -> Bool {
   oldest_age = delay.units.ceil_div(units_per_step) + (@older() - 1)
-  not history.reaches(history.pushed + steps - 1 - oldest_age)
+  not store.reaches(store.pushed + steps - 1 - oldest_age)
 }
 
 // Returns why the tap can't make any glide of this many steps, if it can't.
@@ -109,89 +105,89 @@ pub data BlendRefusal { delay: Delay, reason: Reason }
 
 // Returns why the tap can't keep the blend that it has just been given, if it can't. That's for the
 // first delay that it can't read, of its present one and those that it's going to.
-pub fn Tap.blend_refusal(self, history: History<T>) -> BlendRefusal? {
-  claim if @blend is not none and @motion.is_defined_at(history.pushed) {
-    (result is none) == @can_carry_on(history)
-      and if result is some(refusal) { @is_blend_refusal(refusal.reason, refusal.delay, history) }
+pub fn Tap.blend_refusal(self, store: Store<T>) -> BlendRefusal? {
+  claim if @blend is not none and @motion.is_defined_at(store.pushed) {
+    (result is none) == @can_carry_on(store)
+      and if result is some(refusal) { @is_blend_refusal(refusal.reason, refusal.delay, store) }
   }
 
-  now = history.pushed
-  if @blend_refusal_at(history, @motion.delay_at(now), 0) is some(refusal) { return refusal }
+  now = store.pushed
+  if @blend_refusal_at(store, @motion.delay_at(now), 0) is some(refusal) { return refusal }
   match @motion {
     // A glide is a straight line, so if it fits now and at its end, it fits all the way.
     :gliding(glide) => {
-      proof fits_all_the_way(self, glide, history)
-      @blend_refusal_at(history, glide.to, max(@motion.end() - now, 0))
+      proof fits_all_the_way(self, glide, store)
+      @blend_refusal_at(store, glide.to, max(@motion.end() - now, 0))
     }
     :fading(first, second) =>
-      @blend_refusal_in_fade(first, history) else @blend_refusal_in_fade(try second, history)
+      @blend_refusal_in_fade(first, store) else @blend_refusal_in_fade(try second, store)
   }
 }
 
-fn Tap.blend_refusal_in_fade(self, fade: Fade<T>, history: History<T>) -> BlendRefusal? {
-  if history.pushed >= fade.end() { return none }
-  read_step = max(fade.start + 1, history.pushed)
+fn Tap.blend_refusal_in_fade(self, fade: Fade<T>, store: Store<T>) -> BlendRefusal? {
+  if store.pushed >= fade.end() { return none }
+  read_step = max(fade.start + 1, store.pushed)
 
   // This names the step at which a tap that's refused would have lacked a sample.
-  prove if @can_carry_on(history) and @motion.incoming_units_at(read_step) == fade.to.units {
-    @has_samples_for(history, fade.to, read_step - history.pushed)
+  prove if @can_carry_on(store) and @motion.incoming_units_at(read_step) == fade.to.units {
+    @has_samples_for(store, fade.to, read_step - store.pushed)
   }
 
-  @blend_refusal_at(history, fade.to, read_step - history.pushed)
+  @blend_refusal_at(store, fade.to, read_step - store.pushed)
 }
 
-fn Tap.blend_refusal_at(self, history: History<T>, delay: Delay, steps: Size) -> BlendRefusal? {
-  BlendRefusal { delay, reason: try @delay_refusal(history, delay, steps) }
+fn Tap.blend_refusal_at(self, store: Store<T>, delay: Delay, steps: Size) -> BlendRefusal? {
+  BlendRefusal { delay, reason: try @delay_refusal(store, delay, steps) }
 }
 
 // Whether the tap would never need a future or a discarded sample, if the history grew to fit it.
-pub spec fn Tap.can_carry_on(self, history: History<T>) -> Bool {
-  @is_valid(history.pushed) and every step: Int {
-    if step >= history.pushed { history.reaches(step - @depth(step)) }
+pub spec fn Tap.can_carry_on(self, store: Store<T>) -> Bool {
+  @is_valid(store.pushed) and every step: Int {
+    if step >= store.pushed { store.reaches(step - @depth(step)) }
   }
 }
 
 // Whether these are the reason and the delay to give for a tap that can't carry on. That's the
 // first that doesn't fit, of the tap's present delay and those that its glide or its fades go to.
-pub spec fn Tap.is_blend_refusal(self, reason: Reason, delay: Delay, history: History<T>) -> Bool {
-  now = history.pushed
+pub spec fn Tap.is_blend_refusal(self, reason: Reason, delay: Delay, store: Store<T>) -> Bool {
+  now = store.pushed
   present = Delay.units(@motion.units_at(now))
-  if not @accepts_delay(history, present, 0) {
-    return delay == present and @is_delay_refusal(reason, history, present, 0)
+  if not @accepts_delay(store, present, 0) {
+    return delay == present and @is_delay_refusal(reason, store, present, 0)
   }
 
   (to, read_step) = match @motion {
     :gliding(glide) => (glide.to, glide.start + glide.length)
     :fading(first, some(next))
-      if now >= next.start or @accepts_delay(history, first.to, max(first.start + 1 - now, 0)) =>
+      if now >= next.start or @accepts_delay(store, first.to, max(first.start + 1 - now, 0)) =>
         (next.to, next.start + 1)
     :fading(first, _) => (first.to, first.start + 1)
   }
 
   steps = max(read_step - now, 0)
   delay == to
-    and not @accepts_delay(history, to, steps)
-    and @is_delay_refusal(reason, history, to, steps)
+    and not @accepts_delay(store, to, steps)
+    and @is_delay_refusal(reason, store, to, steps)
 }
 
 // A gliding tap that fits now can carry on if, and only if, it will fit at the glide's end.
-proof fn fits_all_the_way<T: Copy + Owned>(tap: Tap<T>, path: Glide, history: History<T>) {
-  spec now = history.pushed
+proof fn fits_all_the_way<T: Copy + Owned>(tap: Tap<T>, path: Glide, store: Store<T>) {
+  spec now = store.pushed
   spec end = max(path.start + path.length, now)
   spec fits_now = tap.motion is :gliding(own)
     and own == path
     and path.start <= now
     and tap.blend is not none
-    and tap.has_samples_for(history, Delay.units(path.units_at(now)), 0)
-  spec fits_at_end = tap.has_samples_for(history, path.to, end - now)
+    and tap.has_samples_for(store, Delay.units(path.units_at(now)), 0)
+  spec fits_at_end = tap.has_samples_for(store, path.to, end - now)
 
-  claim if fits_now { tap.can_carry_on(history) == fits_at_end }
+  claim if fits_now { tap.can_carry_on(store) == fits_at_end }
 
   if fits_now and fits_at_end {
     prove every step: Int {
-      if step >= now { history.reaches(step - tap.depth(step)) }
+      if step >= now { store.reaches(step - tap.depth(step)) }
     } by {
-      if history.discarded > 0 { keeps_pace(path, history.kept() - tap.older(), now, step) }
+      if store.discarded > 0 { keeps_pace(path, store.kept() - tap.older(), now, step) }
     }
   } else if fits_now {
     // The end is a step at which it lacks a sample.

@@ -1,5 +1,7 @@
 // The samples that a delay line remembers. Each has an index, which counts from 0 for the first one
 // that was ever pushed. A negative index is from before the line started.
+//
+// Throughout the package, a `history` is a number of samples, and the `store` is what holds them.
 
 // This leaves room to count steps ahead without overflow. A billion pushes a second would take over
 // a century to reach it.
@@ -12,38 +14,30 @@ pub data Logged<T> { sample: T }
 // The buffer is a list that slides, and not a ring, so that a blend's neighbors and a block's
 // samples are always one slice. It may begin with samples that count as discarded. How many depends
 // on how the input was divided into blocks, so nothing may read them.
-pub type History<T: Copy + Owned> {
+pub type Store<T: Copy + Owned> {
   pub readonly silence: T,
-  pub readonly capacity: Int,
+  pub readonly history: Int,  // How many of the newest samples to keep.
   pub readonly pushed: Count,
   pub readonly discarded: Int,
   pub readonly buffer: List<T>,
 
   // The most samples that the buffer may have memory for, which a list doesn't tell. A copy of the
-  // history has this number too, but none of the spare memory.
+  // store has this number too, but none of the spare memory.
   pub readonly room: Int,
   pub readonly stream: ProofOnly<List<Logged<T>>>,
 }
-  claim @capacity >= 0 and 0 <= @discarded <= @pushed and @pushed == @stream.size
+  claim @history >= 0 and 0 <= @discarded <= @pushed and @pushed == @stream.size
   claim @pushed - @discarded <= @buffer.size <= @pushed
   claim every i in 0..@buffer.size {
     identical(@buffer[i], @stream[@pushed - @buffer.size + i].sample)
   }
 
-pub fn History.new(take silence: T, capacity: Size) -> History<T> {
-  History {
-    silence,
-    capacity,
-    pushed: 0,
-    discarded: 0,
-    buffer: [],
-    room: 0,
-    stream: proof_only([]),
-  }
+pub fn Store.new(take silence: T, history: Size) -> Store<T> {
+  Store { silence, history, pushed: 0, discarded: 0, buffer: [], room: 0, stream: proof_only([]) }
 }
 
 // Adds a sample, and discards nothing until `trim` is called.
-pub fn History.push(edit self, take sample: T) {
+pub fn Store.push(edit self, take sample: T) {
   @make_room(1)
   @stream = proof_only(@stream + [Logged { sample }])
   @pushed += 1
@@ -51,7 +45,7 @@ pub fn History.push(edit self, take sample: T) {
 }
 
 // Adds samples, and discards nothing until `trim` is called.
-pub fn History.extend(edit self, samples: [T]) {
+pub fn Store.extend(edit self, samples: [T]) {
   @make_room(samples.size)
   @stream = proof_only(@stream + logged(samples))
   @pushed += samples.size
@@ -59,7 +53,7 @@ pub fn History.extend(edit self, samples: [T]) {
 }
 
 // Doubles the room if it's too small for this many more samples, and keeps the list within it.
-fn History.make_room(edit self, more: Size) {
+fn Store.make_room(edit self, more: Size) {
   claim identical(@buffer, old @buffer)
 
   needed = @buffer.size + more
@@ -70,26 +64,26 @@ fn History.make_room(edit self, more: Size) {
   if @room < 2 * needed { @buffer.reserve_exact(@room - @buffer.size) }
 }
 
-// Discards all but the newest `capacity` samples.
-pub fn History.trim(edit self) {
-  claim @discarded == max(old @discarded, @pushed - @capacity)
-  claim @buffer.size <= 2 * @capacity
+// Discards all but the newest `history` samples.
+pub fn Store.trim(edit self) {
+  claim @discarded == max(old @discarded, @pushed - @history)
+  claim @buffer.size <= 2 * @history
 
-  @discarded = max(@discarded, @pushed - @capacity)
+  @discarded = max(@discarded, @pushed - @history)
 
   // Waiting for this many means that each push pays for moving at most one sample.
   stale = @buffer.size - @kept()
-  if stale > @capacity { @buffer.remove_range(0, stale) }
+  if stale > @history { @buffer.remove_range(0, stale) }
 }
 
 // Keeps at least this many samples from now on.
-pub fn History.grow_to(edit self, capacity: Int) { @capacity = max(@capacity, capacity) }
+pub fn Store.grow_to(edit self, history: Int) { @history = max(@history, history) }
 
 // Sets how many samples to keep, and leaves room for at most twice as many.
-pub fn History.resize(edit self, capacity: Size) {
-  @capacity = capacity
+pub fn Store.resize(edit self, history: Size) {
+  @history = history
   @trim()
-  if @room < 2 * capacity { return }
+  if @room < 2 * history { return }
   @free_spare_room()
 
   // That moved every sample. With half as much again, the room is neither outgrown by the next few
@@ -98,7 +92,7 @@ pub fn History.resize(edit self, capacity: Size) {
 }
 
 // Leaves room for just the samples that are kept, which may move them all.
-pub fn History.free_spare_room(edit self) {
+pub fn Store.free_spare_room(edit self) {
   // Shrinking a list copies it, even if it has nothing to spare.
   if @room == @kept() and @buffer.size == @kept() { return }
   @buffer.remove_range(0, @buffer.size - @kept())
@@ -107,9 +101,9 @@ pub fn History.free_spare_room(edit self) {
 }
 
 // The number of pushed samples that can still be read.
-pub fn History.kept(self) -> Int { @pushed - @discarded }
+pub fn Store.kept(self) -> Int { @pushed - @discarded }
 
-pub fn History.sample(self, index: Int) -> T {
+pub fn Store.sample(self, index: Int) -> T {
   claim identical(result, @recorded_at(index))
 
   @check_kept(index, index + 1)
@@ -117,7 +111,7 @@ pub fn History.sample(self, index: Int) -> T {
 }
 
 // Calls `use` with the samples from `start` up to `end`, oldest first.
-pub fn History.with_samples<T: Copy + Owned, R: Owned>(
+pub fn Store.with_samples<T: Copy + Owned, R: Owned>(
   self,
   start: Int,
   end: Int,
@@ -135,25 +129,25 @@ pub fn History.with_samples<T: Copy + Owned, R: Owned>(
 // This isn't a `require` on its callers, since proved.stet's claim that they're never asked for
 // such samples would then hold trivially. A `proved require` would have to be proved again in each
 // program that imports the package, for its own samples and blends.
-fn History.check_kept(self, start: Int, end: Int) {
+fn Store.check_kept(self, start: Int, end: Int) {
   if end > @pushed { panic("a tap never reads a future sample") }
   if @discarded > 0 and start < @discarded { panic("a tap never reads a discarded sample") }
 }
 
 // Whether nothing has been discarded from this index on.
-pub spec fn History.reaches(self, index: Int) -> Bool { @discarded == 0 or index >= @discarded }
+pub spec fn Store.reaches(self, index: Int) -> Bool { @discarded == 0 or index >= @discarded }
 
-pub spec fn History.has_same_input(self, other: History<T>) -> Bool {
+pub spec fn Store.has_same_input(self, other: Store<T>) -> Bool {
   identical(@stream, other.stream) and identical(@silence, other.silence)
 }
 
-// What a history that never discarded anything would have at an index.
-pub spec fn History.recorded_at(self, index: Int) -> T {
+// What a store that never discarded anything would have at an index.
+pub spec fn Store.recorded_at(self, index: Int) -> T {
   if 0 <= index < @stream.size { @stream[index].sample } else { @silence }
 }
 
 // The same, for each index from `start` up to `end`.
-pub spec fn History.recorded(self, start: Int, end: Int) -> [T] {
+pub spec fn Store.recorded(self, start: Int, end: Int) -> [T] {
   range_list(start, end).map(i => if 0 <= i < @stream.size { @stream[i].sample } else { @silence })
 }
 
