@@ -7,11 +7,13 @@ pub module
 import ./blend
 import ./delay
 import ./glide { Glide, keeps_pace }
-import ./store { Store, logged }
 import ./mixer
 import ./motion { Motion, reads_as_queued }
 import ./refusal
+import ./store { Store, logged }
 import ./tap { Tap }
+
+part promises
 
 pub type Blend<T> = blend.Blend<T>
 pub type Reach = blend.Reach
@@ -71,21 +73,6 @@ pub fn DelayLine.add_feedback_tap(edit self, name: Str, delay: Delay, take blend
   claim if fails { identical(self, old self) } else { @has_placed(name, asked, old self) }
 
   @add(name, Tap { motion: Motion.resting(delay), blend, feeds_back: true })
-}
-
-fn DelayLine.add(edit self, name: Str, take tap: Tap<T>) fails Refusal {
-  require tap.motion is :gliding(glide) and glide == Glide.resting(glide.to)
-  claim succeeds == (old self).can_add(name, old tap)
-  claim if fails Refusal(refusal) { @refuses_to_add(name, old tap, refusal) }
-  claim if fails { identical(self, old self) } else { @has_placed(name, old tap, old self) }
-
-  if @taps.has(name) { fail Refusal { tap: name, reason: :name_in_use } }
-  if tap.delay_refusal(@store, tap.motion.destination(), 0) is some(reason) {
-    fail Refusal { tap: name, reason }
-  }
-
-  @store.grow_to(tap.history_needed(@store.pushed))
-  @taps[name] = tap
 }
 
 pub fn DelayLine.has_tap(self, name: Str) -> Bool { @taps.has(name) }
@@ -415,6 +402,21 @@ pub fn DelayLine.free_spare_room(edit self) {
   @store.free_spare_room()
 }
 
+fn DelayLine.add(edit self, name: Str, take tap: Tap<T>) fails Refusal {
+  require tap.motion is :gliding(glide) and glide == Glide.resting(glide.to)
+  claim succeeds == (old self).can_add(name, old tap)
+  claim if fails Refusal(refusal) { @refuses_to_add(name, old tap, refusal) }
+  claim if fails { identical(self, old self) } else { @has_placed(name, old tap, old self) }
+
+  if @taps.has(name) { fail Refusal { tap: name, reason: :name_in_use } }
+  if tap.delay_refusal(@store, tap.motion.destination(), 0) is some(reason) {
+    fail Refusal { tap: name, reason }
+  }
+
+  @store.grow_to(tap.history_needed(@store.pushed))
+  @taps[name] = tap
+}
+
 fn DelayLine.tap(self, name: Str) -> read Tap<T> fails Refusal {
   @taps.get(name) else fail unknown_tap(name)
 }
@@ -439,156 +441,3 @@ fn DelayLine.tap_ready_for(self, name: Str, steps: Size) -> read Tap<T> fails Re
 }
 
 fn unknown_tap(name: Str) -> Refusal { Refusal { tap: name, reason: :unknown_tap } }
-
-spec fn is_unknown_tap(refusal: Refusal, name: Str) -> Bool {
-  refusal.tap == name and refusal.reason is :unknown_tap and refusal.delay is none
-}
-
-// Whether a tap's next readings are made only from samples that have already been pushed.
-spec fn DelayLine.can_read_ahead(self, name: Str, steps: Int) -> Bool {
-  now = @store.pushed
-  @taps.get(name) is some(tap)
-    and every step in now + 1..=now + steps { tap.newest_read(step) < now }
-}
-
-// Whether this is the right refusal for a tap that can't be read as far ahead as was asked.
-spec fn DelayLine.refuses_to_read_ahead(self, name: Str, refusal: Refusal) -> Bool {
-  if refusal.tap != name or refusal.delay is not none { return false }
-  if not @taps.has(name) { return refusal.reason is :unknown_tap }
-  refusal.reason is :block_too_large(largest)
-    and @can_read_ahead(name, largest)
-    and not @can_read_ahead(name, largest + 1)
-}
-
-spec fn DelayLine.can_add(self, name: Str, tap: Tap<T>) -> Bool {
-  not @taps.has(name) and tap.accepts_delay(@store, tap.motion.destination(), 0)
-}
-
-spec fn DelayLine.can_move(self, name: Str, to: Delay, steps: Int) -> Bool {
-  @taps.get(name) is some(tap)
-    and tap.accepts_glide(@store.pushed, steps)
-    and tap.accepts_delay(@store, to, steps)
-}
-
-spec fn DelayLine.can_fade(self, name: Str, to: Delay, steps: Int) -> Bool {
-  @taps.get(name) is some(tap)
-    and tap.accepts_delay(@store, to, tap.motion.pushes_to_first_read(@store.pushed, steps))
-}
-
-spec fn DelayLine.can_set_blend(self, name: Str, blend: Blend<T>) -> Bool {
-  @taps.get(name) is some(tap) and Tap { ..tap, blend }.can_carry_on(@store)
-}
-
-// Whether this is the right refusal for a tap that can't be added.
-spec fn DelayLine.refuses_to_add(self, name: Str, tap: Tap<T>, refusal: Refusal) -> Bool {
-  if refusal.tap != name or refusal.delay is not none { return false }
-  if @taps.has(name) { return refusal.reason is :name_in_use }
-  tap.is_delay_refusal(refusal.reason, @store, tap.motion.destination(), 0)
-}
-
-// Whether this is the right refusal for a glide or a jump that can't be made.
-spec fn DelayLine.refuses_to_move(
-  self,
-  name: Str,
-  to: Delay,
-  steps: Int,
-  refusal: Refusal,
-) -> Bool {
-  if refusal.tap != name or refusal.delay is not none { return false }
-  tap = @taps.get(name) else return refusal.reason is :unknown_tap
-  if not tap.accepts_glide(@store.pushed, steps) {
-    return tap.is_glide_refusal(refusal.reason, @store.pushed)
-  }
-
-  tap.is_delay_refusal(refusal.reason, @store, to, steps)
-}
-
-// Whether this is the right refusal for a fade that can't be made.
-spec fn DelayLine.refuses_to_fade(
-  self,
-  name: Str,
-  to: Delay,
-  steps: Int,
-  refusal: Refusal,
-) -> Bool {
-  if refusal.tap != name or refusal.delay is not none { return false }
-  tap = @taps.get(name) else return refusal.reason is :unknown_tap
-  tap.is_delay_refusal(
-    refusal.reason,
-    @store,
-    to,
-    tap.motion.pushes_to_first_read(@store.pushed, steps),
-  )
-}
-
-// Whether this is the right refusal for a blend that a tap can't be given.
-spec fn DelayLine.refuses_to_set_blend(self, name: Str, blend: Blend<T>, refusal: Refusal) -> Bool {
-  if refusal.tap != name { return false }
-  tap = @taps.get(name) else return is_unknown_tap(refusal, name)
-  refusal.delay is some(delay)
-    and Tap { ..tap, blend }.is_blend_refusal(refusal.reason, delay, @store)
-}
-
-// Whether a refusal names a delay that its tap is at or going to, and that's outside its range.
-spec fn DelayLine.is_explained_by(self, refusal: Refusal) -> Bool {
-  tap = @taps.get(refusal.tap) else return false
-  delay = refusal.delay else return false
-  tap.motion.is_at_or_going_to(delay, @store.pushed) and match refusal.reason {
-    :needs_future(range) | :needs_discarded(range) => not range.spans(delay)
-    else => false
-  }
-}
-
-// Whether this is the line `before` with a tap under this name, and with a history that has grown
-// just enough to fit it.
-spec fn DelayLine.has_placed(self, name: Str, tap: Tap<T>, before: DelayLine<T>) -> Bool {
-  identical(@taps.get(name), some(tap))
-    and @changed_only(name, before)
-    and @store.history == max(before.store.history, tap.greatest_depth(@store.pushed))
-}
-
-// Whether this is the line `before` with one tap on its way from where it was to a new delay.
-spec fn DelayLine.has_moved(self, name: Str, to: Delay, steps: Int, before: DelayLine<T>) -> Bool {
-  tap = before.taps.get(name) else return false
-  motion = @taps.get(name)?.motion else return false
-  @has_placed(name, Tap { ..tap, motion }, before)
-    and motion is :gliding(path)
-    and path.from.units == tap.motion.units_at(@store.pushed)
-    and path.to == to
-    and path.start == @store.pushed
-    and path.length == steps
-}
-
-// Whether this is the line `before` with one tap that has been asked for a fade.
-spec fn DelayLine.has_faded(
-  self,
-  name: Str,
-  to: Delay,
-  steps: Int,
-  mixer: Mixer<T>,
-  before: DelayLine<T>,
-) -> Bool {
-  tap = before.taps.get(name) else return false
-  motion = @taps.get(name)?.motion else return false
-  @has_placed(name, Tap { ..tap, motion }, before)
-    and motion.has_queued(tap.motion, @store.pushed, to, steps, mixer)
-}
-
-// Whether the other taps, and all that they read from, are as they were.
-spec fn DelayLine.changed_only(self, name: Str, before: DelayLine<T>) -> Bool {
-  @store.has_same_input(before.store)
-    and @store.discarded == before.store.discarded
-    and every other: Text {
-      other == name or identical(@taps.get(other), before.taps.get(other))
-    }
-}
-
-// Whether this is the line `before` after some more samples. Every way of pushing claims it, and it
-// fixes all that a caller can see.
-spec fn DelayLine.advanced_from(self, before: DelayLine<T>, samples: [T]) -> Bool {
-  identical(@store.stream, before.store.stream + logged(samples))
-    and identical(@store.silence, before.store.silence)
-    and identical(@taps, before.taps)
-    and @store.history == before.store.history
-    and @store.discarded == max(before.store.discarded, @store.pushed - @store.history)
-}

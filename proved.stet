@@ -1,8 +1,8 @@
 // Laws about several calls, and about the built-in blends and mixers. This file is only here for
 // its proofs. Each function makes the calls, and claims that the law held.
 import ./delayline { Blend, Delay, DelayLine, Mixer }
-import ./store { Store }
 import ./motion { reads_as_queued }
+import ./store { Store }
 import ./tap { Tap }
 
 // A tap with a whole delay can always be declared on a new line, and reads exactly the sample that

@@ -8,9 +8,9 @@ import ./delay {
 }
 import ./fade { Fade }
 import ./glide { Glide, keeps_pace, stays_above }
-import ./store { Store }
 import ./motion { Motion }
 import ./refusal { Reason }
+import ./store { Store }
 
 part tap/allowing, tap/looking_ahead, tap/reading
 
