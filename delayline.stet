@@ -322,16 +322,7 @@ pub fn DelayLine.steps_to_rest(self, name: Str) -> Int fails Refusal {
 // it is while the tap has a fade.
 pub fn DelayLine.allowed(self, name: Str, steps: Size = 0) -> DelayRange fails Refusal {
   claim succeeds == (@taps.get(name) is some(tap) and tap.accepts_glide(@store.pushed, steps))
-  claim if fails Refusal { tap, reason, delay } {
-    tap == name
-      and delay is none
-      and if @taps.has(name) {
-        @taps[name].is_glide_refusal(reason, @store.pushed)
-      } else {
-        reason is :unknown_tap
-      }
-  }
-
+  claim if fails Refusal(refusal) { @refuses_to_glide(name, refusal) }
   claim if succeeds { @taps[name].is_exact_range(result, @store, steps) }
 
   tap = @tap(name)
@@ -369,14 +360,8 @@ pub fn DelayLine.history_needed(self) -> Int {
 // Sets how many samples the line keeps. No tap's readings change. A longer history fills up as
 // samples are pushed, and one that's too short is refused in the name of the tap that needs most.
 pub fn DelayLine.resize(edit self, history: Size) fails Refusal {
-  claim succeeds == every _, tap in @taps { tap.greatest_depth(@store.pushed) <= history }
-  claim if fails Refusal { tap: name, reason, delay } {
-    reason is :needs_history(size)
-      and delay is none
-      and size == @taps[name].greatest_depth(@store.pushed)
-      and every _, tap in @taps { tap.greatest_depth(@store.pushed) <= size }
-  }
-
+  claim succeeds == @can_resize(history)
+  claim if fails Refusal(refusal) { @refuses_to_resize(refusal) }
   claim if fails { identical(self, old self) } else { @store.history == history }
   claim identical(@taps, old @taps) and @store.has_same_input(old @store)
 

@@ -1,8 +1,13 @@
 // The spec functions that the claims in delayline.stet are written in.
 part of delayline
 
+// Whether a refusal names this tap and no delay, as all do but those of a blend that doesn't fit.
+spec fn is_about(refusal: Refusal, name: Str) -> Bool {
+  refusal.tap == name and refusal.delay is none
+}
+
 spec fn is_unknown_tap(refusal: Refusal, name: Str) -> Bool {
-  refusal.tap == name and refusal.reason is :unknown_tap and refusal.delay is none
+  is_about(refusal, name) and refusal.reason is :unknown_tap
 }
 
 spec fn DelayLine.can_add(self, name: Str, tap: Tap<T>) -> Bool {
@@ -11,9 +16,12 @@ spec fn DelayLine.can_add(self, name: Str, tap: Tap<T>) -> Bool {
 
 // Whether this is the right refusal for a tap that can't be added.
 spec fn DelayLine.refuses_to_add(self, name: Str, tap: Tap<T>, refusal: Refusal) -> Bool {
-  if refusal.tap != name or refusal.delay is not none { return false }
-  if @taps.has(name) { return refusal.reason is :name_in_use }
-  tap.is_delay_refusal(refusal.reason, @store, tap.motion.destination(), 0)
+  is_about(refusal, name)
+    and if @taps.has(name) {
+      refusal.reason is :name_in_use
+    } else {
+      tap.is_delay_refusal(refusal.reason, @store, tap.motion.destination(), 0)
+    }
 }
 
 spec fn DelayLine.can_move(self, name: Str, to: Delay, steps: Int) -> Bool {
@@ -30,13 +38,17 @@ spec fn DelayLine.refuses_to_move(
   steps: Int,
   refusal: Refusal,
 ) -> Bool {
-  if refusal.tap != name or refusal.delay is not none { return false }
-  tap = @taps.get(name) else return refusal.reason is :unknown_tap
-  if not tap.accepts_glide(@store.pushed, steps) {
-    return tap.is_glide_refusal(refusal.reason, @store.pushed)
+  if @taps.get(name) is some(tap) and tap.accepts_glide(@store.pushed, steps) {
+    is_about(refusal, name) and tap.is_delay_refusal(refusal.reason, @store, to, steps)
+  } else {
+    @refuses_to_glide(name, refusal)
   }
+}
 
-  tap.is_delay_refusal(refusal.reason, @store, to, steps)
+// Whether this is the right refusal for a tap that can't glide to any delay.
+spec fn DelayLine.refuses_to_glide(self, name: Str, refusal: Refusal) -> Bool {
+  tap = @taps.get(name) else return is_unknown_tap(refusal, name)
+  is_about(refusal, name) and tap.is_glide_refusal(refusal.reason, @store.pushed)
 }
 
 spec fn DelayLine.can_fade(self, name: Str, to: Delay, steps: Int) -> Bool {
@@ -52,14 +64,9 @@ spec fn DelayLine.refuses_to_fade(
   steps: Int,
   refusal: Refusal,
 ) -> Bool {
-  if refusal.tap != name or refusal.delay is not none { return false }
-  tap = @taps.get(name) else return refusal.reason is :unknown_tap
-  tap.is_delay_refusal(
-    refusal.reason,
-    @store,
-    to,
-    tap.motion.pushes_to_first_read(@store.pushed, steps),
-  )
+  tap = @taps.get(name) else return is_unknown_tap(refusal, name)
+  pushes = tap.motion.pushes_to_first_read(@store.pushed, steps)
+  is_about(refusal, name) and tap.is_delay_refusal(refusal.reason, @store, to, pushes)
 }
 
 spec fn DelayLine.can_set_blend(self, name: Str, blend: Blend<T>) -> Bool {
@@ -68,9 +75,9 @@ spec fn DelayLine.can_set_blend(self, name: Str, blend: Blend<T>) -> Bool {
 
 // Whether this is the right refusal for a blend that a tap can't be given.
 spec fn DelayLine.refuses_to_set_blend(self, name: Str, blend: Blend<T>, refusal: Refusal) -> Bool {
-  if refusal.tap != name { return false }
   tap = @taps.get(name) else return is_unknown_tap(refusal, name)
-  refusal.delay is some(delay)
+  refusal.tap == name
+    and refusal.delay is some(delay)
     and Tap { ..tap, blend }.is_blend_refusal(refusal.reason, delay, @store)
 }
 
@@ -93,11 +100,24 @@ spec fn DelayLine.can_read_ahead(self, name: Str, steps: Int) -> Bool {
 
 // Whether this is the right refusal for a tap that can't be read as far ahead as was asked.
 spec fn DelayLine.refuses_to_read_ahead(self, name: Str, refusal: Refusal) -> Bool {
-  if refusal.tap != name or refusal.delay is not none { return false }
-  if not @taps.has(name) { return refusal.reason is :unknown_tap }
-  refusal.reason is :block_too_large(largest)
+  if not @taps.has(name) { return is_unknown_tap(refusal, name) }
+  is_about(refusal, name)
+    and refusal.reason is :block_too_large(largest)
     and @can_read_ahead(name, largest)
     and not @can_read_ahead(name, largest + 1)
+}
+
+spec fn DelayLine.can_resize(self, history: Int) -> Bool {
+  every _, tap in @taps { tap.greatest_depth(@store.pushed) <= history }
+}
+
+// Whether this is the right refusal for a history that's too short. It names a tap that needs most.
+spec fn DelayLine.refuses_to_resize(self, refusal: Refusal) -> Bool {
+  tap = @taps.get(refusal.tap) else return false
+  is_about(refusal, refusal.tap)
+    and refusal.reason is :needs_history(size)
+    and size == tap.greatest_depth(@store.pushed)
+    and @can_resize(size)
 }
 
 // Whether this is the line `before` with a tap under this name, and with a history that has grown
