@@ -6,12 +6,12 @@ pub module
 
 import ./blend
 import ./delay
-import ./glide { Glide, keeps_pace }
+import ./glide { Glide }
 import ./mixer
-import ./motion { Motion, reads_as_queued }
+import ./motion { Motion }
 import ./refusal
 import ./store { Store, logged }
-import ./tap { Tap }
+import ./tap { Tap, fits_all_the_way, fits_once_faded }
 
 part promises
 
@@ -106,14 +106,10 @@ pub fn DelayLine.glide(edit self, name: Str, to: Delay, steps: Size) fails Refus
   now = @store.pushed
   if tap.glide_refusal(now, steps) is some(reason) { fail Refusal { tap: name, reason } }
   if tap.delay_refusal(@store, to, steps) is some(reason) { fail Refusal { tap: name, reason } }
-  path = Glide { from: tap.motion.delay_at(now), to, start: now, length: steps }
-  tap.motion = :gliding(path)
-  prove every step: Int {
-    if step >= now { @store.reaches(step - tap.depth(step)) }
-  } by {
-    if @store.discarded > 0 { keeps_pace(path, @store.kept() - tap.older(), now, step) }
-  }
+  tap.motion = tap.motion.with_glide(now, to, steps)
 
+  // Naming this fact shortens the search, here and in each program that imports the package.
+  prove tap.can_carry_on(@store) by { fits_all_the_way(tap, @store) }
   @store.grow_to(tap.history_needed(now))
 }
 
@@ -147,20 +143,9 @@ pub fn DelayLine.fade(edit self, name: Str, to: Delay, steps: Size, take mixer: 
   now = @store.pushed
   pushes = tap.motion.steps_to_first_read(now, steps)
   if tap.delay_refusal(@store, to, pushes) is some(reason) { fail Refusal { tap: name, reason } }
-
   spec before = tap
   tap.motion = tap.motion.with_fade(now, to, steps, mixer)
-  prove every step: Int {
-    if step >= now { @store.reaches(step - tap.depth(step)) }
-  } by {
-    // Until the fade starts, the tap reads what it would have. Its old delay then stays put.
-    if steps > 0 {
-      reads_as_queued(tap.motion, before.motion, now, to, steps, old mixer, step)
-      unchanged = min(step, before.motion.next_start(now))
-      prove @store.reaches(unchanged - before.depth(unchanged))
-    }
-  }
-
+  proof if steps > 0 { fits_once_faded(tap, before, @store, to, steps, old mixer) }
   @store.grow_to(tap.history_needed(now))
 }
 

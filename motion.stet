@@ -83,6 +83,12 @@ pub fn Motion.steps_to_first_read(self, now: Int, steps: Size) -> Size {
   if @fade_under_way(now) is some(fade) { fade.end() - now + 1 } else { 1 }
 }
 
+// Returns the motion with a glide from where it is now, in place of all else. With 0 steps, that's
+// a jump.
+pub fn Motion.with_glide(self, now: Int, to: Delay, steps: Size) -> Motion<T> {
+  :gliding(Glide { from: @delay_at(now), to, start: now, length: steps })
+}
+
 // Returns the motion with a new fade, which follows the one that's under way and replaces all else.
 pub fn Motion.with_fade(
   take self,
@@ -95,8 +101,8 @@ pub fn Motion.with_fade(
     result.has_queued(old self, now, to, steps, old mixer)
   }
 
+  if steps == 0 { return @with_glide(now, to, 0) }
   from = @delay_at(now)
-  if steps == 0 { return :gliding(Glide { from, to, start: now, length: 0 }) }
   if @into_fade_under_way(now) is some(current) {
     if to == current.to { return :fading(current, none) }
     next = Fade { from: current.to, to, start: current.end(), length: steps, mixer }

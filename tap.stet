@@ -8,7 +8,8 @@ import ./delay {
 }
 import ./fade { Fade }
 import ./glide { Glide, keeps_pace, stays_above }
-import ./motion { Motion }
+import ./mixer { Mixer }
+import ./motion { Motion, reads_as_queued }
 import ./refusal { Reason }
 import ./store { Store }
 

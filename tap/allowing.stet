@@ -116,7 +116,7 @@ pub fn Tap.blend_refusal(self, store: Store<T>) -> BlendRefusal? {
   match @motion {
     // A glide is a straight line, so if it fits now and at its end, it fits all the way.
     :gliding(glide) => {
-      proof fits_all_the_way(self, glide, store)
+      proof fits_all_the_way(self, store)
       @blend_refusal_at(store, glide.to, max(@motion.end() - now, 0))
     }
     :fading(first, second) =>
@@ -171,18 +171,18 @@ pub spec fn Tap.is_blend_refusal(self, reason: Reason, delay: Delay, store: Stor
 }
 
 // A gliding tap that fits now can carry on if, and only if, it will fit at the glide's end.
-proof fn fits_all_the_way<T: Copy + Owned>(tap: Tap<T>, path: Glide, store: Store<T>) {
+pub proof fn fits_all_the_way<T: Copy + Owned>(tap: Tap<T>, store: Store<T>) {
   spec now = store.pushed
-  spec end = max(path.start + path.length, now)
-  spec fits_now = tap.motion is :gliding(own)
-    and own == path
-    and path.start <= now
-    and tap.blend is not none
-    and tap.has_samples_for(store, Delay.units(path.units_at(now)), 0)
-  spec fits_at_end = tap.has_samples_for(store, path.to, end - now)
+  spec end = max(tap.motion.last_step(), now)
+  spec fits_now = tap.motion is :gliding(glide)
+    and glide.start <= now
+    and (tap.blend is not none or tap.motion.stays_whole())
+    and tap.has_samples_for(store, Delay.units(glide.units_at(now)), 0)
+  spec fits_at_end = tap.has_samples_for(store, tap.motion.destination(), end - now)
 
   claim if fits_now { tap.can_carry_on(store) == fits_at_end }
 
+  :gliding(path) = tap.motion else return
   if fits_now and fits_at_end {
     prove every step: Int {
       if step >= now { store.reaches(step - tap.depth(step)) }
@@ -192,5 +192,30 @@ proof fn fits_all_the_way<T: Copy + Owned>(tap: Tap<T>, path: Glide, store: Stor
   } else if fits_now {
     // The end is a step at which it lacks a sample.
     prove tap.motion.units_at(end) == path.to.units
+  }
+}
+
+// A tap that's given a fade to a delay that it accepts will never need a discarded sample.
+pub proof fn fits_once_faded<T: Copy + Owned>(
+  tap: Tap<T>,
+  before: Tap<T>,
+  store: Store<T>,
+  to: Delay,
+  steps: Int,
+  mixer: Mixer<T>,
+) {
+  spec now = store.pushed
+
+  require before.fits(store) and identical(tap.blend, before.blend)
+  require steps > 0 and tap.motion.has_queued(before.motion, now, to, steps, mixer)
+  require before.accepts_delay(store, to, before.motion.pushes_to_first_read(now, steps))
+
+  claim every step: Int {
+    if step >= now { store.reaches(step - tap.depth(step)) }
+  } by {
+    // Until the fade starts, the tap reads what it would have. Its old delay then stays put.
+    reads_as_queued(tap.motion, before.motion, now, to, steps, mixer, step)
+    unchanged = min(step, before.motion.next_start(now))
+    prove store.reaches(unchanged - before.depth(unchanged))
   }
 }
