@@ -12,6 +12,7 @@ import ./motion { Motion }
 import ./refusal
 import ./store { Store, logged }
 import ./tap { Tap, fits_all_the_way, fits_once_faded }
+import ./tap_table { TapTable }
 
 part promises
 
@@ -25,16 +26,13 @@ pub type Reason = refusal.Reason
 
 pub type DelayLine<T: Copy + Owned> {
   internal readonly store: Store<T>,
-  internal readonly taps: Map<Text, Tap<T>>,
-
-  // The most taps that `remove_tap` has found in the map since it last shrank it.
-  most_taps: Int = 0,
+  internal readonly taps: TapTable<T>,
 }
   // No tap will ever need a future or a discarded sample.
-  claim every _, tap in @taps { tap.fits(@store) }
+  claim every _, tap in @taps.by_name { tap.fits(@store) }
 
   // This follows from that, but the proof about a block's first reading needs it spelled out.
-  claim every _, tap in @taps {
+  claim every _, tap in @taps.by_name {
     @store.reaches(@store.pushed + 1 - tap.depth(@store.pushed + 1))
   }
 
@@ -44,10 +42,10 @@ pub type DelayLine<T: Copy + Owned> {
 // The history grows to fit the taps, so `history` only matters for those that will be added or
 // lengthened once the line is running.
 pub fn DelayLine.new(take silence: T, history: Size = 0) -> DelayLine<T> {
-  claim result.taps.is_empty() and result.store.pushed == 0
+  claim result.taps.by_name.is_empty() and result.store.pushed == 0
   claim result.store.history == history and identical(result.store.silence, old silence)
 
-  DelayLine { store: Store.new(silence, history), taps: Map() }
+  DelayLine { store: Store.new(silence, history), taps: TapTable.new() }
 }
 
 // Declares a tap, and grows the history to fit it. Without a blend, it can only have whole delays.
@@ -79,19 +77,12 @@ pub fn DelayLine.has_tap(self, name: Str) -> Bool { @taps.has(name) }
 
 // Removes a tap. The history stays as long as it was.
 pub fn DelayLine.remove_tap(edit self, name: Str) fails Refusal {
-  claim succeeds == (old @taps).has(name) and not @taps.has(name)
+  claim succeeds == (old @taps).by_name.has(name) and not @taps.by_name.has(name)
   claim if fails Refusal(refusal) { is_unknown_tap(refusal, name) }
   claim if fails { identical(self, old self) }
   claim @changed_only(name, old self) and @store.history == old @store.history
 
-  if @taps.swap_remove(name) is none { fail unknown_tap(name) }
-
-  // A map keeps the room of what's removed from it, and each copy of the line would take that too.
-  @most_taps = max(@most_taps, @taps.size + 1)
-  if @taps.size < @most_taps / 4 {
-    @taps.shrink_to_fit()
-    @most_taps = @taps.size
-  }
+  if not @taps.remove(name) { fail unknown_tap(name) }
 }
 
 // Moves a tap to a new delay in equal parts, one at each of the next `steps` pushes, and grows the
@@ -118,7 +109,9 @@ pub fn DelayLine.jump(edit self, name: Str, to: Delay) fails Refusal {
   claim succeeds == (old self).can_move(name, to, 0)
   claim if fails Refusal(refusal) { @refuses_to_move(name, to, 0, refusal) }
   claim if fails { identical(self, old self) } else { @has_moved(name, to, 0, old self) }
-  claim if succeeds { @taps[name].motion.units_at(@store.pushed) == to.units }
+  claim if succeeds {
+    @taps.by_name[name].motion.units_at(@store.pushed) == to.units
+  }
 
   @glide(name, to, 0)
 }
@@ -154,11 +147,11 @@ pub fn DelayLine.fade(edit self, name: Str, to: Delay, steps: Size, take mixer: 
 pub fn DelayLine.set_blend(edit self, name: Str, take blend: Blend<T>) fails Refusal {
   claim succeeds == (old self).can_set_blend(name, old blend)
   claim if fails Refusal(refusal) { @refuses_to_set_blend(name, old blend, refusal) }
-  claim if fails Refusal(refusal) and @taps.has(name) { @is_explained_by(refusal) }
+  claim if fails Refusal(refusal) and @taps.by_name.has(name) { @is_explained_by(refusal) }
   claim if fails {
     identical(self, old self)
   } else {
-    @has_placed(name, Tap { ..(old @taps)[name], blend: old blend }, old self)
+    @has_placed(name, Tap { ..(old @taps).by_name[name], blend: old blend }, old self)
   }
 
   edit tap = @taps.get(name) else fail unknown_tap(name)
@@ -190,7 +183,7 @@ pub fn DelayLine.push_block(edit self, samples: [T]) {
 // Pushes a block of any size. Returns, by each tap's name, what it read after each of the samples.
 pub fn DelayLine.process(edit self, samples: [T]) -> Map<Text, List<T>> {
   claim @advanced_from(old self, samples)
-  claim every name, tap in @taps {
+  claim every name, tap in @taps.by_name {
     result.get(name) is some(values)
       and values.size == samples.size
       and tap.gives(values, @store, old @store.pushed + 1)
@@ -199,7 +192,7 @@ pub fn DelayLine.process(edit self, samples: [T]) -> Map<Text, List<T>> {
   first_step = @store.pushed + 1
   @store.extend(samples)
   var readings = Map<Text, List<T>>()
-  for name, tap in @taps {
+  for name, tap in @taps.by_name {
     readings[name] = tap.readings(@store, first_step, samples.size)
   }
 
@@ -209,10 +202,10 @@ pub fn DelayLine.process(edit self, samples: [T]) -> Map<Text, List<T>> {
 
 // Returns what a tap reads now.
 pub fn DelayLine.read(self, name: Str) -> T fails Refusal {
-  claim succeeds == @taps.has(name)
+  claim succeeds == @taps.by_name.has(name)
   claim if fails Refusal(refusal) { is_unknown_tap(refusal, name) }
   claim if succeeds {
-    identical(result, @taps[name].value_at(@store, @store.pushed))
+    identical(result, @taps.by_name[name].value_at(@store, @store.pushed))
   }
 
   @tap(name).reading(@store, @store.pushed)
@@ -222,9 +215,9 @@ pub fn DelayLine.read(self, name: Str) -> T fails Refusal {
 pub fn DelayLine.read_next(self, name: Str) -> T fails Refusal {
   claim succeeds == @can_read_ahead(name, 1)
   claim if fails Refusal(refusal) { @refuses_to_read_ahead(name, refusal) }
-  claim if @taps.get(name) is some(tap) and tap.feeds_back { succeeds }
+  claim if @taps.by_name.get(name) is some(tap) and tap.feeds_back { succeeds }
   claim if succeeds {
-    identical(result, @taps[name].value_at(@store, @store.pushed + 1))
+    identical(result, @taps.by_name[name].value_at(@store, @store.pushed + 1))
   }
 
   @tap_ready_for(name, 1).reading(@store, @store.pushed + 1)
@@ -235,7 +228,7 @@ pub fn DelayLine.read_ahead(self, name: Str, steps: Size) -> List<T> fails Refus
   claim succeeds == @can_read_ahead(name, steps)
   claim if fails Refusal(refusal) { @refuses_to_read_ahead(name, refusal) }
   claim if succeeds {
-    result.size == steps and @taps[name].gives(result, @store, @store.pushed + 1)
+    result.size == steps and @taps.by_name[name].gives(result, @store, @store.pushed + 1)
   }
 
   @tap_ready_for(name, steps).readings(@store, @store.pushed + 1, steps)
@@ -245,15 +238,15 @@ pub fn DelayLine.read_ahead(self, name: Str, steps: Size) -> List<T> fails Refus
 // 0 only if `at_most` is. A glide, a fade or a new blend changes it, so ask again for each block.
 pub fn DelayLine.safe_block(self, at_most: Size = 1 << 56) -> Size {
   claim result <= at_most and (result > 0 or at_most == 0)
-  claim every name, tap in @taps {
+  claim every name, tap in @taps.by_name {
     if tap.feeds_back { @can_read_ahead(name, result) }
   }
 
   claim result == at_most
-    or any name, tap in @taps { tap.feeds_back and not @can_read_ahead(name, result + 1) }
+    or any name, tap in @taps.by_name { tap.feeds_back and not @can_read_ahead(name, result + 1) }
 
   var largest = at_most
-  for _, tap in @taps {
+  for _, tap in @taps.by_name {
     if tap.feeds_back { largest = tap.steps_ahead(@store.pushed, largest) }
   }
 
@@ -262,27 +255,31 @@ pub fn DelayLine.safe_block(self, at_most: Size = 1 << 56) -> Size {
 
 // Returns the delay that a tap has now. A fade changes it at its last push.
 pub fn DelayLine.delay(self, name: Str) -> Delay fails Refusal {
-  claim succeeds == @taps.has(name)
+  claim succeeds == @taps.by_name.has(name)
   claim if fails Refusal(refusal) { is_unknown_tap(refusal, name) }
-  claim if succeeds { result.units == @taps[name].motion.units_at(@store.pushed) }
+  claim if succeeds {
+    result.units == @taps.by_name[name].motion.units_at(@store.pushed)
+  }
 
   @tap(name).motion.delay_at(@store.pushed)
 }
 
 // Whether a tap has a fade that's under way or waiting.
 pub fn DelayLine.has_fade(self, name: Str) -> Bool fails Refusal {
-  claim succeeds == @taps.has(name)
+  claim succeeds == @taps.by_name.has(name)
   claim if fails Refusal(refusal) { is_unknown_tap(refusal, name) }
-  claim if succeeds { result == @taps[name].motion.is_fading(@store.pushed) }
+  claim if succeeds {
+    result == @taps.by_name[name].motion.is_fading(@store.pushed)
+  }
 
   @tap(name).motion.has_fade(@store.pushed)
 }
 
 // Returns the delay that a tap will have once its glide or all its fades have ended.
 pub fn DelayLine.resting_delay(self, name: Str) -> Delay fails Refusal {
-  claim succeeds == @taps.has(name)
+  claim succeeds == @taps.by_name.has(name)
   claim if fails Refusal(refusal) { is_unknown_tap(refusal, name) }
-  claim if succeeds and @taps.get(name) is some(tap) {
+  claim if succeeds and @taps.by_name.get(name) is some(tap) {
     every step: Int {
       if step >= tap.motion.last_step() { tap.motion.units_at(step) == result.units }
     }
@@ -293,10 +290,10 @@ pub fn DelayLine.resting_delay(self, name: Str) -> Delay fails Refusal {
 
 // Returns the steps until a tap's glide or all its fades end, which is 0 if it's at rest.
 pub fn DelayLine.steps_to_rest(self, name: Str) -> Int fails Refusal {
-  claim succeeds == @taps.has(name)
+  claim succeeds == @taps.by_name.has(name)
   claim if fails Refusal(refusal) { is_unknown_tap(refusal, name) }
   claim if succeeds {
-    result == max(@taps[name].motion.last_step() - @store.pushed, 0)
+    result == max(@taps.by_name[name].motion.last_step() - @store.pushed, 0)
   }
 
   max(@tap(name).motion.end() - @store.pushed, 0)
@@ -306,9 +303,10 @@ pub fn DelayLine.steps_to_rest(self, name: Str) -> Int fails Refusal {
 // with no blend can only jump, and only to the whole ones, so asking about a glide is refused. So
 // it is while the tap has a fade.
 pub fn DelayLine.allowed(self, name: Str, steps: Size = 0) -> DelayRange fails Refusal {
-  claim succeeds == (@taps.get(name) is some(tap) and tap.accepts_glide(@store.pushed, steps))
+  claim succeeds
+    == (@taps.by_name.get(name) is some(tap) and tap.accepts_glide(@store.pushed, steps))
   claim if fails Refusal(refusal) { @refuses_to_glide(name, refusal) }
-  claim if succeeds { @taps[name].is_exact_range(result, @store, steps) }
+  claim if succeeds { @taps.by_name[name].is_exact_range(result, @store, steps) }
 
   tap = @tap(name)
   if tap.glide_refusal(@store.pushed, steps) is some(reason) { fail Refusal { tap: name, reason } }
@@ -319,9 +317,9 @@ pub fn DelayLine.allowed(self, name: Str, steps: Size = 0) -> DelayRange fails R
 // Returns the delays that a tap could fade to, which are the same for any number of steps but 0. A
 // tap with no blend can only have the whole ones.
 pub fn DelayLine.allowed_fade(self, name: Str, steps: Size = 1) -> DelayRange fails Refusal {
-  claim succeeds == @taps.has(name)
+  claim succeeds == @taps.by_name.has(name)
   claim if fails Refusal(refusal) { is_unknown_tap(refusal, name) }
-  claim if succeeds and @taps.get(name) is some(tap) {
+  claim if succeeds and @taps.by_name.get(name) is some(tap) {
     tap.is_exact_range(result, @store, tap.motion.pushes_to_first_read(@store.pushed, steps))
   }
 
@@ -334,11 +332,11 @@ pub fn DelayLine.history_size(self) -> Int { @store.history }
 
 // The smallest history that fits every tap, for the rest of its glide or fades and after.
 pub fn DelayLine.history_needed(self) -> Int {
-  claim every _, tap in @taps { tap.greatest_depth(@store.pushed) <= result }
-  claim result == 0 or any _, tap in @taps { tap.greatest_depth(@store.pushed) == result }
+  claim every _, tap in @taps.by_name { tap.greatest_depth(@store.pushed) <= result }
+  claim result == 0 or any _, tap in @taps.by_name { tap.greatest_depth(@store.pushed) == result }
 
   var needed = 0
-  for _, tap in @taps { needed = max(needed, tap.history_needed(@store.pushed)) }
+  for _, tap in @taps.by_name { needed = max(needed, tap.history_needed(@store.pushed)) }
   needed
 }
 
@@ -354,7 +352,7 @@ pub fn DelayLine.resize(edit self, history: Size) fails Refusal {
   claim @store.kept() == min((old @store).kept(), @store.history)
 
   needed = @history_needed()
-  for name, tap in @taps {
+  for name, tap in @taps.by_name {
     if history < needed and tap.history_needed(@store.pushed) == needed {
       fail Refusal { tap: name, reason: :needs_history(needed) }
     }
@@ -384,7 +382,7 @@ fn DelayLine.add(edit self, name: Str, take tap: Tap<T>) fails Refusal {
   }
 
   @store.grow_to(tap.history_needed(@store.pushed))
-  @taps[name] = tap
+  @taps.put(name, tap)
 }
 
 fn DelayLine.tap(self, name: Str) -> read Tap<T> fails Refusal {
@@ -396,9 +394,10 @@ fn DelayLine.tap_ready_for(self, name: Str, steps: Size) -> read Tap<T> fails Re
   claim succeeds == @can_read_ahead(name, steps)
   claim if fails Refusal(refusal) { @refuses_to_read_ahead(name, refusal) }
   claim if succeeds {
-    identical(result, @taps[name]) and every step in @store.pushed + 1..@store.pushed + 1 + steps {
-      result.can_read(@store, step)
-    }
+    identical(result, @taps.by_name[name])
+      and every step in @store.pushed + 1..@store.pushed + 1 + steps {
+        result.can_read(@store, step)
+      }
   }
 
   tap = @tap(name)

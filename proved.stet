@@ -69,7 +69,12 @@ pub fn blocks_can_be_cut<T: Copy + Owned>(
 
   // A reading in the first part is made before the second is pushed, which it doesn't depend on.
   spec store = if at < cut { halfway } else { parts.store }
-  proof ignores_later_samples(line.taps[name], store, whole.store, line.store.pushed + 1 + at)
+  proof ignores_later_samples(
+    line.taps.by_name[name],
+    store,
+    whole.store,
+    line.store.pushed + 1 + at,
+  )
   proof_only(
     identical(together[name][at], if at < cut { first[name][at] } else { second[name][at - cut] })
   )
@@ -120,7 +125,7 @@ pub fn reading_ahead_is_right<T: Copy + Owned>(
   spec before = line.store
   ahead = line.read_ahead(name, block.size) catch _ { return proof_only(true) }
   readings = line.process(block)
-  proof ignores_later_samples(line.taps[name], before, line.store, before.pushed + 1 + at)
+  proof ignores_later_samples(line.taps.by_name[name], before, line.store, before.pushed + 1 + at)
   proof_only(identical(ahead[at], readings[name][at]))
 }
 
@@ -161,12 +166,12 @@ pub fn fades_keep_to_time<T: Copy + Owned>(
   expected = untouched.process(block)
   readings = faded.process(block)
 
-  spec tap = line.taps[name]
+  spec tap = line.taps.by_name[name]
   spec start = tap.motion.next_start(line.store.pushed)
   spec from = tap.motion.units_at(start)
   spec step = line.store.pushed + 1 + at
   proof reads_as_queued(
-    faded.taps[name].motion,
+    faded.taps.by_name[name].motion,
     tap.motion,
     line.store.pushed,
     to,
@@ -239,7 +244,7 @@ pub fn changing_a_blend_is_unseen<T: Copy + Owned>(
 ) -> ProofOnly<Bool> {
   require line.has_tap(watched)
   claim succeeds
-    and if watched != name or identical(line.taps[watched].blend, some(blend)) { result }
+    and if watched != name or identical(line.taps.by_name[watched].blend, some(blend)) { result }
 
   var untouched = copy line, changed = copy line
   changed.set_blend(name, blend) catch _ {}
@@ -256,7 +261,7 @@ pub fn a_blend_no_wider_is_accepted<T: Copy + Owned>(
   name: Str,
   blend: Blend<T>,
 ) {
-  claim if (old line).taps.get(name) is some(tap)
+  claim if (old line).taps.by_name.get(name) is some(tap)
       and blend.older <= tap.older()
       and blend.newer <= tap.newer() {
     succeeds
