@@ -132,13 +132,14 @@ pub fn DelayLine.fade(edit self, name: Str, to: Delay, steps: Size, take mixer: 
     @has_faded(name, to, steps, old mixer, old self)
   }
 
+  if steps == 0 { return @jump(name, to) }
   edit tap = @taps.get(name) else fail unknown_tap(name)
   now = @store.pushed
   pushes = tap.motion.steps_to_first_read(now, steps)
   if tap.delay_refusal(@store, to, pushes) is some(reason) { fail Refusal { tap: name, reason } }
   spec before = tap
   tap.motion = tap.motion.with_fade(now, to, steps, mixer)
-  proof if steps > 0 { fits_once_faded(tap, before, @store, to, steps, old mixer) }
+  proof fits_once_faded(tap, before, @store, to, steps, old mixer)
   @store.grow_to(tap.history_needed(now))
 }
 

@@ -97,11 +97,9 @@ pub fn Motion.with_fade(
   steps: Size,
   take mixer: Mixer<T>,
 ) -> Motion<T> {
-  claim if (old self).is_defined_at(now) and steps > 0 {
-    result.has_queued(old self, now, to, steps, old mixer)
-  }
+  require steps > 0
+  claim if (old self).is_defined_at(now) { result.has_queued(old self, now, to, steps, old mixer) }
 
-  if steps == 0 { return @with_glide(now, to, 0) }
   from = @delay_at(now)
   if @into_fade_under_way(now) is some(current) {
     if to == current.to { return :fading(current, none) }
@@ -281,4 +279,18 @@ pub proof fn reads_as_queued<T: Copy + Owned>(
   } else {
     motion.mixing_at(step) is none and motion.units_at(step) == to.units
   }
+}
+
+// A fade to a whole delay keeps a motion whole. Proving this apart saves `fade` a long search.
+pub proof fn stays_whole_as_queued<T: Copy + Owned>(
+  motion: Motion<T>,
+  before: Motion<T>,
+  now: Int,
+  to: Delay,
+  steps: Int,
+  mixer: Mixer<T>,
+) {
+  require before.stays_whole() and to.units % units_per_step == 0
+  require motion.has_queued(before, now, to, steps, mixer)
+  claim motion.stays_whole()
 }

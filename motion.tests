@@ -36,9 +36,9 @@ test "a fade to the delay that it would start from starts nothing" {
   expect schedule(faded(first_fade(), 10, to: 0, steps: 9), 10) == "0"
 }
 
-test "a fade of 0 steps cancels the others" {
+test "a jump cancels every fade" {
   waiting = faded(first_fade(), 12, to: 1, steps: 2)
-  expect schedule(faded(waiting, 12, to: 3, steps: 0), 12) == "3"
+  expect schedule(waiting.with_glide(12, to: 3, steps: 0), 12) == "3"
 }
 
 test "a fade stops a glide where it is" {

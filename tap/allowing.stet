@@ -195,7 +195,7 @@ pub proof fn fits_all_the_way<T: Copy + Owned>(tap: Tap<T>, store: Store<T>) {
   }
 }
 
-// A tap that's given a fade to a delay that it accepts will never need a discarded sample.
+// A tap can carry on once it's given a fade to a delay that it accepts.
 pub proof fn fits_once_faded<T: Copy + Owned>(
   tap: Tap<T>,
   before: Tap<T>,
@@ -206,11 +206,17 @@ pub proof fn fits_once_faded<T: Copy + Owned>(
 ) {
   spec now = store.pushed
 
-  require before.fits(store) and identical(tap.blend, before.blend)
+  require before.fits(store) and identical(tap, Tap { ..before, motion: tap.motion })
   require steps > 0 and tap.motion.has_queued(before.motion, now, to, steps, mixer)
   require before.accepts_delay(store, to, before.motion.pushes_to_first_read(now, steps))
 
-  claim every step: Int {
+  claim tap.can_carry_on(store) and tap.motion.is_defined_at(now)
+
+  if tap.blend is none {
+    stays_whole_as_queued(tap.motion, before.motion, now, to, steps, mixer)
+  }
+
+  prove every step: Int {
     if step >= now { store.reaches(step - tap.depth(step)) }
   } by {
     // Until the fade starts, the tap reads what it would have. Its old delay then stays put.
