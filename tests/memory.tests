@@ -1,8 +1,12 @@
-// The claims count a line's samples. These tests look at the memory that it takes to hold them.
-import delayline { Blend, Delay, DelayLine, Mixer }
+// The claims count a line's samples. These tests look at the memory that it takes to hold them, and
+// at the work of moving them.
+//
+// `sim.bytes_allocated` counts a list that grows only for what it gains. So until a buffer shrinks,
+// the bytes add up to its room. They don't say how many samples were moved, which `Work` counts.
 import random
 import sim
 import tasks
+import ../delayline { Blend, Delay, DelayLine, Mixer }  // By its path, to see the buffer's size.
 
 const sample_bytes = 8
 
@@ -19,8 +23,8 @@ test "the buffer's room is bounded, and stops growing once the history has gone 
   taken = sim.bytes_allocated(() => feed(edit line, block, 3 * (history + block.size)))
   expect sim.bytes_allocated(() => feed(edit line, block, 100_000)) == 0
 
-  // A list doubles its room, so all its sizes add up to less than four times the most that it held.
-  expect taken <= 4 * (2 * history + block.size) * sample_bytes
+  // A list never has room for fewer than four samples.
+  expect taken <= max(4 * history + 2 * block.size, 4) * sample_bytes
 }
 
 test "after a resize there's room for at most twice the new history" {
@@ -104,50 +108,87 @@ test "turning a knob at every push takes no more memory" {
   expect taken == 0
 }
 
-test "resizing after every push doesn't copy the history each time" {
-  history = 48_000
-  var line = DelayLine.new(0.0, history)
-  line.push_block(List.filled(history, 1.0))
-  change = each(0, 1, -1)
-  taken = sim.bytes_allocated(() => {
-    for step in 0..100 {
-      line.push(1.0)
-      line.resize(history + change * step)
-    }
-  })
+// What some calls on a line have cost. `moved` may be too high, but is never too low.
+data Work { pushed: Int = 0, moved: Int = 0, bytes: Int = 0 }
 
-  expect taken <= 4 * history * sample_bytes
+// Makes one call, which pushes this many samples. A buffer's samples move when it's given new
+// memory, and also when its oldest are dropped, which allocates nothing.
+fn Work.count<E>(
+  edit self,
+  edit line: DelayLine<F64>,
+  pushes: Size,
+  call: fn(edit DelayLine<F64>) fails E,
+) fails E {
+  held_before = line.store.buffer.size
+  bytes = sim.bytes_allocated(() => call(edit line))
+  held = line.store.buffer.size
+  if bytes > 0 { @moved += held_before }
+  if held < held_before + pushes { @moved += held }
+  @pushed += pushes
+  @bytes += bytes
 }
 
-// Moving the samples to a new buffer allocates, so this bounds the time that's spent on that too.
-test "any run of calls allocates in proportion to the samples that it pushes" (seed: u64) {
-  var rng = random.new(seed), line = DelayLine.new(0.0)
+fn Work.push(edit self, edit line: DelayLine<F64>, block: [F64]) {
+  @count(edit line, block.size, (edit pushed_to) => feed(edit pushed_to, block, block.size))
+}
+
+fn Work.resize(edit self, edit line: DelayLine<F64>, history: Size) {
+  @count(edit line, 0, (edit resized) => resized.resize(history))
+}
+
+test "pushes alone move only a few samples each" {
+  history = each(0, 1, 7, 1000, 1024)
+  block = List.filled(each(1, 3, 256), 1.0)
+  var line = DelayLine.new(0.0, history), work = Work {}
+  while work.pushed < 10_000 {
+    work.push(edit line, block)
+
+    // Doubling moves at most two samples for each that's pushed, and dropping at most one.
+    expect work.moved <= 3 * work.pushed
+  }
+}
+
+test "resizing after every push doesn't move the history each time" {
+  history = 48_000
+  var line = DelayLine.new(0.0, history), work = Work {}
+  line.push_block(List.filled(history, 1.0))
+  change = each(0, 1, -1)
+  for step in 0..100 {
+    work.push(edit line, [1.0])
+    work.resize(edit line, history + change * step)
+  }
+
+  // The first push moves the samples, the first resize does so twice, and the next push once more.
+  expect work.moved <= 4 * (history + 1)
+  expect work.bytes <= 4 * history * sample_bytes
+}
+
+test "any run of calls moves and allocates in proportion to the samples that it pushes" (
+  seed: u64,
+) {
+  var rng = random.new(seed), line = DelayLine.new(0.0), work = Work {}
   input = List.filled(100 + rng.below(5000), 1.0)
   line.add_tap("lag", Delay(input.size), Blend.linear())
   largest_block = 1 + rng.below(100)
   largest_change = 1 << rng.below(12)
-  var pushed = input.size
-  taken = sim.bytes_allocated(() => {
-    line.push_block(input)
-    for _ in 0..500 {
-      change = rng.below(2 * largest_change + 1) - largest_change
-      match rng.below(3) {
-        0 => {
-          size = 1 + rng.below(largest_block)
-          feed(edit line, input[..size], size)
-          pushed += size
-        }
-        1 => {
-          steps = rng.below(20)
-          longest = line.allowed("lag", steps).longest else input.size
-          line.glide("lag", Delay(max(0, longest - change.abs())), steps)
-        }
-        else => line.resize(max(line.history_needed(), line.history_size() + change))
+  work.push(edit line, input)
+  for _ in 0..500 {
+    change = rng.below(2 * largest_change + 1) - largest_change
+    match rng.below(3) {
+      0 => work.push(edit line, input[..1 + rng.below(largest_block)])
+      1 => {
+        steps = rng.below(20)
+        work.count(edit line, 0, (edit glided) => {
+          longest = glided.allowed("lag", steps).longest else input.size
+          glided.glide("lag", Delay(max(0, longest - change.abs())), steps)
+        })
       }
+      else => work.resize(edit line, max(line.history_needed(), line.history_size() + change))
     }
-  })
+  }
 
-  expect taken <= 16 * pushed * sample_bytes
+  expect work.moved <= 16 * work.pushed
+  expect work.bytes <= 16 * work.pushed * sample_bytes
 }
 
 fn line_with_spare_room() -> DelayLine<F64> {
@@ -246,7 +287,6 @@ test "a copy reads as its original, and takes room only for its history and its 
     block = List.filled_by(any_size(edit rng, bits: 6), _ => rng.float())
     largest_block = max(largest_block, block.size)
 
-    // A list that grows is only counted for what it gains, so this adds up to its new room.
     taken += sim.bytes_allocated(() => {
       if block is [sample] { copied.push(sample) } else { copied.push_block(block) }
     })
