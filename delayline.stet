@@ -36,7 +36,7 @@ pub type DelayLine<T: Copy + Owned> {
     @store.reaches(@store.pushed + 1 - tap.depth(@store.pushed + 1))
   }
 
-  claim @store.kept() <= @store.history and @store.buffer.size <= 2 * @store.history
+  claim @store.kept() <= @store.history and @store.buffer.samples.size <= 2 * @store.history
 
 // Makes a line with no taps. A tap reads `silence` where it reaches back past the first push.
 // The history grows to fit the taps, so `history` only matters for those that will be added or
@@ -366,7 +366,7 @@ pub fn DelayLine.resize(edit self, history: Size) fails Refusal {
 // change. This may move every sample, and so may the next push, so it isn't for frequent use.
 pub fn DelayLine.free_spare_room(edit self) {
   claim @advanced_from(old self, [])
-  claim @store.room == @store.kept() and @store.buffer.size == @store.kept()
+  claim @store.buffer.limit == @store.kept() and @store.buffer.samples.size == @store.kept()
 
   @store.free_spare_room()
 }

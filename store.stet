@@ -2,6 +2,7 @@
 // that was ever pushed. A negative index is from before the line started.
 //
 // Throughout the package, a `history` is a number of samples, and the `store` is what holds them.
+import ./buffer { Buffer }
 
 // This leaves room to count steps ahead without overflow. A billion pushes a second would take over
 // a century to reach it.
@@ -19,26 +20,21 @@ pub type Store<T: Copy + Owned> {
   pub readonly history: Int,  // How many of the newest samples to keep.
   pub readonly pushed: Count,
   pub readonly discarded: Int,
-  pub readonly buffer: List<T>,
-
-  // The most samples that the buffer may have memory for, which a list doesn't tell. A copy of the
-  // store has this number too, but none of the spare memory.
-  pub readonly room: Int,
+  pub readonly buffer: Buffer<T>,
   pub readonly stream: ProofOnly<List<Logged<T>>>,
 }
   claim @history >= 0 and 0 <= @discarded <= @pushed and @pushed == @stream.size
-  claim @pushed - @discarded <= @buffer.size <= @pushed
-  claim every i in 0..@buffer.size {
-    identical(@buffer[i], @stream[@pushed - @buffer.size + i].sample)
+  claim @pushed - @discarded <= @buffer.samples.size <= @pushed
+  claim every i in 0..@buffer.samples.size {
+    identical(@buffer.samples[i], @stream[@pushed - @buffer.samples.size + i].sample)
   }
 
 pub fn Store.new(take silence: T, history: Size) -> Store<T> {
-  Store { silence, history, pushed: 0, discarded: 0, buffer: [], room: 0, stream: proof_only([]) }
+  Store { silence, history, pushed: 0, discarded: 0, buffer: Buffer.new(), stream: proof_only([]) }
 }
 
 // Adds a sample, and discards nothing until `trim` is called.
 pub fn Store.push(edit self, take sample: T) {
-  @make_room(1)
   @stream = proof_only(@stream + [Logged { sample }])
   @pushed += 1
   @buffer.push(sample)
@@ -46,34 +42,21 @@ pub fn Store.push(edit self, take sample: T) {
 
 // Adds samples, and discards nothing until `trim` is called.
 pub fn Store.extend(edit self, samples: [T]) {
-  @make_room(samples.size)
   @stream = proof_only(@stream + logged(samples))
   @pushed += samples.size
   @buffer.extend(samples)
 }
 
-// Doubles the room if it's too small for this many more samples, and keeps the list within it.
-fn Store.make_room(edit self, more: Size) {
-  claim identical(@buffer, old @buffer)
-
-  needed = @buffer.size + more
-  if needed > @room { @room = max(needed, 2 * @room) }
-
-  // A copy mustn't take a room that's far more than it needs. Its list is left to double by itself
-  // for as long as that can't take it past the room.
-  if @room < 2 * needed { @buffer.reserve_exact(@room - @buffer.size) }
-}
-
 // Discards all but the newest `history` samples.
 pub fn Store.trim(edit self) {
   claim @discarded == max(old @discarded, @pushed - @history)
-  claim @buffer.size <= 2 * @history
+  claim @buffer.samples.size <= 2 * @history
 
   @discarded = max(@discarded, @pushed - @history)
 
   // Waiting for this many means that each push pays for moving at most one sample.
-  stale = @buffer.size - @kept()
-  if stale > @history { @buffer.remove_range(0, stale) }
+  stale = @buffer.samples.size - @kept()
+  if stale > @history { @buffer.drop_oldest(stale) }
 }
 
 // Keeps at least this many samples from now on.
@@ -81,24 +64,18 @@ pub fn Store.grow_to(edit self, history: Int) { @history = max(@history, history
 
 // Sets how many samples to keep, and leaves room for at most twice as many.
 pub fn Store.resize(edit self, history: Size) {
+  claim @buffer.limit <= 2 * history
+
   @history = history
   @trim()
-  if @room < 2 * history { return }
-  @free_spare_room()
 
-  // That moved every sample. With half as much again, the room is neither outgrown by the next few
+  // Shrinking moves every sample. A limit of half as much again is neither outgrown by the next few
   // pushes nor too large for a slightly shorter history, so frequent resizes seldom move them.
-  @room = @kept() + @kept() / 2
+  if @buffer.limit >= 2 * history { @buffer.shrink(@kept(), limit: @kept() + @kept() / 2) }
 }
 
 // Leaves room for just the samples that are kept, which may move them all.
-pub fn Store.free_spare_room(edit self) {
-  // Shrinking a list copies it, even if it has nothing to spare.
-  if @room == @kept() and @buffer.size == @kept() { return }
-  @buffer.remove_range(0, @buffer.size - @kept())
-  @buffer.shrink_to_fit()
-  @room = @kept()
-}
+pub fn Store.free_spare_room(edit self) { @buffer.shrink(@kept(), limit: @kept()) }
 
 // The number of pushed samples that can still be read.
 pub fn Store.kept(self) -> Int { @pushed - @discarded }
@@ -107,7 +84,7 @@ pub fn Store.sample(self, index: Int) -> T {
   claim identical(result, @recorded_at(index))
 
   @check_kept(index, index + 1)
-  if index < 0 { @silence } else { @buffer[index - (@pushed - @buffer.size)] }
+  if index < 0 { @silence } else { @buffer.samples[index - (@pushed - @buffer.samples.size)] }
 }
 
 // Calls `use` with the samples from `start` up to `end`, oldest first.
@@ -122,8 +99,8 @@ pub fn Store.with_samples<T: Copy + Owned, R: Owned>(
     return use(List.filled_by(end - start, i => @sample(start + i)))
   }
 
-  offset = @pushed - @buffer.size
-  use(@buffer[start - offset..end - offset])
+  offset = @pushed - @buffer.samples.size
+  use(@buffer.samples[start - offset..end - offset])
 }
 
 // This isn't a `require` on its callers, since proved.stet's claim that they're never asked for

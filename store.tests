@@ -15,7 +15,7 @@ test "it keeps the newest samples, in at most twice their room" {
   for n in 0..50 {
     store.push(n)
     store.trim()
-    expect store.kept() == min(n + 1, history) and store.buffer.size <= 2 * history
+    expect store.kept() == min(n + 1, history) and store.buffer.samples.size <= 2 * history
     for index in store.discarded..store.pushed { expect store.sample(index) == index }
   }
 }
@@ -35,7 +35,7 @@ test "asking for a future or a discarded sample panics, even one that's still in
   var store = Store.new(-1, 2)
   store.extend([10, 11, 12])
   store.trim()
-  expect store.buffer.size == 3
+  expect store.buffer.samples.size == 3
   index = each(-1, 0, 3)
   sim.allow_panics(2)
   expect tasks.isolated(() => store.sample(index)) fails StopReport { reason: :panic, .. }

@@ -119,9 +119,9 @@ fn Work.count<E>(
   pushes: Size,
   call: fn(edit DelayLine<F64>) fails E,
 ) fails E {
-  held_before = line.store.buffer.size
+  held_before = line.store.buffer.samples.size
   bytes = sim.bytes_allocated(() => call(edit line))
-  held = line.store.buffer.size
+  held = line.store.buffer.samples.size
   if bytes > 0 { @moved += held_before }
   if held < held_before + pushes { @moved += held }
   @pushed += pushes
