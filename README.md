@@ -233,9 +233,10 @@ Your program can prove claims of its own about a line, with its own samples, ble
 Only tested are:
 - The memory that the samples take: that it stops growing, that `resize` and `free_spare_room` give it back, that frequent resizes don't keep allocating it again, and that a copy takes only its own (tests/memory.tests).
 - That no call copies what a tap's mixers or blend hold (tests/tables.tests).
-- That `linear` and `cubic` are within a few roundings of the largest sample at other scales too, that `linear` never leaves the range of its two samples, and that a constant comes out exactly (tests/arithmetic.tests).
+- That `linear` and `cubic` are within a few roundings of the largest sample at other scales too, and that a constant comes out exactly (tests/arithmetic.tests).
 - That `cubic` never gives NaN for finite samples, gives the largest float of the right sign in place of an infinity, and never hides an infinite or NaN sample (tests/arithmetic.tests).
-- That `straight` never leaves the range of two finite readings, and the weights of `equal_power` (tests/mixers.tests).
+- That `linear` and `straight` never leave the range of two finite values (tests/between.tests).
+- The weights of `equal_power` (tests/mixers.tests).
 - Blends and mixers of your own. tests/model.tests compares random runs with a slow model, using those and the built-in ones.
 - `has_tap`, that `process` returns no names but the taps', the wording of a refusal, and that calls return and don't panic.
 

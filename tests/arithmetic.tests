@@ -1,12 +1,9 @@
 // The built-in blends' arithmetic, in both sizes of float.
 import delayline { Blend, Delay, DelayLine }
 import random
-import ./exact { follows_polynomial, one }
+import ./exact { Fraction, follows_polynomial, one }
 
-// The positions that a tap can give a blend, in billionths.
-type Position = Int where 0 < it < one
-
-fn mixed<T: Float + Ordered>(near: [T], position: Position) -> T {
+fn mixed<T: Float + Ordered>(near: [T], position: Fraction) -> T {
   blend = if near.size == 2 { Blend<T>.linear() } else { Blend<T>.cubic() }
   blend.mix(near, F64(position) / 1e9)
 }
@@ -28,36 +25,7 @@ test "the blends agree with exact arithmetic, on small and large samples" (seed:
   for power in [-80, -24, 0, 103] { check_against_exact(seed, F32(2.0).powi(power)) }
 }
 
-fn stays_between<T: Float + Ordered>(older: T, newer: T, position: Position) -> Bool {
-  value = mixed([older, newer], position)
-  if not F64(older).is_finite() or not F64(newer).is_finite() { return not F64(value).is_finite() }
-  older <= value <= newer or newer <= value <= older
-}
-
-test "a linear blend stays between any two finite samples" (
-  wide: [F64; 2],
-  narrow: [F32; 2],
-  position: Position,
-) {
-  expect stays_between(wide[0], wide[1], position)
-  expect stays_between(narrow[0], narrow[1], position)
-}
-
-test "a linear blend stays between samples that are only a few floats apart" (
-  bits: u64,
-  position: Position,
-) {
-  for gap in u32(1)..=3 {
-    expect stays_between(F64.from_bits(bits), F64.from_bits(bits +% u64(gap)), position)
-    expect stays_between(
-      F32.from_bits(u32.wrap(bits)),
-      F32.from_bits(u32.wrap(bits) +% gap),
-      position,
-    )
-  }
-}
-
-test "any finite constant comes out exactly" (wide: F64, narrow: F32, position: Position) {
+test "any finite constant comes out exactly" (wide: F64, narrow: F32, position: Fraction) {
   for size in [2, 4] {
     if wide.is_finite() { expect mixed(List.filled(size, wide), position) == wide }
     if narrow.is_finite() { expect mixed(List.filled(size, narrow), position) == narrow }
@@ -140,7 +108,7 @@ test "a cubic blend of large samples is that of smaller ones, scaled up and kept
 test "a cubic blend is finite if, and only if, all its samples are" (
   wide: [F64; 4],
   narrow: [F32; 4],
-  position: Position,
+  position: Fraction,
 ) {
   expect mixed(wide, position).is_finite() == wide.all(sample => sample.is_finite())
   expect mixed(narrow, position).is_finite() == narrow.all(sample => sample.is_finite())

@@ -3,6 +3,12 @@
 
 pub const one = 1_000_000_000
 
+// A blend's position or a mixer's share, in billionths.
+pub type Fraction = Int where 0 < it < one
+
+// The slowest fade's first share is tiny, and its last rounds to 1.
+pub fn shares_around(part: Fraction) -> [F64; 4] { [F64(2.0).powi(-56), F64(part) / 1e9, 0.5, 1.0] }
+
 // The polynomial through two or four evenly spaced samples, at a position between the middle two
 // that's given in billionths.
 pub fn polynomial_at(near: [Int], position: Int) -> F64 {

@@ -1,52 +1,15 @@
 // The built-in mixers' arithmetic, in both sizes of float.
 import delayline { Mixer }
 import random
-import ./exact { follows_polynomial, one }
-
-// A share, in billionths.
-type Share = Int where 0 < it < one
+import ./exact { Fraction, follows_polynomial, shares_around }
 
 fn straight<T: Float>(from: T, to: T, share: F64) -> T { Mixer<T>.straight().mix(from, to, share) }
 
-test "a straight mix agrees with exact arithmetic" (seed: u64, share: Share) {
+test "a straight mix agrees with exact arithmetic" (seed: u64, share: Fraction) {
   var rng = random.new(seed)
   near = List.filled_by(2, _ => rng.below(1 << 25) - (1 << 24))
   expect follows_polynomial(straight(F64(near[0]), F64(near[1]), F64(share) / 1e9), near, share)
   expect follows_polynomial(straight(F32(near[0]), F32(near[1]), F64(share) / 1e9), near, share)
-}
-
-fn stays_between<T: Float + Ordered>(from: T, to: T, share: F64) -> Bool {
-  value = straight(from, to, share)
-  if not F64(from).is_finite() or not F64(to).is_finite() { return not F64(value).is_finite() }
-  from <= value <= to or to <= value <= from
-}
-
-// The slowest fade's first share is tiny, and its last rounds to 1.
-fn shares_around(share: Share) -> [F64; 4] { [F64(2.0).powi(-56), F64(share) / 1e9, 0.5, 1.0] }
-
-test "a straight mix stays between any two finite readings" (
-  wide: [F64; 2],
-  narrow: [F32; 2],
-  part: Share,
-) {
-  for share in shares_around(part) {
-    expect stays_between(wide[0], wide[1], share) and stays_between(narrow[0], narrow[1], share)
-    expect stays_between(-F64.max_value(), F64.max_value(), share)
-    expect stays_between(F32.max_value(), -F32.max_value(), share)
-  }
-}
-
-test "a straight mix stays between readings that are equal, or a few floats apart" (
-  bits: u64,
-  part: Share,
-) {
-  narrow = u32.wrap(bits)
-  for share in shares_around(part) {
-    for gap in u32(0)..=3 {
-      expect stays_between(F64.from_bits(bits), F64.from_bits(bits +% u64(gap)), share)
-      expect stays_between(F32.from_bits(narrow +% gap), F32.from_bits(narrow), share)
-    }
-  }
 }
 
 fn equal_power<T: Float + Ordered>(from: T, to: T, share: F64) -> F64 {
@@ -64,7 +27,7 @@ test "equal power weighs by the cosine and sine of 30, 45 and 60 degrees" {
   expect equal_power<F32>(3.0, -7.0, share).is_near(3.0 * cosine - 7.0 * sine, 1e-6)
 }
 
-test "equal power's weights have squares that add up to 1" (part: Share) {
+test "equal power's weights have squares that add up to 1" (part: Fraction) {
   for share in shares_around(part) {
     wide = equal_power<F64>(1.0, 0.0, share).powi(2) + equal_power<F64>(0.0, 1.0, share).powi(2)
     narrow = equal_power<F32>(1.0, 0.0, share).powi(2) + equal_power<F32>(0.0, 1.0, share).powi(2)
