@@ -1,13 +1,5 @@
 import delayline { Blend, Delay, DelayLine, DelayRange, Mixer, Refusal }
-import ./helpers { refusal_of, squares, text_refused }
-
-// A line with a linear tap "a", which has been given the squares up to 25.
-fn linear_line(delay: Delay, history: Size = 16) -> DelayLine<F64> {
-  var line = DelayLine.new(0.0, history)
-  line.add_tap("a", delay, Blend.linear())
-  line.push_block(squares(1, 5))
-  line
-}
+import ./helpers { line_with_tap, ramp, refusal_of, squares, text_refused }
 
 fn needs_future(delay: Delay, shortest: Int) -> Refusal {
   Refusal { tap: "a", reason: :needs_future(DelayRange { shortest, longest: none }), delay }
@@ -32,9 +24,7 @@ test "a new blend is read at once, and only by its own tap" {
 }
 
 test "a tap that's given its first blend can glide" {
-  var line = DelayLine.new(0.0, 16)
-  line.add_tap("a", 2)
-  line.push_block(squares(1, 5))
+  var line = line_with_tap(2, squares(1, 5), history: 16)
   expect line.glide("a", to: 3, steps: 2) fails Refusal {
     tap: "a",
     reason: :needs_blend,
@@ -48,7 +38,7 @@ test "a tap that's given its first blend can glide" {
 }
 
 test "a glide carries on with the new blend" {
-  var line = linear_line(2)
+  var line = line_with_tap(2, squares(1, 5), history: 16, blend: Blend.linear())
   line.glide("a", to: 3, steps: 4)
   line.push(36.0)
   expect line.read("a") == 14.25
@@ -59,7 +49,7 @@ test "a glide carries on with the new blend" {
 }
 
 test "fades carry on, with the new blend at both delays" {
-  var line = linear_line(1.5)
+  var line = line_with_tap(1.5, squares(1, 5), history: 16, blend: Blend.linear())
   line.fade("a", to: 2.5, steps: 2, mixer: Mixer.straight())
   line.push(36.0)
   line.fade("a", to: 4, steps: 2, mixer: Mixer.straight())
@@ -92,7 +82,7 @@ test "an unknown tap can't be given a blend" {
 
 test "a blend that would need a future sample is refused, and nothing changes" {
   delay = each(Delay(0), 0.5, 0.999999999)
-  var line = linear_line(delay)
+  var line = line_with_tap(delay, squares(1, 5), history: 16, blend: Blend.linear())
   reading = line.read("a")
   expect line.set_blend("a", Blend.cubic()) fails needs_future(delay, shortest: 1)
   expect line.read("a") == reading and line.allowed("a").shortest == 0
@@ -107,7 +97,7 @@ test "a feedback tap's new blend has to fit a step ahead" {
 }
 
 test "a blend that would need a discarded sample is refused until more history has been kept" {
-  var line = linear_line(1.5, history: 0)
+  var line = line_with_tap(1.5, squares(1, 5), history: 0, blend: Blend.linear())
   expect line.set_blend("a", Blend.cubic()) fails needs_discarded(1.5, 1, 1)
   expect line.read("a") == 12.5 and line.history_size() == 3
   line.resize(4)
@@ -129,11 +119,11 @@ test "the history grows for a wider blend, and stays for the next time" {
 }
 
 test "a new blend has to fit where a glide is going, by the time it gets there" {
-  var line = linear_line(3)
+  var line = line_with_tap(3, squares(1, 5), history: 16, blend: Blend.linear())
   line.glide("a", to: 0.5, steps: 9)
   expect line.set_blend("a", Blend.cubic()) fails needs_future(0.5, shortest: 1)
 
-  line = linear_line(1.5, history: 4)
+  line = line_with_tap(1.5, squares(1, 5), history: 4, blend: Blend.linear())
   line.glide("a", to: 4.000000001, steps: 2)
   expect line.set_blend("a", Blend.cubic()) fails needs_discarded(4.000000001, 1, 4)
   line.glide("a", to: 4, steps: 2)
@@ -142,7 +132,7 @@ test "a new blend has to fit where a glide is going, by the time it gets there" 
 }
 
 test "a new blend has to fit each fade's delay, when that's first read" {
-  var line = linear_line(1.5, history: 4)
+  var line = line_with_tap(1.5, squares(1, 5), history: 4, blend: Blend.linear())
   line.fade("a", to: 3.5, steps: 9, mixer: Mixer.straight())
   expect line.set_blend("a", Blend.cubic()) fails needs_discarded(3.5, 1, 3)
 
@@ -155,7 +145,7 @@ test "a new blend has to fit each fade's delay, when that's first read" {
 }
 
 test "the part of a glide that's over doesn't count, and the rest keeps its rounding" {
-  var line = linear_line(0)
+  var line = line_with_tap(0, squares(1, 5), history: 16, blend: Blend.linear())
   line.glide("a", to: 4, steps: 7)
   line.push(36.0)
   expect line.set_blend("a", Blend.cubic()) fails needs_future(0.571428571, shortest: 1)
@@ -171,7 +161,7 @@ test "the part of a glide that's over doesn't count, and the rest keeps its roun
 }
 
 test "the delay that a tap jumped from doesn't count" {
-  var line = linear_line(0)
+  var line = line_with_tap(0, squares(1, 5), history: 16, blend: Blend.linear())
   line.jump("a", to: 2.5)
   line.set_blend("a", Blend.cubic())
   expect line.read_next("a") == 12.25
@@ -180,7 +170,7 @@ test "the delay that a tap jumped from doesn't count" {
 fn newest(near: [F64], _position: F64) -> F64 { near[near.size - 1] }
 
 test "the delays of fades that have ended don't count" {
-  var line = linear_line(0)
+  var line = line_with_tap(0, squares(1, 5), history: 16, blend: Blend.linear())
   line.fade("a", to: 0.5, steps: 2, mixer: Mixer.straight())
   line.push(36.0)
   line.fade("a", to: 4.5, steps: 2, mixer: Mixer.straight())
@@ -192,16 +182,8 @@ test "the delays of fades that have ended don't count" {
   expect line.read_ahead("a", 2) == [64.0, 81.0]
 }
 
-// A line with a linear tap "echo" at 5, which has been given 1 to 8.
-fn echo_line() -> DelayLine<F64> {
-  var line = DelayLine.new(0.0, 16)
-  line.add_tap("echo", 5, Blend.linear())
-  line.push_block(List.filled_by(8, n => F64(n + 1)))
-  line
-}
-
 test "a refusal names the delay that a glide is going to" {
-  var line = echo_line()
+  var line = line_with_tap(5, ramp(1, 8), history: 16, blend: Blend.linear(), name: "echo")
   line.glide("echo", to: 0.5, steps: 9)
   expect refusal_of(() => line.set_blend("echo", Blend.cubic()))?.delay == 0.5
   expect text_refused(() => line.set_blend("echo", Blend.cubic()))
@@ -211,7 +193,7 @@ test "a refusal names the delay that a glide is going to" {
 }
 
 test "a refusal names a delay that's between two fades" {
-  var line = echo_line()
+  var line = line_with_tap(5, ramp(1, 8), history: 16, blend: Blend.linear(), name: "echo")
   line.fade("echo", to: 0.5, steps: 4, mixer: Mixer.straight())
   line.push(9.0)
   line.fade("echo", to: 3, steps: 4, mixer: Mixer.straight())
@@ -238,7 +220,8 @@ test "a resting tap's refusal names its delay, and one more sample of history me
 
 test "a refusal writes its delay exactly, with no needless zeros" {
   text = each("0", "0.000000001", "10", "10.25")
-  var line = linear_line(Delay.read(text) else panic("it's a delay"))
+  delay = Delay.read(text) else panic("it's a delay")
+  var line = line_with_tap(delay, squares(1, 5), history: 16, blend: Blend.linear())
   expect text_refused(() => line.set_blend("a", Blend { older: 1, newer: 12, mix: newest }))
     == "tap \"a\" would need a future sample at delay {text}: delays of 11 or more are allowed"
 }

@@ -1,21 +1,13 @@
 import delayline { Blend, Delay, DelayLine, DelayRange, Mixer, Refusal }
 import math { tau }
-import ./helpers { squares }
-
-// A line whose tap "a" is at 0, and which has been given the squares of 1 to `last`.
-fn squares_line(last: Int, blend: Blend<F64>? = none, history: Size = 8) -> DelayLine<F64> {
-  var line = DelayLine.new(0.0, history)
-  line.add_tap("a", 0, blend)
-  line.push_block(squares(1, last))
-  line
-}
+import ./helpers { line_with_tap, squares }
 
 fn fade(edit line: DelayLine<F64>, to: Delay, steps: Size) {
   line.fade("a", to, steps, Mixer.straight())
 }
 
 test "a fade mixes its two delays, and its delay changes at its last push" {
-  var line = squares_line(5)
+  var line = line_with_tap(0, squares(1, 5), history: 8)
   fade(edit line, to: 4, steps: 4)
   expect line.read("a") == 25.0
   steps = squares(6, 10).map(sample => {
@@ -27,7 +19,7 @@ test "a fade mixes its two delays, and its delay changes at its last push" {
 }
 
 test "a fade reads the same in any blocks" {
-  var line = squares_line(5), readings = List<F64>()
+  var line = line_with_tap(0, squares(1, 5), history: 8), readings = List<F64>()
   fade(edit line, to: 4, steps: 4)
   for block in squares(6, 10).chunks(each(1..=5)) { readings.extend(line.process(block)["a"]) }
   expect readings == [28.0, 29.0, 28.0, 25.0, 36.0]
@@ -35,7 +27,7 @@ test "a fade reads the same in any blocks" {
 
 // Halfway from 0 to 4, with a fade to 2 waiting in place of one to 1.
 fn turned_line() -> DelayLine<F64> {
-  var line = squares_line(5, Blend.linear())
+  var line = line_with_tap(0, squares(1, 5), history: 8, blend: Blend.linear())
   fade(edit line, to: 4, steps: 4)
   line.push_block([36.0, 49.0])
   fade(edit line, to: 1, steps: 8)
@@ -77,7 +69,7 @@ test "a tap can't glide until all its fades end" {
 }
 
 test "lacking a blend is reported before having a fade" {
-  var line = squares_line(5)
+  var line = line_with_tap(0, squares(1, 5), history: 8)
   fade(edit line, to: 4, steps: 4)
   expect line.glide("a", to: 3, steps: 1) fails Refusal {
     tap: "a",
@@ -89,7 +81,7 @@ test "lacking a blend is reported before having a fade" {
 }
 
 test "a fade stops a glide where it is, and starts from there" {
-  var line = squares_line(4, Blend.linear())
+  var line = line_with_tap(0, squares(1, 4), history: 8, blend: Blend.linear())
   line.glide("a", to: 2, steps: 4)
   line.push(25.0)
   expect line.delay("a") == 0.5
@@ -100,7 +92,7 @@ test "a fade stops a glide where it is, and starts from there" {
 }
 
 test "a fade can go as far back as the history will reach when its new delay is first read" {
-  var line = squares_line(10, history: 5)
+  var line = line_with_tap(0, squares(1, 10), history: 5)
   range = DelayRange { shortest: 0, longest: 5 }
   expect line.allowed_fade("a") == range and line.allowed_fade("a", steps: 0) == line.allowed("a")
   expect fade(edit line, to: 6, steps: 4) fails Refusal {
@@ -155,9 +147,7 @@ test "the old delay needs its history until the fade's last push" {
 }
 
 test "equal power boosts a constant, but only during a fade to another delay" {
-  var line = DelayLine.new(0.0, 8)
-  line.add_tap("a", 0)
-  line.push_block([1.0, 1.0])
+  var line = line_with_tap(0, [1.0, 1.0], history: 8)
   line.fade("a", to: 1, steps: 2, mixer: Mixer.equal_power())
   readings = line.process([1.0, 1.0])["a"]
   expect readings[0].is_near(1.41421, 1e-5) and readings[1] == 1.0

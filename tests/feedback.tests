@@ -21,19 +21,33 @@ test "an echo comes back after exactly its delay, each time around" {
   expect output == [8.0, 0.0, 0.0, 4.0, 0.0, 0.0, 2.0, 0.0, 0.0, 1.0]
 }
 
-test "a gliding feedback loop gives the same output in blocks as a step at a time" {
+// Whether a line's loop gives the same output in blocks as it does a step at a time.
+fn is_same_in_blocks(line: DelayLine<F64>, largest_block: Size) -> Bool {
   input = List.filled_by(60, n => F64(n * n).sin())
-  var single = DelayLine.new(0.0)
-  single.add_feedback_tap("echo", 9.5, Blend.cubic())
-  single.glide("echo", to: each(2, 30), steps: each(3, 40))
-  var blocks = copy single
+  var single = copy line, blocks = copy line
   expected = input.map(sample => {
     output = sample + 0.5 * single.read_next("echo")
     single.push(output)
     output
   })
 
-  expect echoed(edit blocks, input, each(1, 2, 7, 60)) == expected
+  echoed(edit blocks, input, largest_block) == expected
+}
+
+test "a gliding feedback loop gives the same output in blocks as a step at a time" {
+  var line = DelayLine.new(0.0)
+  line.add_feedback_tap("echo", 9.5, Blend.cubic())
+  line.glide("echo", to: each(2, 30), steps: each(3, 40))
+  expect is_same_in_blocks(line, each(1, 2, 7, 60))
+}
+
+test "a fading feedback loop gives the same output in blocks as a step at a time" {
+  var line = DelayLine.new(0.0)
+  line.add_feedback_tap("echo", 9.5, Blend.cubic())
+  line.fade("echo", to: each(2, 30), steps: each(3, 20), mixer: Mixer.straight())
+  line.push(1.0)
+  line.fade("echo", to: each(2.5, 17), steps: each(1, 15), mixer: Mixer.equal_power())
+  expect is_same_in_blocks(line, each(2, 7, 60))
 }
 
 test "the safe block is set by the feedback tap that reaches closest" {
@@ -95,21 +109,4 @@ test "the safe block of a very long glide is found without stepping through it" 
   line.add_feedback_tap("echo", 2, Blend.cubic())
   line.glide("echo", to: 9_000_000_002, steps: 9_000_000_000)
   expect line.safe_block() == 9_000_000_002
-}
-
-test "a fading feedback loop gives the same output in blocks as a step at a time" {
-  input = List.filled_by(60, n => F64(n * n).sin())
-  var single = DelayLine.new(0.0)
-  single.add_feedback_tap("echo", 9.5, Blend.cubic())
-  single.fade("echo", to: each(2, 30), steps: each(3, 20), mixer: Mixer.straight())
-  single.push(1.0)
-  single.fade("echo", to: each(2.5, 17), steps: each(1, 15), mixer: Mixer.equal_power())
-  var blocks = copy single
-  expected = input.map(sample => {
-    output = sample + 0.5 * single.read_next("echo")
-    single.push(output)
-    output
-  })
-
-  expect echoed(edit blocks, input, each(2, 7, 60)) == expected
 }

@@ -1,9 +1,23 @@
-import delayline { DelayLine, Refusal }
+import delayline { Blend, Delay, DelayLine, Refusal }
 
 // A line that has been given 1, 2, 3 and so on, up to `last`.
 pub fn ramp_line(last: Size, history: Size) -> DelayLine<F64> {
   var line = DelayLine.new(0.0, history)
   for n in 1..=last { line.push(F64(n)) }
+  line
+}
+
+// A line with one tap, which has then been given these samples.
+pub fn line_with_tap(
+  delay: Delay,
+  samples: [F64],
+  history: Size,
+  blend: Blend<F64>? = none,
+  name: Str = "a",
+) -> DelayLine<F64> {
+  var line = DelayLine.new(0.0, history)
+  line.add_tap(name, delay, blend)
+  line.push_block(samples)
   line
 }
 
