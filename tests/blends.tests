@@ -1,5 +1,5 @@
-import delayline { Blend, Delay, DelayLine, DelayRange, Refusal }
-import ./helpers { ramp_line }
+import delayline { Blend, Delay, DelayLine }
+import ./helpers { needs_discarded, needs_future, ramp_line }
 
 test "a linear blend weighs the closer sample more" {
   var line = DelayLine.new(0.0)
@@ -57,19 +57,8 @@ test "a whole delay is exact whatever its neighbors are" {
 
 test "a blend narrows the range at both ends" {
   var line = ramp_line(20, history: 8)
-  range = DelayRange { shortest: 1, longest: 6 }
-  expect line.add_tap("a", 0.999999999, Blend.cubic()) fails Refusal {
-    tap: "a",
-    reason: :needs_future(range),
-    delay: none,
-  }
-
-  expect line.add_tap("a", 6.000000001, Blend.cubic()) fails Refusal {
-    tap: "a",
-    reason: :needs_discarded(range),
-    delay: none,
-  }
-
+  expect line.add_tap("a", 0.999999999, Blend.cubic()) fails needs_future("a", 1, 6)
+  expect line.add_tap("a", 6.000000001, Blend.cubic()) fails needs_discarded("a", 1, 6)
   delay = each(Delay(1), 1.000000001, 5.999999999, 6)
   line.add_tap("a", delay, Blend.cubic())
   expect line.read("a").is_near(20.0 - F64(delay), 1e-12)

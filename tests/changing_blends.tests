@@ -1,12 +1,6 @@
-import delayline { Blend, Delay, DelayLine, DelayRange, Mixer, Refusal }
-import ./helpers { line_with_tap, ramp, refusal_of, squares, text_refused }
-
-fn needs_future(delay: Delay, shortest: Int) -> Refusal {
-  Refusal { tap: "a", reason: :needs_future(DelayRange { shortest, longest: none }), delay }
-}
-
-fn needs_discarded(delay: Delay, shortest: Int, longest: Int) -> Refusal {
-  Refusal { tap: "a", reason: :needs_discarded(DelayRange { shortest, longest }), delay }
+import delayline { Blend, Delay, DelayLine, Mixer }
+import ./helpers {
+  line_with_tap, needs_discarded, needs_future, ramp, refusal_of, refused, squares, text_refused,
 }
 
 test "a new blend is read at once, and only by its own tap" {
@@ -25,12 +19,7 @@ test "a new blend is read at once, and only by its own tap" {
 
 test "a tap that's given its first blend can glide" {
   var line = line_with_tap(2, squares(1, 5), history: 16)
-  expect line.glide("a", to: 3, steps: 2) fails Refusal {
-    tap: "a",
-    reason: :needs_blend,
-    delay: none,
-  }
-
+  expect line.glide("a", to: 3, steps: 2) fails refused("a", :needs_blend)
   line.set_blend("a", Blend.linear())
   expect line.read("a") == 9.0
   line.glide("a", to: 3, steps: 2)
@@ -71,12 +60,7 @@ test "a feedback tap stays one, and is read ahead with the new blend" {
 
 test "an unknown tap can't be given a blend" {
   var line = DelayLine.new(0.0, 16)
-  expect line.set_blend("echo", Blend.cubic()) fails Refusal {
-    tap: "echo",
-    reason: :unknown_tap,
-    delay: none,
-  }
-
+  expect line.set_blend("echo", Blend.cubic()) fails refused("echo", :unknown_tap)
   expect not line.has_tap("echo")
 }
 
@@ -84,24 +68,24 @@ test "a blend that would need a future sample is refused, and nothing changes" {
   delay = each(Delay(0), 0.5, 0.999999999)
   var line = line_with_tap(delay, squares(1, 5), history: 16, blend: Blend.linear())
   reading = line.read("a")
-  expect line.set_blend("a", Blend.cubic()) fails needs_future(delay, shortest: 1)
+  expect line.set_blend("a", Blend.cubic()) fails needs_future("a", shortest: 1, at: delay)
   expect line.read("a") == reading and line.allowed("a").shortest == 0
 }
 
 test "a feedback tap's new blend has to fit a step ahead" {
   var line = DelayLine.new(0.0)
   line.add_feedback_tap("a", 1.5, Blend.linear())
-  expect line.set_blend("a", Blend.cubic()) fails needs_future(1.5, shortest: 2)
+  expect line.set_blend("a", Blend.cubic()) fails needs_future("a", shortest: 2, at: 1.5)
   line.jump("a", to: 2)
   line.set_blend("a", Blend.cubic())
 }
 
 test "a blend that would need a discarded sample is refused until more history has been kept" {
   var line = line_with_tap(1.5, squares(1, 5), history: 0, blend: Blend.linear())
-  expect line.set_blend("a", Blend.cubic()) fails needs_discarded(1.5, 1, 1)
+  expect line.set_blend("a", Blend.cubic()) fails needs_discarded("a", 1, 1, at: 1.5)
   expect line.read("a") == 12.5 and line.history_size() == 3
   line.resize(4)
-  expect line.set_blend("a", Blend.cubic()) fails needs_discarded(1.5, 1, 1)
+  expect line.set_blend("a", Blend.cubic()) fails needs_discarded("a", 1, 1, at: 1.5)
   line.push(36.0)
   line.set_blend("a", Blend.cubic())
   expect line.read("a") == 20.25
@@ -121,11 +105,11 @@ test "the history grows for a wider blend, and stays for the next time" {
 test "a new blend has to fit where a glide is going, by the time it gets there" {
   var line = line_with_tap(3, squares(1, 5), history: 16, blend: Blend.linear())
   line.glide("a", to: 0.5, steps: 9)
-  expect line.set_blend("a", Blend.cubic()) fails needs_future(0.5, shortest: 1)
+  expect line.set_blend("a", Blend.cubic()) fails needs_future("a", shortest: 1, at: 0.5)
 
   line = line_with_tap(1.5, squares(1, 5), history: 4, blend: Blend.linear())
   line.glide("a", to: 4.000000001, steps: 2)
-  expect line.set_blend("a", Blend.cubic()) fails needs_discarded(4.000000001, 1, 4)
+  expect line.set_blend("a", Blend.cubic()) fails needs_discarded("a", 1, 4, at: 4.000000001)
   line.glide("a", to: 4, steps: 2)
   line.set_blend("a", Blend.cubic())
   expect line.process(squares(6, 7))["a"] == [10.5625, 9.0]
@@ -134,12 +118,12 @@ test "a new blend has to fit where a glide is going, by the time it gets there" 
 test "a new blend has to fit each fade's delay, when that's first read" {
   var line = line_with_tap(1.5, squares(1, 5), history: 4, blend: Blend.linear())
   line.fade("a", to: 3.5, steps: 9, mixer: Mixer.straight())
-  expect line.set_blend("a", Blend.cubic()) fails needs_discarded(3.5, 1, 3)
+  expect line.set_blend("a", Blend.cubic()) fails needs_discarded("a", 1, 3, at: 3.5)
 
   line.fade("a", to: 2.5, steps: 2, mixer: Mixer.straight())
   line.push(36.0)
   line.fade("a", to: 5.5, steps: 9, mixer: Mixer.straight())
-  expect line.set_blend("a", Blend.cubic()) fails needs_discarded(5.5, 1, 5)
+  expect line.set_blend("a", Blend.cubic()) fails needs_discarded("a", 1, 5, at: 5.5)
   line.fade("a", to: 4.5, steps: 9, mixer: Mixer.straight())
   line.set_blend("a", Blend.cubic())
 }
@@ -148,11 +132,11 @@ test "the part of a glide that's over doesn't count, and the rest keeps its roun
   var line = line_with_tap(0, squares(1, 5), history: 16, blend: Blend.linear())
   line.glide("a", to: 4, steps: 7)
   line.push(36.0)
-  expect line.set_blend("a", Blend.cubic()) fails needs_future(0.571428571, shortest: 1)
+  expect line.set_blend("a", Blend.cubic()) fails needs_future("a", shortest: 1, at: 0.571428571)
   line.push(49.0)
   var untouched = copy line
   line.set_blend("a", Blend.cubic())
-  expect line.read_next("a") fails Refusal { tap: "a", reason: :block_too_large(0), delay: none }
+  expect line.read_next("a") fails refused("a", :block_too_large(0))
   for sample in squares(8, 12) {
     line.push(sample)
     untouched.push(sample)
@@ -176,7 +160,7 @@ test "the delays of fades that have ended don't count" {
   line.fade("a", to: 4.5, steps: 2, mixer: Mixer.straight())
   line.push_block([49.0, 64.0])
   wide = Blend { older: 1, newer: 3, mix: newest }
-  expect line.set_blend("a", wide) fails needs_future(0.5, shortest: 2)
+  expect line.set_blend("a", wide) fails needs_future("a", shortest: 2, at: 0.5)
   line.push(81.0)
   line.set_blend("a", wide)
   expect line.read_ahead("a", 2) == [64.0, 81.0]

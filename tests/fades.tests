@@ -1,6 +1,6 @@
 import delayline { Blend, Delay, DelayLine, DelayRange, Mixer, Refusal }
 import math { tau }
-import ./helpers { line_with_tap, squares }
+import ./helpers { line_with_tap, needs_discarded, needs_future, refused, squares }
 
 fn fade(edit line: DelayLine<F64>, to: Delay, steps: Size) {
   line.fade("a", to, steps, Mixer.straight())
@@ -71,13 +71,8 @@ test "a tap can't glide until all its fades end" {
 test "lacking a blend is reported before having a fade" {
   var line = line_with_tap(0, squares(1, 5), history: 8)
   fade(edit line, to: 4, steps: 4)
-  expect line.glide("a", to: 3, steps: 1) fails Refusal {
-    tap: "a",
-    reason: :needs_blend,
-    delay: none,
-  }
-
-  expect line.allowed("a", steps: 1) fails Refusal { tap: "a", reason: :needs_blend, delay: none }
+  expect line.glide("a", to: 3, steps: 1) fails refused("a", :needs_blend)
+  expect line.allowed("a", steps: 1) fails refused("a", :needs_blend)
 }
 
 test "a fade stops a glide where it is, and starts from there" {
@@ -95,30 +90,10 @@ test "a fade can go as far back as the history will reach when its new delay is 
   var line = line_with_tap(0, squares(1, 10), history: 5)
   range = DelayRange { shortest: 0, longest: 5 }
   expect line.allowed_fade("a") == range and line.allowed_fade("a", steps: 0) == line.allowed("a")
-  expect fade(edit line, to: 6, steps: 4) fails Refusal {
-    tap: "a",
-    reason: :needs_discarded(range),
-    delay: none,
-  }
-
-  expect fade(edit line, to: 5.5, steps: 4) fails Refusal {
-    tap: "a",
-    reason: :needs_discarded(range),
-    delay: none,
-  }
-
-  expect fade(edit line, to: -0.5, steps: 4) fails Refusal {
-    tap: "a",
-    reason: :needs_future(range),
-    delay: none,
-  }
-
-  expect fade(edit line, to: 2.5, steps: 4) fails Refusal {
-    tap: "a",
-    reason: :needs_blend,
-    delay: none,
-  }
-
+  expect fade(edit line, to: 6, steps: 4) fails needs_discarded("a", 0, 5)
+  expect fade(edit line, to: 5.5, steps: 4) fails needs_discarded("a", 0, 5)
+  expect fade(edit line, to: -0.5, steps: 4) fails needs_future("a", 0, 5)
+  expect fade(edit line, to: 2.5, steps: 4) fails refused("a", :needs_blend)
   fade(edit line, to: 5, steps: 4)
   expect line.history_size() == 6
   line.push(121.0)
@@ -140,7 +115,7 @@ test "the old delay needs its history until the fade's last push" {
   line.add_tap("a", 9)
   fade(edit line, to: 2, steps: 3)
   line.push_block([1.0, 4.0])
-  expect line.resize(3) fails Refusal { tap: "a", reason: :needs_history(10), delay: none }
+  expect line.resize(3) fails refused("a", :needs_history(10))
   line.push(9.0)
   expect line.history_needed() == 3
   line.resize(3)
@@ -205,12 +180,7 @@ test "the longest delay and the slowest fades don't overflow" {
   fade(edit line, longest, steps: 1 << 56)
   steps = (1 << 57) - 1
   expect line.steps_to_rest("a") == steps and line.safe_block() == 2
-  expect line.glide("a", to: 3, steps: 1) fails Refusal {
-    tap: "a",
-    reason: :fading(steps),
-    delay: none,
-  }
-
+  expect line.glide("a", to: 3, steps: 1) fails refused("a", :fading(steps))
   expect line.allowed_fade("a").has(longest) and line.history_size() == 9_223_372_039
   expect line.process([1.0, 1.0])["a"] == [1.0, 1.0]
 }

@@ -1,5 +1,5 @@
-import delayline { Blend, DelayLine, DelayRange, Mixer, Refusal }
-import ./helpers { ramp_line }
+import delayline { Blend, DelayLine, Mixer, Refusal }
+import ./helpers { needs_future, ramp_line, refused }
 
 // Adds half of the tap "echo" to each sample, and pushes the sum.
 fn echoed(edit line: DelayLine<F64>, input: [F64], largest_block: Size) -> List<F64> {
@@ -76,18 +76,8 @@ test "reading too far ahead is refused, with the largest block that isn't" {
   line.add_feedback_tap("echo", 3)
   line.add_tap("dry", 0)
   expect line.read_ahead("echo", 3) == [8.0, 9.0, 10.0]
-  expect line.read_ahead("echo", 4) fails Refusal {
-    tap: "echo",
-    reason: :block_too_large(3),
-    delay: none,
-  }
-
-  expect line.read_next("dry") fails Refusal {
-    tap: "dry",
-    reason: :block_too_large(0),
-    delay: none,
-  }
-
+  expect line.read_ahead("echo", 4) fails refused("echo", :block_too_large(3))
+  expect line.read_next("dry") fails refused("dry", :block_too_large(0))
   refusal = Refusal { tap: "echo", reason: :block_too_large(3) }
   expect "{refusal}" == `tap "echo" can be read at most 3 steps ahead`
 }
@@ -96,12 +86,7 @@ test "a feedback tap can't come so close that it would need the sample it's help
   var line = DelayLine.new(0.0)
   expect line.add_feedback_tap("echo", 0) fails Refusal { reason: :needs_future(_), .. }
   line.add_feedback_tap("echo", 2, Blend.cubic())
-  range = DelayRange { shortest: 2, longest: none }
-  expect line.glide("echo", to: 1.9, steps: 5) fails Refusal {
-    tap: "echo",
-    reason: :needs_future(range),
-    delay: none,
-  }
+  expect line.glide("echo", to: 1.9, steps: 5) fails needs_future("echo", shortest: 2)
 }
 
 test "the safe block of a very long glide is found without stepping through it" {

@@ -1,5 +1,5 @@
 import delayline { Blend, Delay, DelayLine, DelayRange, Refusal }
-import ./helpers { ramp_line }
+import ./helpers { needs_discarded, ramp_line, refused }
 
 fn delays_over(edit line: DelayLine<F64>, name: Str, steps: Size) -> List<Delay> {
   List.filled_by(steps, _ => {
@@ -39,12 +39,7 @@ test "a glide can go past the history if it doesn't outrun the samples that arri
   line.add_tap("a", 2, Blend.linear())
   range = DelayRange { shortest: 0, longest: 5 }
   expect line.allowed("a", steps: 3) == range
-  expect line.glide("a", to: 5.000000001, steps: 3) fails Refusal {
-    tap: "a",
-    reason: :needs_discarded(range),
-    delay: none,
-  }
-
+  expect line.glide("a", to: 5.000000001, steps: 3) fails needs_discarded("a", 0, 5)
   line.glide("a", to: 5, steps: 3)
   expect line.process([11.0, 12.0, 13.0, 14.0])["a"] == [8.0, 8.0, 8.0, 9.0]
 }
@@ -60,13 +55,8 @@ test "a refused glide leaves the last one running" {
 test "a tap with no blend can jump, but can't glide" {
   var line = ramp_line(10, history: 5)
   line.add_tap("a", 1)
-  expect line.glide("a", to: 3, steps: 4) fails Refusal {
-    tap: "a",
-    reason: :needs_blend,
-    delay: none,
-  }
-
-  expect line.jump("a", to: 2.5) fails Refusal { tap: "a", reason: :needs_blend, delay: none }
+  expect line.glide("a", to: 3, steps: 4) fails refused("a", :needs_blend)
+  expect line.jump("a", to: 2.5) fails refused("a", :needs_blend)
   line.jump("a", to: 4)
   expect line.read("a") == 6.0
 }
@@ -74,13 +64,8 @@ test "a tap with no blend can jump, but can't glide" {
 test "a tap with no blend isn't offered a range to glide in" {
   var line = ramp_line(10, history: 5)
   line.add_tap("a", 1)
-  expect line.glide("a", to: each(100, -1, 8), steps: 4) fails Refusal {
-    tap: "a",
-    reason: :needs_blend,
-    delay: none,
-  }
-
-  expect line.allowed("a", steps: 4) fails Refusal { tap: "a", reason: :needs_blend, delay: none }
+  expect line.glide("a", to: each(100, -1, 8), steps: 4) fails refused("a", :needs_blend)
+  expect line.allowed("a", steps: 4) fails refused("a", :needs_blend)
   expect line.allowed("a") == DelayRange { shortest: 0, longest: 4 }
 }
 

@@ -1,4 +1,4 @@
-import delayline { Blend, Delay, DelayLine, Refusal }
+import delayline { Blend, Delay, DelayLine, DelayRange, Reason, Refusal }
 
 // A line that has been given 1, 2, 3 and so on, up to `last`.
 pub fn ramp_line(last: Size, history: Size) -> DelayLine<F64> {
@@ -27,6 +27,18 @@ pub fn ramp(first: Int, last: Int) -> List<F64> {
 
 pub fn squares(first: Int, last: Int) -> List<F64> {
   List.filled_by(last - first + 1, i => F64((first + i) * (first + i)))
+}
+
+// The refusal to expect of most calls, which names no delay.
+pub fn refused(tap: Str, reason: Reason) -> Refusal { Refusal { tap, reason, delay: none } }
+
+// The same, with a range of delays. A refused change of blend also says which delay it's `at`.
+pub fn needs_future(tap: Str, shortest: Int, longest: Int? = none, at: Delay? = none) -> Refusal {
+  Refusal { tap, reason: :needs_future(DelayRange { shortest, longest }), delay: at }
+}
+
+pub fn needs_discarded(tap: Str, shortest: Int, longest: Int, at: Delay? = none) -> Refusal {
+  Refusal { tap, reason: :needs_discarded(DelayRange { shortest, longest }), delay: at }
 }
 
 pub fn refusal_of(call: fn() fails Refusal) -> Refusal? {

@@ -3,7 +3,7 @@
 import delayline { Blend, Delay, DelayLine, DelayRange, Mixer, Reason, Refusal }
 import random
 import ./exact { follows_polynomial, one, polynomial_at }
-import ./helpers { refusal_of }
+import ./helpers { refusal_of, refused }
 
 // The model's samples are integers, which are all different from each other and from this.
 const silence = 6000
@@ -348,11 +348,7 @@ fn Subject.advance<T: Copy + Owned + Equal>(
     expect @agrees(line.read_ahead(name, limit), expected[name][..limit])
     if limit > 0 { expect @agrees([line.read_next(name)], expected[name][..1]) }
     if limit < size {
-      expect line.read_ahead(name, size) fails Refusal {
-        tap: name,
-        reason: :block_too_large(limit),
-        delay: none,
-      }
+      expect line.read_ahead(name, size) fails refused(name, :block_too_large(limit))
     }
   }
 
@@ -403,7 +399,7 @@ fn Subject.check_run<T: Copy + Owned + Equal>(
       expect line.allowed_fade(tap_name) == model.allowed(tap, :fade(3, true))
       expect line.allowed(tap_name) == model.allowed(tap, :glide(0))
       if tap.glide_refusal() is some(reason) {
-        expect line.allowed(tap_name, 3) fails Refusal { tap: tap_name, reason, delay: none }
+        expect line.allowed(tap_name, 3) fails refused(tap_name, reason)
       } else {
         expect line.allowed(tap_name, 3) == model.allowed(tap, :glide(3))
       }

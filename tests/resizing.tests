@@ -1,5 +1,5 @@
-import delayline { Blend, DelayLine, DelayRange, Refusal }
-import ./helpers { ramp_line }
+import delayline { Blend, DelayLine, Refusal }
+import ./helpers { needs_discarded, ramp_line, refused }
 
 test "resizing in the middle of a glide changes no reading" {
   var line = ramp_line(30, history: 20)
@@ -18,12 +18,7 @@ test "a history that's too short is refused, with the size that would do" {
   line.add_tap("near", 5)
   line.add_tap("far", 2, Blend.cubic())
   line.glide("far", to: 9.5, steps: 100)
-  expect line.resize(each(0, 11)) fails Refusal {
-    tap: "far",
-    reason: :needs_history(12),
-    delay: none,
-  }
-
+  expect line.resize(each(0, 11)) fails refused("far", :needs_history(12))
   expect line.history_size() == 20
   line.resize(12)
   expect line.history_size() == 12
@@ -34,13 +29,7 @@ test "a history that's too short is refused, with the size that would do" {
 test "a longer history has to fill up before a tap can use it" {
   var line = ramp_line(10, history: 3)
   line.resize(8)
-  range = DelayRange { shortest: 0, longest: 2 }
-  expect line.add_tap("late", 7) fails Refusal {
-    tap: "late",
-    reason: :needs_discarded(range),
-    delay: none,
-  }
-
+  expect line.add_tap("late", 7) fails needs_discarded("late", 0, 2)
   line.push_block([11.0, 12.0, 13.0, 14.0, 15.0])
   line.add_tap("late", 7)
   expect line.read("late") == 8.0

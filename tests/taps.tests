@@ -1,5 +1,5 @@
 import delayline { Delay, DelayLine, DelayRange, Reason, Refusal }
-import ./helpers { ramp_line }
+import ./helpers { needs_discarded, needs_future, ramp_line, refused }
 
 test "a whole delay gives the sample from that many steps ago" (samples: List<Int>, steps: u8) {
   var line = DelayLine.new(-1)
@@ -30,23 +30,12 @@ test "the history grows to fit the longest tap" {
 
 test "a negative delay is refused" {
   var line = DelayLine.new(0.0)
-  range = DelayRange { shortest: 0, longest: none }
-  expect line.add_tap("early", -1) fails Refusal {
-    tap: "early",
-    reason: :needs_future(range),
-    delay: none,
-  }
+  expect line.add_tap("early", -1) fails needs_future("early", shortest: 0)
 }
 
 test "a late tap can reach what was kept, and no further" {
   var line = ramp_line(20, history: 5)
-  range = DelayRange { shortest: 0, longest: 4 }
-  expect line.add_tap("late", 5) fails Refusal {
-    tap: "late",
-    reason: :needs_discarded(range),
-    delay: none,
-  }
-
+  expect line.add_tap("late", 5) fails needs_discarded("late", 0, 4)
   expect line.history_size() == 5
   line.add_tap("late", 4)
   expect line.read("late") == 16.0
@@ -63,19 +52,19 @@ test "a late tap can have any delay while nothing has been discarded" {
 
 test "a fractional delay is refused without a blend" {
   var line = DelayLine.new(0.0)
-  expect line.add_tap("half", 0.5) fails Refusal { tap: "half", reason: :needs_blend, delay: none }
+  expect line.add_tap("half", 0.5) fails refused("half", :needs_blend)
 }
 
 test "a name belongs to one tap until that's removed" {
   var line = ramp_line(9, history: 5)
   line.add_tap("a", 1)
-  expect line.add_tap("a", 2) fails Refusal { tap: "a", reason: :name_in_use, delay: none }
+  expect line.add_tap("a", 2) fails refused("a", :name_in_use)
   expect line.read("a") == 8.0
   expect line.has_tap("a")
   line.remove_tap("a")
   expect not line.has_tap("a")
-  expect line.read("a") fails Refusal { tap: "a", reason: :unknown_tap, delay: none }
-  expect line.remove_tap("a") fails Refusal { tap: "a", reason: :unknown_tap, delay: none }
+  expect line.read("a") fails refused("a", :unknown_tap)
+  expect line.remove_tap("a") fails refused("a", :unknown_tap)
   line.add_tap("a", 2)
   expect line.read("a") == 7.0
 }
