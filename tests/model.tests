@@ -363,52 +363,105 @@ fn Subject.advance<T: Copy + Owned + Equal>(
   }
 }
 
-fn Subject.check_run<T: Copy + Owned + Equal>(
+fn remove_tap<T: Copy + Owned>(edit line: DelayLine<T>, edit model: Model, name: Str) {
+  reason = reason_refused(() => line.remove_tap(name))
+  expect reason == if model.taps.swap_remove(name) is none { :unknown_tap } else { none }
+}
+
+// How often each kind of run makes each call, against the others in its column.
+table Call        | plain: Size | fades: Size | blends: Size | fades_and_blends: Size {
+  add_tap         | 3           | 3           | 3            | 3
+  glide_or_jump   | 3           | 3           | 3            | 3
+  remove_tap      | 1           | 1           | 1            | 1
+  resize          | 1           | 1           | 1            | 1
+  few_steps       | 3           | 4           | 3            | 4
+  many_steps      | 1           | 1           | 1            | 1
+  fade            | 0           | 5           | 0            | 5
+  free_spare_room | 0           | 1           | 0            | 1
+  tightest_resize | 0           | 1           | 0            | 1
+  set_blend       | 0           | 0           | 6            | 10
+}
+
+// A run's changes of blend come on top of about 80 other calls.
+table Run          | length: Size {
+  plain            | 80
+  fades            | 80
+  blends           | 120
+  fades_and_blends | 120
+}
+
+// Lists each call as many times as its weight in this run's column.
+fn Run.calls(self) -> List<Call> {
+  Call.all.flat_map(call => {
+    weight = match self {
+      :plain => call.plain
+      :fades => call.fades
+      :blends => call.blends
+      :fades_and_blends => call.fades_and_blends
+    }
+
+    List.filled(weight, call)
+  })
+}
+
+// Makes a call on both the line and the model, and expects the same answer.
+fn Subject.check_call<T: Copy + Owned + Equal>(
   self,
-  seed: u64,
-  with_fades: Bool,
-  with_new_blends: Bool = false,
+  edit line: DelayLine<T>,
+  edit model: Model,
+  call: Call,
+  name: Str,
+  edit rng: random.Rng,
 ) {
+  match call {
+    :add_tap => @add_tap(edit line, edit model, name, edit rng)
+    :glide_or_jump => glide(edit line, edit model, name, edit rng)
+    :remove_tap => remove_tap(edit line, edit model, name)
+    :resize => resize(edit line, edit model, rng.below(20))
+    :few_steps => @advance(edit line, edit model, rng.below(4), edit rng)
+    :many_steps => @advance(edit line, edit model, rng.below(30), edit rng)
+    :fade => @fade(edit line, edit model, name, edit rng)
+    :free_spare_room => line.free_spare_room()
+    :tightest_resize => resize(edit line, edit model, line.history_needed())
+    :set_blend => @set_blend(edit line, edit model, name, edit rng)
+  }
+}
+
+// Expects the model's answer to each question about a tap or the whole line.
+fn Subject.check_queries<T: Copy + Owned + Equal>(self, line: DelayLine<T>, model: Model) {
+  var safe_block = 99
+  for name, tap in model.taps {
+    expect @agrees([line.read(name)], [model.read(name)])
+    expect line.delay(name).units == tap.stages[0].delay
+    expect line.has_fade(name) == tap.has_fade()
+    expect line.steps_to_rest(name) == tap.stages.size - 1
+    expect line.resting_delay(name).units == tap.stages[tap.stages.size - 1].delay
+    expect line.allowed_fade(name) == model.allowed(tap, :fade(3, true))
+    expect line.allowed(name) == model.allowed(tap, :glide(0))
+    if tap.glide_refusal() is some(reason) {
+      expect line.allowed(name, 3) fails refused(name, reason)
+    } else {
+      expect line.allowed(name, 3) == model.allowed(tap, :glide(3))
+    }
+
+    if tap.feeds_back { safe_block = tap.steps_ahead(safe_block) }
+  }
+
+  expect line.safe_block(at_most: 99) == safe_block and safe_block > 0
+  expect line.history_size() == model.history
+}
+
+fn Subject.check_run<T: Copy + Owned + Equal>(self, seed: u64, run: Run) {
   var rng = random.new(seed), line = DelayLine<T>.new(@sample(silence)), model = Model {}
-  for _ in 0..80 {
-    name = ["a", "b", "c"][rng.below(3)]
-    match rng.below(if with_fades { 20 } else { 12 }) {
-      0..=2 => @add_tap(edit line, edit model, name, edit rng)
-      3..=5 => glide(edit line, edit model, name, edit rng)
-      6 => {
-        is_removed = reason_refused(() => line.remove_tap(name)) is none
-        expect is_removed == (model.taps.swap_remove(name) is not none)
-      }
-      7 => resize(edit line, edit model, rng.below(20))
-      8 => @advance(edit line, edit model, rng.below(30), edit rng)
-      12..=16 => @fade(edit line, edit model, name, edit rng)
-      17 => line.free_spare_room()
-      18 => resize(edit line, edit model, line.history_needed())
-      else => @advance(edit line, edit model, rng.below(4), edit rng)
-    }
+  calls = run.calls()
+  var name: Str = "a"
+  for _ in 0..run.length {
+    call = calls[rng.below(calls.size)]
 
-    if with_new_blends and rng.below(2) == 0 { @set_blend(edit line, edit model, name, edit rng) }
-
-    var safe_block = 99
-    for tap_name, tap in model.taps {
-      expect @agrees([line.read(tap_name)], [model.read(tap_name)])
-      expect line.delay(tap_name).units == tap.stages[0].delay
-      expect line.has_fade(tap_name) == tap.has_fade()
-      expect line.steps_to_rest(tap_name) == tap.stages.size - 1
-      expect line.resting_delay(tap_name).units == tap.stages[tap.stages.size - 1].delay
-      expect line.allowed_fade(tap_name) == model.allowed(tap, :fade(3, true))
-      expect line.allowed(tap_name) == model.allowed(tap, :glide(0))
-      if tap.glide_refusal() is some(reason) {
-        expect line.allowed(tap_name, 3) fails refused(tap_name, reason)
-      } else {
-        expect line.allowed(tap_name, 3) == model.allowed(tap, :glide(3))
-      }
-
-      if tap.feeds_back { safe_block = tap.steps_ahead(safe_block) }
-    }
-
-    expect line.safe_block(at_most: 99) == safe_block and safe_block > 0
-    expect line.history_size() == model.history
+    // A new blend goes to the last call's tap, so that it often meets a brand-new glide or fade.
+    if call is not :set_blend { name = ["a", "b", "c"][rng.below(3)] }
+    @check_call(edit line, edit model, call, name, edit rng)
+    @check_queries(line, model)
   }
 }
 
@@ -466,17 +519,13 @@ fn texts() -> Subject<Text> {
   }
 }
 
-test "any run of calls agrees with the model" (seed: u64) {
-  texts().check_run(seed, with_fades: false)
-}
+test "any run of calls agrees with the model" (seed: u64) { texts().check_run(seed, :plain) }
 
-test "any run with fades agrees with the model" (seed: u64) {
-  texts().check_run(seed, with_fades: true)
-}
+test "any run with fades agrees with the model" (seed: u64) { texts().check_run(seed, :fades) }
 
 test "any run with changes of blend agrees with the model" (seed: u64) {
-  texts().check_run(seed, with_fades: false, with_new_blends: true)
-  texts().check_run(seed, with_fades: true, with_new_blends: true)
+  texts().check_run(seed, :blends)
+  texts().check_run(seed, :fades_and_blends)
 }
 
 fn float_sample<T: Float>(n: Int) -> T { T(n) }
@@ -528,16 +577,16 @@ fn floats<T: Float + Ordered>() -> Subject<T> {
 }
 
 test "any run with the built-in blends agrees with the model" (seed: u64) {
-  floats<F64>().check_run(seed, with_fades: false)
-  floats<F32>().check_run(seed, with_fades: false)
+  floats<F64>().check_run(seed, :plain)
+  floats<F32>().check_run(seed, :plain)
 }
 
 test "any run with the built-in mixers agrees with the model" (seed: u64) {
-  floats<F64>().check_run(seed, with_fades: true)
-  floats<F32>().check_run(seed, with_fades: true)
+  floats<F64>().check_run(seed, :fades)
+  floats<F32>().check_run(seed, :fades)
 }
 
 test "any run with changes between the built-in blends agrees with the model" (seed: u64) {
-  floats<F64>().check_run(seed, with_fades: true, with_new_blends: true)
-  floats<F32>().check_run(seed, with_fades: true, with_new_blends: true)
+  floats<F64>().check_run(seed, :fades_and_blends)
+  floats<F32>().check_run(seed, :fades_and_blends)
 }
