@@ -1,13 +1,53 @@
 # delayline
-A history of samples, which named taps read at whole or fractional delays. It's for echo effects, control models, lagged forecasts and anything else that needs a value from some steps ago. Samples can be numbers, or any other type that can be copied.
+This Stet package gives you a value from some number of steps ago. You push samples into a *line*, singly or in blocks, and read them back through *taps*, each of which has a name and a delay. It's for echo effects, control models, lagged forecasts and the like. Samples can be numbers, or any other type that can be copied.
 
-Add it to a Stet program with `stet add DIR audio/delayline`, where DIR is this folder.
+## A first program
+This program adds an echo to a clap. Its tap reads each sample three steps after it was pushed.
+
+```stet
+import audio/delayline { DelayLine }
+
+fn main() {
+  var line = DelayLine.new(0.0)  // Taps read this silence from before the first push.
+  line.add_tap("echo", 3)
+  for step, sample in [8.0, 2.0, 0.0, 0.0, 0.0, 0.0] {
+    line.push(sample)
+    Console.print("step {step}: {sample} in, {sample + 0.5 * line.read("echo")} out")
+  }
+}
+```
+
+Put this package in a folder named delayline, and save the program beside that folder as echo.stet. From there, these commands make a project, add the package to it and run the program.
+
+```sh
+stet new echo tool empty
+cp echo.stet echo/src/main.stet
+cd echo
+stet add ../delayline audio/delayline
+stet run
+```
+
+The last command prints this:
+
+```text
+step 0: 8 in, 8 out
+step 1: 2 in, 2 out
+step 2: 0 in, 0 out
+step 3: 0 in, 4 out
+step 4: 0 in, 1 out
+step 5: 0 in, 0 out
+```
+
+Each of the other examples on this page is a test. To run one, save it in that project as tests/example.tests, and run `stet test tests/example.tests`. For a longer program, see demo/main.stet, which has an echo, an echo whose time is turned by a knob, a forecast and a pipe.
+
+## Taps and delays
+Each push is one step, and a delay of 0 is the sample that was pushed last. A whole delay reads exactly the sample from that many steps ago. A fractional delay needs a *blend*, which makes up a value from the samples around it. A tap with a blend can also *glide* to a new delay over several steps. The readings are the same however you divide the input into blocks.
 
 ```stet
 import audio/delayline { Blend, DelayLine }
 
 test "reading taps" {
-  var line = DelayLine.new(0.0)  // This is what a tap reads from before the first push.
+  var line = DelayLine.new(0.0)
   line.add_tap("lag", 2)
   line.add_tap("between", 0.5, Blend.linear())
 
@@ -21,11 +61,9 @@ test "reading taps" {
 }
 ```
 
-demo/main.stet is a whole program, with an echo, an echo whose time is turned by a knob, a forecast and a pipe.
+A `Delay` is an exact decimal with nine places. Write a literal, `Delay(n)` for a whole number, or `Delay.from_float(x, :half_even)`, which is none for a float that has no such value.
 
 ## Calls
-Each push is one step, and a delay of 0 is the sample that was pushed last. A `Delay` is an exact decimal with nine places. Write a literal, `Delay(n)` for a whole number, or `Delay.from_float(x, :half_even)`, which is none for a float that has no such value.
-
 | Call | What it does |
 |-|-|
 | `DelayLine.new(silence, history = 0)` | Makes a line with no taps |
@@ -51,9 +89,11 @@ Each push is one step, and a delay of 0 is the sample that was pushed last. A `D
 A call that can't be done fails with a `Refusal`, and changes nothing. Its `reason` is a case to match on, and it prints as `tap "far" would need a discarded sample: delays from 0 to 5 are allowed`. It also has the `tap`'s name, and a `delay`, which is none unless a new blend doesn't fit.
 
 ## Feedback
-Read the tap ahead, work out the block, and push it. Ask for the safe block each time, since a glide, a fade or a new blend changes it.
+In a feedback loop, a tap's readings go into the samples that you push, so you need them first. Declare it with `add_feedback_tap`, read it ahead, work out the block, and push it. The *safe block* is the most steps that you can do that for at once. Ask for the safe block each time, since a glide, a fade or a new blend changes it.
 
 ```stet
+import audio/delayline { DelayLine }
+
 test "an echo" {
   input = [8.0] + List.filled(6, 0.0)
   var line = DelayLine.new(0.0), output = List<F64>()
@@ -70,6 +110,8 @@ test "an echo" {
 ```
 
 ## Blends
+A blend takes samples on both sides of the reading point, so a wider one needs a longer delay. This table gives the shortest delay for an ordinary tap and for a feedback tap.
+
 | Blend | Samples | Shortest delay | With feedback |
 |-|-|-|-|
 | None, so whole delays only | Any | 0 | 1 |
@@ -79,9 +121,11 @@ test "an echo" {
 
 If a sample that `linear` or `cubic` mixes is infinite or NaN, the reading is infinite or NaN too. Otherwise it's finite. `cubic` can overshoot its samples, and **where that would take it beyond the largest float, it reads the largest float of that sign.** That's about 1.8e308 in F64, and 3.4e38 in F32. Like any reading it's rounded, so a curve that only just passes the limit may read a little under it.
 
-For your own, say how many samples it takes on each side of the reading point, and name a function. That's given the samples, oldest first, and the point's position between the two beside it, from 0 at the older to 1 at the newer. A whole delay never calls it.
+To make a blend of your own, say how many samples it takes on each side of the reading point, and name a function. That's given the samples, oldest first, and the point's position between the two beside it, from 0 at the older to 1 at the newer. A whole delay never calls it.
 
 ```stet
+import audio/delayline { Blend, DelayLine }
+
 fn geometric(near: [F64], position: F64) -> F64 { near[0] * (near[1] / near[0]).pow(position) }
 
 test "a blend of your own" {
@@ -96,6 +140,8 @@ test "a blend of your own" {
 `set_blend` takes effect at once, for every way of reading and at both delays of a fade. It never moves the tap, or changes where and when it comes to rest.
 
 ```stet
+import audio/delayline { Blend, DelayLine }
+
 test "a quality switch" {
   var line = DelayLine.new(0.0, history: 4)  // That's one more than the linear tap needs.
   line.add_tap("echo", 1.5, Blend.linear())
@@ -129,7 +175,7 @@ test "making room for a wider blend" {
 ```
 
 ## Fades
-A jump clicks, and a glide bends the pitch. A fade does neither, since it reads both delays and mixes them. After push k of n, the new delay's share is k/n, and from push n the tap reads only the new delay. Fading between whole delays needs no blend.
+A jump clicks, and a glide bends the pitch. A fade does neither, since it reads both delays and mixes them. After push k of n, the new delay's share is k/n, so the tap reads only the old delay before the first push, and only the new one from push n. Fading between whole delays needs no blend.
 
 ```stet
 import audio/delayline { DelayLine, Mixer }
@@ -160,22 +206,27 @@ A fade stops a glide where it is. While a tap has a fade, a glide is refused wit
 
 `equal_power` doesn't stop at the largest float, as `cubic` does. Two finite readings above about 0.7 times the largest float can mix to infinity.
 
-For your own, for any type of sample, write `Mixer { mix: f }`. `f` is given the old reading, the new one and the share, as in `fn f(from: Text, to: Text, share: F64) -> Text`.
+To make a mixer of your own, for any type of sample, write `Mixer { mix: f }`. `f` is given the old reading, the new one and the share, as in `fn f(from: Text, to: Text, share: F64) -> Text`.
 
 A mixer may hold a large table, as in `Mixer { mix: f(_, _, _, table) }`, and no call on the line copies it. But like any value, it's copied if you pass it to `fade` and keep it too, or if you copy the line. To share it instead, put the table in a `Frozen`.
 
 ## History
-The history grows to fit each tap, glide, fade and new blend, and shrinks only by `resize`. Until a sample has been discarded, no delay is too long. After that, a new tap or a jump can only reach what was kept, and a glide can go one sample further for each step that it takes. A fade can go one further for each step until it first reads its new delay, however long it then takes. If you'll need a long delay suddenly, ask for the history in advance, in `new` or by `resize`.
+The *history* is how many of the newest samples the line keeps, and older ones are discarded. It grows to fit each tap, glide, fade and new blend, and shrinks only by `resize`. Until a sample has been discarded, no delay is too long, since a tap reads the line's silence from before the first push. After that, a new tap or a jump can only reach what was kept, and a glide can go one sample further for each step that it takes. A fade can go one further for each step until it first reads its new delay, however long it then takes. If you'll need a long delay suddenly, ask for the history in advance, in `new` or by `resize`.
 
-Memory is taken as samples arrive. Between calls the line holds at most twice its history. Its buffer also keeps room for the largest block, and grows by doubling, so it may have room for up to four times the history and twice that block. A `resize` leaves room for at most twice the new history. `free_spare_room` leaves room for just the samples that are kept. It may move them all, and so may the next push, so keep it for when the memory matters.
+## Memory
+Memory is taken as samples arrive. Between calls the line holds at most twice as many samples as its history. Its buffer also keeps room for the largest block, and grows by doubling, so it may have room for up to four times the history and twice that block. One huge block leaves its room behind until you give it back. A `resize` leaves room for at most twice the new history. `free_spare_room` leaves room for just the samples that are kept. It may move them all, and so may the next push, so keep it for when the memory matters.
 
 A copy of a line has none of the original's spare room. The same bounds hold for it, counting only the blocks that are pushed to it after the copying.
 
+## Speed
 A push takes constant time on average, however often you resize. But now and then a push or a resize moves all the samples, and block reads return new lists. So a line doesn't suit a thread that must never allocate. In bench/main.stet, a resting tap takes 1 to 2 ns a sample in blocks, a gliding cubic one about 30 ns, and a fading cubic one about 60 ns.
 
+### A dead echo is slow
 **An echo that has died away can be over 30 times slower.** Its samples may never reach 0, and stick at a few times the smallest float, where processors are slow. A cubic feedback tap in F32 with a gain of 0.9 ends up at 6e-45, and its loop goes from about 1 ns a sample to over 40. The line never alters your samples, so round tiny ones to 0 before you push them.
 
 ```stet
+import audio/delayline { Blend, DelayLine }
+
 fn zero_if_tiny(sample: F32) -> F32 {
   if sample.abs() < 1e-20 { 0.0 } else { sample }
 }
@@ -194,6 +245,8 @@ test "an echo that dies away to 0" {
 ```
 
 ## What's proved
+Stet's prover has checked these rules for every input, within the limits that follow the lists.
+
 Reading:
 - Outside a fade, a whole delay reads exactly the sample from that many steps ago, or silence if there was none. A fractional one reads the blend of the right neighbors, at the right position.
 - Cutting a block in two changes no reading. `push`, `push_block` and `process` all leave the line with the same samples and taps.
@@ -230,14 +283,19 @@ The proofs cover the calls that return. Those about the line are checked for F64
 
 Your program can prove claims of its own about a line, with its own samples, blends and mixers. importer/main.stet does that for texts, lists and records.
 
-Only tested are:
-- The memory that the samples take: that it stops growing, that `resize` and `free_spare_room` give it back, that frequent resizes don't keep allocating it again, and that a copy takes only its own (tests/memory.tests).
-- That no call copies what a tap's mixers or blend hold (tests/tables.tests).
-- That `linear` and `cubic` are within a few roundings of the largest sample at other scales too, and that a constant comes out exactly (tests/arithmetic.tests).
-- That `cubic` never gives NaN for finite samples, gives the largest float of the right sign in place of an infinity, and never hides an infinite or NaN sample (tests/arithmetic.tests).
-- That `linear` and `straight` never leave the range of two finite values (tests/between.tests).
-- The weights of `equal_power` (tests/mixers.tests).
-- Blends and mixers of your own. tests/model.tests compares random runs with a slow model, using those and the built-in ones.
-- `has_tap`, that `process` returns no names but the taps', the wording of a refusal, and that calls return and don't panic.
-
 For every type of sample and blend, each read checks at run time that its samples are in the history. Indexes and sums that the compiler didn't prove are checked at run time too.
+
+## What's only tested
+These are checked by tests, on many inputs but not on all.
+- The samples' memory stops growing, and stays within the bounds above. `resize` and `free_spare_room` give it back, and a copy takes only its own (tests/memory.tests).
+- The work of moving samples stays in proportion to those that are pushed, however often you resize (tests/memory.tests).
+- No call copies what a tap's mixers or blend hold (tests/tables.tests).
+- `linear` and `cubic` are within a few roundings of the largest sample at other scales too, and a constant comes out exactly (tests/arithmetic.tests).
+- `cubic` never gives NaN for finite samples, gives the largest float of the right sign in place of an infinity, and never hides an infinite or NaN sample (tests/arithmetic.tests).
+- `linear` and `straight` never leave the range of two finite values (tests/between.tests).
+- `equal_power` has the weights in the table above (tests/mixers.tests).
+- The rules hold with blends and mixers of your own. Random runs are compared with a slow model, using those and the built-in ones (tests/model.tests).
+- `has_tap` gives the right answer, `process` returns no names but the taps', and refusals are worded as shown.
+- Calls return, and don't panic.
+
+To check all of this yourself, run `stet prove --thorough` and then `stet test --thorough --scripts` in this package's folder.

@@ -1,20 +1,33 @@
 #!/bin/sh
-# Runs README.md's examples in a project of their own, which adds this package as a user would.
+# Follows README.md as a newcomer would, with each program, command and example just as it's shown.
 set -eu
 
 package=$PWD
-project=$(mktemp -d)
-trap 'rm -rf "$project"' EXIT
+folder=$(mktemp -d)
+trap 'rm -rf "$folder"' EXIT
 
-cd "$project"
-stet new . tool empty
-stet add "$package" audio/delayline
-rm -f src/main.tests
+# Prints README.md's code block number $2 in the language $1.
+block() {
+  awk -v fence="\`\`\`$1" -v wanted="$2" '
+    $0 == "```" { inside = 0 }
+    inside { print }
+    $0 == fence && ++count == wanted { inside = 1 }
+  ' "$package/README.md"
+}
 
-# The examples share one file, so one import stands for all of theirs.
-{
-  echo 'import audio/delayline { Blend, DelayLine, Mixer, Refusal }'
-  echo 'fn main() {}'
-  sed -n '/^```stet$/,/^```$/p' "$package/README.md" | grep -v -e '^```' -e '^import '
-} > src/main.stet
-stet test
+cd "$folder"
+ln -s "$package" delayline
+block stet 1 > echo.stet
+block text 1 > expected
+block sh 1 | sed '$s|$| > ../printed|' > commands
+sh -e commands
+diff expected printed
+
+# Each other example has a file to itself, so it can't lean on another's imports.
+cd echo
+mkdir tests
+count=$(grep -c '^```stet$' "$package/README.md")
+for number in $(seq 2 "$count"); do
+  block stet "$number" > tests/example.tests
+  stet test tests/example.tests
+done
