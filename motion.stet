@@ -280,17 +280,3 @@ pub proof fn reads_as_queued<T: Copy + Owned>(
     motion.mixing_at(step) is none and motion.units_at(step) == to.units
   }
 }
-
-// A fade to a whole delay keeps a motion whole. Proving this apart saves `fade` a long search.
-pub proof fn stays_whole_as_queued<T: Copy + Owned>(
-  motion: Motion<T>,
-  before: Motion<T>,
-  now: Int,
-  to: Delay,
-  steps: Int,
-  mixer: Mixer<T>,
-) {
-  require before.stays_whole() and to.units % units_per_step == 0
-  require motion.has_queued(before, now, to, steps, mixer)
-  claim motion.stays_whole()
-}

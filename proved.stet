@@ -93,8 +93,10 @@ proof fn ignores_later_samples<T: Copy + Owned>(
 
   claim identical(tap.value_at(store, step), tap.value_at(later, step))
 
-  // It holds for the tap's delay, and for the one that's being faded in.
+  // It holds for the tap's delay.
   delay_ignores_later_samples(tap, tap.motion.units_at(step), store, later, step)
+
+  // It also holds for the one that's being faded in.
   delay_ignores_later_samples(tap, tap.motion.incoming_units_at(step), store, later, step)
 }
 

@@ -9,7 +9,7 @@ import ./delay {
 import ./fade { Fade }
 import ./glide { Glide, keeps_pace, stays_above }
 import ./mixer { Mixer }
-import ./motion { Motion, reads_as_queued, stays_whole_as_queued }
+import ./motion { Motion, reads_as_queued }
 import ./refusal { Reason }
 import ./store { Store }
 

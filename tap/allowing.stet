@@ -212,15 +212,13 @@ pub proof fn fits_once_faded<T: Copy + Owned>(
 
   claim tap.can_carry_on(store) and tap.motion.is_defined_at(now)
 
-  if tap.blend is none {
-    stays_whole_as_queued(tap.motion, before.motion, now, to, steps, mixer)
-  }
-
   prove every step: Int {
     if step >= now { store.reaches(step - tap.depth(step)) }
   } by {
-    // Until the fade starts, the tap reads what it would have. Its old delay then stays put.
+    // Until the fade starts, the tap reads what it would have.
     reads_as_queued(tap.motion, before.motion, now, to, steps, mixer, step)
+
+    // Its old delay then stays put, so it's enough that it had its samples until then.
     unchanged = min(step, before.motion.next_start(now))
     prove store.reaches(unchanged - before.depth(unchanged))
   }
